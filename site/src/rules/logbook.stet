@@ -1,0 +1,67 @@
+// The instrument log, and the samples that are derived from it.
+import ./boat { Sail, Watch }
+import ./wind { Wind, true_wind }
+
+// The instruments are read this often, and each reading stands for the time until the next.
+pub const seconds_per_reading = 10
+pub const readings_per_minute = 60 / seconds_per_reading
+pub const readings_per_hour = 60 * readings_per_minute
+
+// One line of the log. It has nothing about the true wind, which no instrument can measure.
+pub data Reading {
+  heading: F64,
+  boat_knots: F64,
+  apparent: Wind,
+  wave_meters: F64,
+  sail: Sail,
+  watch: Watch,
+}
+
+pub type Hour = Int where 0 <= it < 24
+
+// A log begins on the hour, by the ship's clock.
+pub data Logbook { first_hour: Hour, readings: List<Reading> }
+
+// The rules work in whole numbers, so that their sums and comparisons are exact.
+pub type Centiknots = Int where 0 <= it <= 100_000
+pub type Centimeters = Int where 0 <= it <= 100_000
+pub type Heading = Int where 0 <= it < 360
+pub type WindAngle = Int where 0 <= it <= 180
+pub type Tack = port | starboard
+
+// A reading with its true wind worked out.
+pub data Sample {
+  heading: Heading,
+  boat_speed: Centiknots,
+  wind_speed: Centiknots,
+  wind_angle: WindAngle,
+  tack: Tack,
+  waves: Centimeters,
+  sail: Sail,
+  watch: Watch,
+}
+
+pub fn hundredths(value: F64) -> Centiknots { (value * 100.0).round().to_int_clamped(0, 100_000) }
+
+pub fn Reading.sample(self) -> Sample {
+  wind = true_wind(@apparent, @boat_knots)
+  Sample {
+    heading: @heading.round().to_int_clamped().floor_mod(360),
+    boat_speed: hundredths(@boat_knots),
+    wind_speed: hundredths(wind.knots),
+    wind_angle: wind.angle.abs().round().to_int_clamped(0, 180),
+    tack: if wind.angle < 0.0 { :port } else { :starboard },
+    waves: hundredths(@wave_meters),
+    sail: @sail,
+    watch: @watch,
+  }
+}
+
+// The angle between two headings, the short way round the compass.
+pub fn degrees_between(a: Heading, b: Heading) -> Int {
+  claim 0 <= result <= 180
+  claim (a + result) % 360 == b or (b + result) % 360 == a
+
+  gap = (a - b).abs()
+  min(gap, 360 - gap)
+}
