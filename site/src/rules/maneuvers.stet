@@ -1,0 +1,90 @@
+// Finds the turns and the sail changes in a log, and the time that each one spoils.
+import ./logbook { Sample, degrees_between, readings_per_minute }
+
+// A turn is a tack, a gybe, or a swing of more than this many degrees in half a minute.
+pub const turn_degrees = 10
+const turn_readings = readings_per_minute / 2
+
+// The crew ease off before a maneuver, and the boat takes a while to regain her speed after it.
+pub data Margin { before: Size, after: Size }
+
+pub const turn_margin = Margin { before: readings_per_minute, after: 2 * readings_per_minute }
+
+pub const sail_change_margin = Margin {
+  before: 3 * readings_per_minute,
+  after: 4 * readings_per_minute,
+}
+
+pub fn is_turn(log: [Sample], at: Size) -> Bool {
+  require at < log.size
+
+  if at == 0 { return false }
+  earlier = log[max(0, at - turn_readings)]
+  log[at].tack != log[at - 1].tack
+    or degrees_between(earlier.heading, log[at].heading) > turn_degrees
+}
+
+pub fn is_sail_change(log: [Sample], at: Size) -> Bool {
+  require at < log.size
+
+  at > 0 and log[at].sail != log[at - 1].sail
+}
+
+pub spec fn Margin.covers(self, event: Int, at: Int) -> Bool {
+  event - @before <= at < event + @after
+}
+
+pub spec fn is_near_turn(log: [Sample], at: Int) -> Bool {
+  any event in 0..log.size { is_turn(log, event) and turn_margin.covers(event, at) }
+}
+
+pub spec fn is_near_sail_change(log: [Sample], at: Int) -> Bool {
+  any event in 0..log.size {
+    is_sail_change(log, event) and sail_change_margin.covers(event, at)
+  }
+}
+
+pub type Maneuver = turn | sail_change
+
+// A sail change often comes with a turn, and then it takes the blame.
+pub spec fn maneuver_at(log: [Sample], at: Int) -> Maneuver? {
+  if is_near_sail_change(log, at) { return :sail_change }
+  if is_near_turn(log, at) { return :turn }
+  none
+}
+
+// The maneuver that spoils each reading, if there is one.
+pub fn find_maneuvers(log: [Sample]) -> List<Maneuver?> {
+  claim result.size == log.size
+  claim every at in 0..log.size { result[at] == maneuver_at(log, at) }
+
+  turns = widen(List.filled_by(log.size, at => is_turn(log, at)), turn_margin)
+  changes = widen(List.filled_by(log.size, at => is_sail_change(log, at)), sail_change_margin)
+  List.filled_by(log.size, at => blame(turns[at], changes[at]))
+}
+
+fn blame(is_turning: Bool, is_changing_sail: Bool) -> Maneuver? {
+  if is_changing_sail { :sail_change } else if is_turning { :turn } else { none }
+}
+
+// Marks every reading that's within the margin of an event.
+fn widen(events: [Bool], margin: Margin) -> List<Bool> {
+  claim result.size == events.size
+  claim every at in 0..events.size {
+    result[at] == (any event in 0..events.size { events[event] and margin.covers(event, at) })
+  }
+
+  var marks = List.filled(events.size, false)
+  for next, is_event in events {
+    invariant marks.size == events.size
+    invariant every at in 0..events.size {
+      marks[at] == (any event in 0..next { events[event] and margin.covers(event, at) })
+    }
+
+    if is_event {
+      marks[max(0, next - margin.before)..min(events.size, next + margin.after)].fill(true)
+    }
+  }
+
+  marks
+}

@@ -1,0 +1,36 @@
+import ./samples { held, reaching }
+
+// The first and the last reading that are blamed on a maneuver.
+fn spoiled(log: [Sample], maneuver: Maneuver) -> (Int?, Int?) {
+  found = find_maneuvers(log)
+  (found.find_where(it => it == maneuver), found.find_last_where(it => it == maneuver))
+}
+
+test "a sail change spoils three minutes before it and four after" {
+  log = held(10, reaching) + held(10, Sample { ..reaching, sail: :c0 })
+  expect spoiled(log, :sail_change) == (some(42), some(83))
+  expect spoiled(log, :turn) == (none, none)
+}
+
+test "a gybe is a turn, however little the heading changes" {
+  log = held(10, reaching) + held(10, Sample { ..reaching, tack: :port })
+  expect spoiled(log, :turn) == (some(54), some(71))
+}
+
+test "a swing of eleven degrees is a turn, and one of ten across north is not" {
+  expect spoiled(held(10, reaching) + held(10, Sample { ..reaching, heading: 11 }), :turn)
+    == (some(54), some(73))
+  expect spoiled(held(10, reaching) + held(10, Sample { ..reaching, heading: 350 }), :turn)
+    == (none, none)
+}
+
+test "a turn during a sail change counts as the sail change" {
+  log = held(10, reaching) + held(10, Sample { ..reaching, sail: :c0, heading: 40 })
+  expect spoiled(log, :turn) == (none, none)
+}
+
+test "the margins stop at the ends of the log" {
+  log = held(1, reaching) + held(1, Sample { ..reaching, sail: :c0 })
+  expect spoiled(log, :sail_change) == (some(0), some(11))
+  expect find_maneuvers([]).is_empty()
+}
