@@ -1,0 +1,137 @@
+// Cuts a log into steady stretches, and the pieces that are discarded between them.
+import ./logbook { Sample, degrees_between, readings_per_hour, readings_per_minute }
+import ./logbook { seconds_per_reading }
+import ./maneuvers { Maneuver, find_maneuvers, is_sail_change, is_turn, maneuver_at }
+import ./maneuvers { sail_change_margin, turn_degrees, turn_margin }
+
+pub const shortest_stretch = 3 * readings_per_minute
+
+// How far any two readings of one stretch may differ.
+pub const wind_speed_spread = 200
+pub const wind_angle_spread = 10
+pub const boat_speed_spread = 150
+
+pub type Fate = steady | turn | sail_change | unsettled
+
+// The readings from `from` up to `to`, which is left out.
+pub data Piece { from: Size, to: Size, fate: Fate } where from < to
+
+pub fn Piece.seconds(self) -> Int { (@to - @from) * seconds_per_reading }
+
+fn are_alike(a: Sample, b: Sample) -> Bool {
+  (a.wind_speed - b.wind_speed).abs() <= wind_speed_spread
+    and (a.boat_speed - b.boat_speed).abs() <= boat_speed_spread
+    and (a.wind_angle - b.wind_angle).abs() <= wind_angle_spread
+    and degrees_between(a.heading, b.heading) <= turn_degrees
+    and a.watch == b.watch
+}
+
+// A stretch never runs past the hour, so that a brush on the clock takes all of it or none.
+pub spec fn is_calm(log: [Sample], from: Int, to: Int) -> Bool {
+  0 <= from <= to <= log.size
+    and to <= (from / readings_per_hour + 1) * readings_per_hour
+    and (every at in from..to { maneuver_at(log, at) is none })
+    and (every later in from..to {
+      every at in from..later { are_alike(log[at], log[later]) }
+    })
+}
+
+pub spec fn is_steady(log: [Sample], from: Int, to: Int) -> Bool {
+  to - from >= shortest_stretch and is_calm(log, from, to)
+}
+
+// Why a reading may be discarded. An unsettled one is where no steady stretch could begin.
+spec fn is_reason(log: [Sample], at: Int, fate: Fate) -> Bool {
+  match fate {
+    :steady => false
+    :turn => maneuver_at(log, at) == some(Maneuver.turn)
+    :sail_change => maneuver_at(log, at) == some(Maneuver.sail_change)
+    :unsettled => maneuver_at(log, at) is none and not is_calm(log, at, at + shortest_stretch)
+  }
+}
+
+pub spec fn is_fair(log: [Sample], piece: Piece) -> Bool {
+  if piece.fate == :steady { return is_steady(log, piece.from, piece.to) }
+  every at in piece.from..piece.to { is_reason(log, at, piece.fate) }
+}
+
+// Whether the pieces cover the first `size` readings in order, with no gap and no overlap.
+pub spec fn covers(pieces: [Piece], size: Int) -> Bool {
+  if pieces.is_empty() { return size == 0 }
+  pieces[0].from == 0
+    and pieces[pieces.size - 1].to == size
+    and (every i in 1..pieces.size { pieces[i - 1].to == pieces[i].from })
+}
+
+pub fn cut(log: [Sample]) -> List<Piece> {
+  claim covers(result, log.size)
+  claim result.sum(piece => piece.seconds()) == log.size * seconds_per_reading
+  claim every piece in result { is_fair(log, piece) }
+
+  maneuvers = find_maneuvers(log)
+  var pieces = List<Piece>(), at = 0
+  while at < log.size {
+    invariant 0 <= at <= log.size and covers(pieces, at)
+    invariant pieces.sum(piece => piece.seconds()) == at * seconds_per_reading
+    invariant every piece in pieces { is_fair(log, piece) }
+
+    next = piece_at(log, maneuvers, at)
+    at = next.to
+    if pieces.last() is some(last) and last.fate == next.fate and next.fate != :steady {
+      pieces[pieces.size - 1].to = at
+    } else {
+      pieces.push(next)
+    }
+  }
+
+  pieces
+}
+
+// The longest steady stretch that begins at a reading, or else that one reading, discarded.
+fn piece_at(log: [Sample], maneuvers: [Maneuver?], from: Size) -> Piece {
+  proved require from < log.size and maneuvers.size == log.size
+  proved require every at in 0..log.size { maneuvers[at] == maneuver_at(log, at) }
+  claim result.from == from and result.to <= log.size and is_fair(log, result)
+
+  match maneuvers[from] {
+    some(:turn) => return Piece { from, to: from + 1, fate: :turn }
+    some(:sail_change) => return Piece { from, to: from + 1, fate: :sail_change }
+    none => {}
+  }
+
+  limit = min(log.size, (from / readings_per_hour + 1) * readings_per_hour)
+  var to = from + 1
+  while to < limit and maneuvers[to] is none and fits(log, from, to) {
+    invariant from < to and is_calm(log, from, to)
+
+    to += 1
+  }
+
+  if to - from < shortest_stretch { return Piece { from, to: from + 1, fate: :unsettled } }
+  Piece { from, to, fate: :steady }
+}
+
+// Whether the next reading is like all of those before it in the stretch.
+fn fits(log: [Sample], from: Size, next: Size) -> Bool {
+  require from <= next < log.size
+  claim result == (every at in from..next { are_alike(log[at], log[next]) })
+
+  for at in from..next {
+    if not are_alike(log[at], log[next]) { return false }
+  }
+
+  true
+}
+
+// The harm that a navigator fears, in her words: a stretch that mixes two sails or two courses.
+pub proof fn steady_has_one_sail_and_one_course(log: [Sample], from: Int, to: Int, a: Int, b: Int) {
+  require is_steady(log, from, to) and from <= a <= b < to
+  claim log[a].sail == log[b].sail and log[a].tack == log[b].tack
+  claim degrees_between(log[a].heading, log[b].heading) <= 10
+  claim not is_turn(log, b) and not is_sail_change(log, b)
+
+  prove maneuver_at(log, b) is none
+  prove turn_margin.covers(b, b) and sail_change_margin.covers(b, b)
+
+  if a < b { steady_has_one_sail_and_one_course(log, from, to, a, b - 1) }
+}

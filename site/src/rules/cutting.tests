@@ -1,0 +1,47 @@
+import ./samples { held, reaching }
+
+fn outline(log: [Sample]) -> List<(Int, Int, Fate)> {
+  cut(log).map(piece => (Int(piece.from), Int(piece.to), piece.fate))
+}
+
+test "a sail change is cut from between two stretches" {
+  log = held(10, reaching) + held(10, Sample { ..reaching, sail: :c0 })
+  expect outline(log) == [(0, 42, :steady), (42, 84, :sail_change), (84, 120, :steady)]
+}
+
+test "a tack is cut from between two stretches" {
+  log = held(10, reaching) + held(10, Sample { ..reaching, heading: 170, tack: :port })
+  expect outline(log) == [(0, 54, :steady), (54, 74, :turn), (74, 120, :steady)]
+}
+
+test "a gust is unsettled" {
+  log = held(5, reaching) + held(2, Sample { ..reaching, wind_speed: 1501 }) + held(5, reaching)
+  expect outline(log) == [(0, 30, :steady), (30, 42, :unsettled), (42, 72, :steady)]
+}
+
+test "a turn that's too slow to notice still isn't steady" {
+  log = List.filled_by(60, at => Sample { ..reaching, heading: at })
+  expect outline(log) == [(0, 60, :unsettled)]
+}
+
+test "a stretch ends on the hour, and when the watch changes" {
+  log = held(70, reaching) + held(5, Sample { ..reaching, watch: :mere })
+  expect outline(log) == [(0, 360, :steady), (360, 420, :steady), (420, 450, :steady)]
+}
+
+test "three minutes make a stretch, and ten seconds less don't" {
+  expect outline(held(3, reaching)) == [(0, 18, :steady)]
+  expect outline(held(3, reaching)[1..]) == [(0, 17, :unsettled)]
+  expect outline([]).is_empty()
+}
+
+test "each instrument may wander up to its limit, and no further" {
+  for (inside, outside) in [
+    (Sample { ..reaching, wind_speed: 1500 }, Sample { ..reaching, wind_speed: 1501 }),
+    (Sample { ..reaching, boat_speed: 650 }, Sample { ..reaching, boat_speed: 649 }),
+    (Sample { ..reaching, wind_angle: 105 }, Sample { ..reaching, wind_angle: 106 }),
+  ] {
+    expect outline(held(2, reaching) + held(2, inside)) == [(0, 24, :steady)]
+    expect outline(held(2, reaching) + held(2, outside)) == [(0, 24, :unsettled)]
+  }
+}
