@@ -1,0 +1,27 @@
+import ./samples { held, reaching }
+
+fn whole(log: [Sample]) -> Stretch {
+  summarize(log, 6, Piece { from: 0, to: log.size, fate: :steady })
+}
+
+test "a stretch has the means of its own readings" {
+  later = Sample { ..reaching, boat_speed: 900, wind_speed: 1200, wind_angle: 99, waves: 140 }
+  log = held(60, Sample { ..reaching, sail: :a2 }) + held(3, reaching) + held(1, later)
+  stretch = summarize(log, 23, Piece { from: 360, to: 384, fate: :steady })
+  expect (stretch.boat_speed, stretch.wind_speed, stretch.wind_angle) == (825, 1275, 96)
+  expect (stretch.waves, stretch.seconds(), stretch.hour) == (110, 240, 0)
+  expect stretch.sail == :j1 and stretch.cell == Cell { row: 4, column: 5 }
+}
+
+test "a speed is leveled to the middle of its cell" {
+  expect whole(held(3, reaching)).level_speed == 800
+
+  // The designer predicts 9.90 knots at this corner of the cell, and 10.35 at its middle.
+  corner = Sample { ..reaching, wind_speed: 1200, wind_angle: 90 }
+  expect whole(held(3, corner)).level_speed == 836
+}
+
+test "a stretch in a calm is off the map" {
+  calm = whole(held(3, Sample { ..reaching, wind_speed: 0, boat_speed: 20 }))
+  expect calm.cell is none and calm.level_speed == 20
+}

@@ -1,0 +1,47 @@
+// A log that has been cut up. Everything that the page shows is worked out from one of these.
+import ./cutting { Piece, covers, cut, is_fair, is_steady }
+import ./logbook { Hour, Logbook, Sample, seconds_per_reading }
+import ./stretch { Stretch, summarize }
+
+pub type Survey {
+  pub readonly logbook: Logbook,
+  pub readonly samples: List<Sample>,
+  pub readonly pieces: List<Piece>,
+  pub readonly stretches: List<Stretch>,
+}
+  claim @samples.size == @logbook.readings.size and covers(@pieces, @samples.size)
+  claim @pieces.sum(piece => piece.seconds()) == @samples.size * seconds_per_reading
+  claim @stretches.sum(stretch => stretch.seconds()) == @pieces.sum(steady_seconds)
+  claim every stretch in @stretches { is_true_to(@samples, stretch) }
+
+spec fn is_true_to(log: [Sample], stretch: Stretch) -> Bool {
+  is_steady(log, stretch.from, stretch.to) and stretch.sail == log[stretch.from].sail
+}
+
+pub spec fn steady_seconds(piece: Piece) -> Int {
+  if piece.fate == :steady { piece.seconds() } else { 0 }
+}
+
+pub fn Survey.new(take logbook: Logbook) -> Survey {
+  claim result.logbook.readings.size == logbook.readings.size
+
+  samples = logbook.readings.map(reading => reading.sample())
+  pieces = cut(samples)
+  stretches = summarize_steady(samples, logbook.first_hour, pieces)
+  Survey { logbook, samples, pieces, stretches }
+}
+
+fn summarize_steady(log: [Sample], first_hour: Hour, pieces: [Piece]) -> List<Stretch> {
+  proved require every piece in pieces { is_fair(log, piece) }
+  claim result.sum(stretch => stretch.seconds()) == pieces.sum(steady_seconds)
+  claim every stretch in result { is_true_to(log, stretch) }
+
+  var stretches = List<Stretch>()
+  for piece in pieces {
+    if piece.fate == :steady { stretches.push(summarize(log, first_hour, piece)) }
+  }
+
+  stretches
+}
+
+pub fn Survey.seconds(self) -> Int { @logbook.readings.size * seconds_per_reading }
