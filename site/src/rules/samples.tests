@@ -1,5 +1,8 @@
-// Builds small logs for the rules' tests.
+// Builds small logs and stretches for the rules' tests.
+import ./boat { Sail }
+import ./grid { Cell }
 import ./logbook { Sample, readings_per_minute }
+import ./stretch { Stretch }
 
 // A beam reach at 8 knots, in 13 knots of wind.
 pub const reaching = Sample {
@@ -15,4 +18,23 @@ pub const reaching = Sample {
 
 pub fn held(minutes: Int, sample: Sample) -> List<Sample> {
   List.filled(minutes * readings_per_minute, sample)
+}
+
+pub const beam_cell = Cell { row: 4, column: 5 }
+
+pub fn flown(sail: Sail, minutes: Int, speed: Int, cell: Cell = beam_cell) -> Stretch {
+  Stretch {
+    from: 0,
+    to: minutes * readings_per_minute,
+    sail,
+    watch: :ines,
+    tack: :starboard,
+    hour: 12,
+    waves: 100,
+    wind_speed: cell.middle_knots() * 100,
+    wind_angle: cell.middle_angle(),
+    boat_speed: speed,
+    cell,
+    level_speed: speed,
+  }
 }
