@@ -1,0 +1,84 @@
+// The conditions that the navigator wants to look at: waves, hours and watches.
+import ./boat { Watch }
+import ./stretch { Stretch }
+
+// The bars of a histogram from `from` up to `to`, which is left out.
+pub data Span { from: Int, to: Int } where from <= to
+
+pub fn Span.has(self, bar: Int) -> Bool { @from <= bar < @to }
+
+// The bars that a drag passes over, in either direction.
+pub fn Span.across(a: Int, b: Int) -> Span { Span { from: min(a, b), to: max(a, b) + 1 } }
+
+// The last bar also has all the waves that are higher.
+pub const wave_bar_count = 16
+pub const centimeters_per_bar = 25
+
+// The hours run from one dawn to the next, so that neither the day nor the night is split.
+pub const dawn = 6
+pub const dusk = 20
+
+pub const all_waves = Span { from: 0, to: wave_bar_count }
+pub const all_hours = Span { from: 0, to: 24 }
+pub const day_hours = Span { from: 0, to: dusk - dawn }
+pub const night_hours = Span { from: dusk - dawn, to: 24 }
+
+pub fn is_night(hour: Int) -> Bool { hour >= dusk or hour < dawn }
+
+fn wave_bar(stretch: Stretch) -> Int {
+  (stretch.waves / centimeters_per_bar).clamp(0, wave_bar_count - 1)
+}
+
+fn hour_bar(stretch: Stretch) -> Int { (stretch.hour + 24 - dawn) % 24 }
+
+pub data Brush { waves: Span = all_waves, hours: Span = all_hours, skipped: List<Watch> = [] }
+
+pub fn Brush.is_open(self) -> Bool { self == Brush {} }
+
+pub fn Brush.toggle(edit self, watch: Watch) {
+  if @skipped.has(watch) { @skipped.retain(other => other != watch) } else { @skipped.push(watch) }
+}
+
+// Whether a stretch goes into the charts. One that's off the map never does.
+pub fn Brush.admits(self, stretch: Stretch) -> Bool {
+  stretch.cell is not none
+    and @waves.has(wave_bar(stretch))
+    and @hours.has(hour_bar(stretch))
+    and not @skipped.has(stretch.watch)
+}
+
+pub fn Brush.select(self, stretches: [Stretch]) -> List<Stretch> {
+  stretches.filter(stretch => @admits(stretch))
+}
+
+// Each histogram shows the seconds that the other two brushes let through.
+pub fn Brush.wave_bars(self, stretches: [Stretch]) -> List<Int> {
+  Brush { ..self, waves: all_waves }.bars(stretches, wave_bar_count, wave_bar)
+}
+
+pub fn Brush.hour_bars(self, stretches: [Stretch]) -> List<Int> {
+  Brush { ..self, hours: all_hours }.bars(stretches, 24, hour_bar)
+}
+
+pub fn Brush.watch_bars(self, stretches: [Stretch]) -> List<Int> {
+  Brush { ..self, skipped: [] }.bars(stretches, Watch.all.size, stretch => Int(stretch.watch))
+}
+
+fn Brush.bars(self, stretches: [Stretch], count: Size, bar: fn(Stretch) -> Int) -> List<Int> {
+  var seconds = List.filled(count, 0)
+  for stretch in stretches {
+    if @admits(stretch) { seconds[bar(stretch)] += stretch.seconds() }
+  }
+
+  seconds
+}
+
+pub proof fn an_open_brush_hides_nothing(stretch: Stretch) {
+  claim Brush {}.admits(stretch) == (stretch.cell is not none)
+}
+
+pub proof fn day_and_night_share_out_the_clock(stretch: Stretch) {
+  require stretch.cell is not none
+  claim Brush { hours: night_hours }.admits(stretch) == (stretch.hour >= 20 or stretch.hour < 6)
+  claim Brush { hours: day_hours }.admits(stretch) == (6 <= stretch.hour < 20)
+}
