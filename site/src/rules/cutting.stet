@@ -8,7 +8,7 @@ pub const shortest_stretch = 3 * readings_per_minute
 
 // How far any two readings of one stretch may differ.
 pub const wind_speed_spread = 200
-pub const wind_angle_spread = 10
+pub const wind_angle_spread = 8
 pub const boat_speed_spread = 150
 
 pub type Fate = steady | turn | sail_change | unsettled
@@ -127,7 +127,7 @@ fn fits(log: [Sample], from: Size, next: Size) -> Bool {
 pub proof fn steady_has_one_sail_and_one_course(log: [Sample], from: Int, to: Int, a: Int, b: Int) {
   require is_steady(log, from, to) and from <= a <= b < to
   claim log[a].sail == log[b].sail and log[a].tack == log[b].tack
-  claim degrees_between(log[a].heading, log[b].heading) <= 10
+  claim degrees_between(log[a].heading, log[b].heading) <= 8
   claim not is_turn(log, b) and not is_sail_change(log, b)
 
   prove maneuver_at(log, b) is none

@@ -39,7 +39,7 @@ test "each instrument may wander up to its limit, and no further" {
   for (inside, outside) in [
     (Sample { ..reaching, wind_speed: 1500 }, Sample { ..reaching, wind_speed: 1501 }),
     (Sample { ..reaching, boat_speed: 650 }, Sample { ..reaching, boat_speed: 649 }),
-    (Sample { ..reaching, wind_angle: 105 }, Sample { ..reaching, wind_angle: 106 }),
+    (Sample { ..reaching, wind_angle: 103 }, Sample { ..reaching, wind_angle: 104 }),
   ] {
     expect outline(held(2, reaching) + held(2, inside)) == [(0, 24, :steady)]
     expect outline(held(2, reaching) + held(2, outside)) == [(0, 24, :unsettled)]

@@ -2,7 +2,7 @@
 import ./logbook { Sample, degrees_between, readings_per_minute }
 
 // A turn is a tack, a gybe, or a swing of more than this many degrees in half a minute.
-pub const turn_degrees = 10
+pub const turn_degrees = 8
 const turn_readings = readings_per_minute / 2
 
 // The crew ease off before a maneuver, and the boat takes a while to regain her speed after it.

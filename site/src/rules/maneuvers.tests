@@ -17,10 +17,10 @@ test "a gybe is a turn, however little the heading changes" {
   expect spoiled(log, :turn) == (some(54), some(71))
 }
 
-test "a swing of eleven degrees is a turn, and one of ten across north is not" {
-  expect spoiled(held(10, reaching) + held(10, Sample { ..reaching, heading: 11 }), :turn)
+test "a swing of nine degrees is a turn, and one of eight across north is not" {
+  expect spoiled(held(10, reaching) + held(10, Sample { ..reaching, heading: 9 }), :turn)
     == (some(54), some(73))
-  expect spoiled(held(10, reaching) + held(10, Sample { ..reaching, heading: 350 }), :turn)
+  expect spoiled(held(10, reaching) + held(10, Sample { ..reaching, heading: 352 }), :turn)
     == (none, none)
 }
 

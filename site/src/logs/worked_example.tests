@@ -1,0 +1,29 @@
+import ../rules/brush { Brush, night_hours }
+import ../rules/contest { Win }
+import ../rules/grid { Cell }
+import ../rules/ledger { Ledger }
+import ../rules/sail_map { SailMap }
+import ../rules/survey { Survey }
+
+// There are six turns of 200 seconds, four sail changes of 420, a gust and a calm.
+test "the four hours are all accounted for" {
+  survey = Survey(logbook())
+  whole = Ledger { charted: 10_380, off_map: 1020, sail_changes: 1680, turns: 1200, unsettled: 120 }
+  expect Ledger(survey, Brush {}) == whole
+  expect Ledger(survey, Brush { hours: night_hours })
+    == Ledger { ..whole, charted: 5400, brushed_out: 4980 }
+}
+
+test "bearing away from one cell to the next parts two stretches" {
+  stretches = Survey(logbook()).stretches[..2]
+  expect stretches.map(stretch => (stretch.wind_angle, stretch.seconds()))
+    == [(105, 1140), (115, 880)]
+}
+
+test "the kite wins at 115 degrees, but not at night" {
+  stretches = Survey(logbook()).stretches
+  cell = Cell { row: 4, column: 7 }
+  expect SailMap(stretches, 600).at(cell).verdict == :won(Win { sail: :a3, rival: :c0, margin: 16 })
+  expect SailMap(Brush { hours: night_hours }.select(stretches), 600).at(cell).verdict
+    == :won(Win { sail: :c0, rival: :a3, margin: 30 })
+}
