@@ -1,0 +1,37 @@
+import ../rules/sail_map { SailMap }
+import ../rules/survey { Survey }
+
+test "no stretch includes a moment when the crew were really maneuvering" {
+  voyage = sail_for(7, each(1..=6))
+  expect voyage.logbook.readings.size == 7 * 24 * 360 and voyage.disturbed.size > 3000
+  stretches = Survey(voyage.logbook).stretches
+  expect stretches.size > 400
+  for stretch in stretches {
+    next = voyage.disturbed.partition_point(at => at < stretch.from)
+    expect (voyage.disturbed.get(next) else stretch.to) >= stretch.to
+  }
+}
+
+// How much faster the best sail really is than this one, in average conditions.
+fn knots_lost(sail: Sail, knots: Int, angle: Int) -> F64 {
+  usual = Conditions {
+    knots: F64(knots),
+    angle: F64(angle),
+    wave_meters: 1.8,
+    is_night: false,
+    watch: :mere,
+  }
+
+  var best = 0.0
+  for other in Sail.all { best = max(best, true_speed(other, usual)) }
+  best - true_speed(sail, usual)
+}
+
+test "the map finds the sails that really are fastest" {
+  map = SailMap(Survey(sail_for(21, 1).logbook).stretches, 600)
+  right = map.contests.count(
+    contest => contest.winner() is some(sail)
+      and knots_lost(sail, contest.cell.middle_knots(), contest.cell.middle_angle()) < 0.1
+  )
+  expect map.cells_won() > 140 and right * 100 >= map.cells_won() * 85
+}
