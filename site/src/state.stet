@@ -1,0 +1,18 @@
+// What the navigator has chosen, and all that follows from it.
+import router
+import ./logs/sources { Source }
+import ./rules/contest { Enough }
+import ./rules/sail_map { SailMap }
+import ./rules/survey { Survey }
+
+// The log is named in the address, so that a link or a reload opens the same one.
+pub live source = Source.from_name(router.query("log") else "") else Source.atlantic
+pub live survey = Survey(@source.logbook())
+
+pub var enough: Enough = 600
+
+pub live map = SailMap(@survey.stretches, @enough)
+
+pub fn open_log(source: Source) { router.replace("?log={source.name}") }
+
+pub fn set_enough(seconds: Enough) { @enough = seconds }

@@ -1,0 +1,102 @@
+// The map of which sail wins at each true wind speed and angle.
+import ../rules/boat { Sail }
+import ../rules/contest { Contest }
+import ../rules/grid { Cell, angle_at, column_count, knots_at, row_count }
+import ../rules/sail_map { Edge }
+import ../state
+import ./words { cell_name, decimal, verdict_text }
+
+// The winning margins, in hundredths of a knot, at which a cell's color deepens.
+const clear_margin = 10
+const wide_margin = 30
+
+const minute_choices = [5, 10, 20, 40]
+
+pub view MapCard() {
+  <section class="panel map-card" aria-labelledby="map-title">
+    <header>
+      <hgroup>
+        <h2 id="map-title">"Fastest sail"</h2>
+        <p id="map-summary">
+          "{state.map.cells_won()} of {state.map.contests.size} cells have a winner."
+        </p>
+      </hgroup>
+      <label class="inline">
+        "Enough time"
+        <select value={state.enough} on.change={state.set_enough(value)}>
+          for minutes in minute_choices { <option value={minutes * 60}>"{minutes} min"</option> }
+        </select>
+      </label>
+    </header>
+    <div class="map-frame">
+      <Axes/>
+      <div class="map" role="group" aria-label="The fastest sail in each wind">
+        for contest in state.map.contests key contest.cell { <Square contest={contest}/> }
+        for edge in state.map.boundaries() key edge { <Boundary edge={edge}/> }
+      </div>
+    </div>
+    <Legend/>
+  </section>
+}
+
+view Axes() {
+  <div class="axis-title up">"True wind speed, knots"</div>
+  <div class="axis up" aria-hidden="true">
+    for row in reverse 0..=row_count { <span>"{knots_at(row)}"</span> }
+  </div>
+  <div class="axis across" aria-hidden="true">
+    for column in 0..=column_count { <span>"{angle_at(column)}°"</span> }
+  </div>
+  <div class="axis-title across">
+    <span>"← Upwind"</span>
+    "True wind angle"
+    <span>"Downwind →"</span>
+  </div>
+}
+
+// The strongest wind is at the top.
+fn grid_row(cell: Cell) -> Int { row_count - cell.row }
+
+fn depth(margin: Int) -> Literal {
+  if margin >= wide_margin { "wide" } else if margin >= clear_margin { "clear" } else { "narrow" }
+}
+
+view Square(contest: Contest) {
+  live cell = contest.cell
+
+  <div
+    class="square"
+    id="cell-{@cell.row}-{@cell.column}"
+    style.grid-row={grid_row(@cell)}
+    style.grid-column={@cell.column + 1}
+    data-tip="{cell_name(@cell)}: {verdict_text(contest.verdict)}"
+  >
+    if contest.verdict is :won(win) {
+      <span class="win {depth(win.margin)} sail-{win.sail.name}">
+        <b>{win.sail.code}</b>
+        <small>"+{decimal(win.margin)}"</small>
+      </span>
+    }
+  </div>
+}
+
+// A boundary is drawn along the bottom or the left of the second of its cells.
+view Boundary(edge: Edge) {
+  <div
+    class="boundary {if edge.is_between_rows() { "level" } else { "upright" }}"
+    style.grid-row={grid_row(edge.to)}
+    style.grid-column={edge.to.column + 1}
+  ></div>
+}
+
+view Legend() {
+  <ul class="legend" aria-label="Cells that each sail wins">
+    for sail in Sail.all {
+      <li>
+        <span class="sail-tag sail-{sail.name}">{sail.code}</span>
+        " {sail.title} "
+        <span class="muted number">"{state.map.cells_won_by(sail)}"</span>
+      </li>
+    }
+  </ul>
+}
