@@ -7,6 +7,8 @@
   --radius: 8px;
   --ink: light-dark(#0d2339, #eaf2fa);
   --card: light-dark(#fff, #111f2f);
+  --brush: light-dark(#2b6f9e, #6fb3e0);
+  --unbrushed: light-dark(#ccd6df, #2c3e52);
   --grid-line: light-dark(#0d233918, #eaf2fa16);
 }
 
@@ -51,7 +53,7 @@
 label.inline { display: flex; align-items: center; gap: 8px; font-size: 13px; white-space: nowrap }
 label.inline select { width: auto }
 
-.dashboard { display: grid; gap: 14px; max-width: 1600px; margin: 0 auto; padding: 14px 20px 32px }
+.dashboard { display: grid; grid-template-columns: 268px minmax(0, 1fr); gap: 14px; max-width: 1600px; margin: 0 auto; padding: 14px 20px 32px }
 
 .panel {
   display: flex;

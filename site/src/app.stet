@@ -3,12 +3,14 @@ import icons { Icon }
 import widgets/tooltips
 import ./logs/sources { Source }
 import ./state
+import ./views/brushes { Brushes }
 import ./views/map { MapCard }
 
 view Page() {
   <div>
     <Masthead/>
     <main class="dashboard">
+      <Brushes/>
       <MapCard/>
     </main>
     <tooltips.Tooltips/>

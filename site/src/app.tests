@@ -8,7 +8,7 @@ test "the worked example has two winners, and every other cell is blank" {
   expect tab.texts(css("#cell-4-6 small")) == ["+0.40"]
   expect tab.texts(css("#cell-4-7 small")) == ["+0.16"]
   expect tab.count(css(".boundary")) == 1
-  expect tab.is_visible("2 of 168 cells have a winner.")
+  expect tab.is_visible("2 of 168 cells won")
   expect tab.texts(css(".legend .number")) == ["0", "0", "0", "1", "1", "0", "0"]
 }
 

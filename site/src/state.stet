@@ -4,6 +4,7 @@ import ./logs/sources { Source }
 import ./rules/contest { Enough }
 import ./rules/sail_map { SailMap }
 import ./rules/survey { Survey }
+import ./views/brushes
 
 // The log is named in the address, so that a link or a reload opens the same one.
 pub live source = Source.from_name(router.query("log") else "") else Source.atlantic
@@ -11,7 +12,11 @@ pub live survey = Survey(@source.logbook())
 
 pub var enough: Enough = 600
 
-pub live map = SailMap(@survey.stretches, @enough)
+pub live stretches = brushes.chosen.select(@survey.stretches)
+pub live map = SailMap(@stretches, @enough)
+
+// The map with nothing brushed out, against which a brush's effect is shown.
+pub live whole_map = SailMap(@survey.stretches, @enough)
 
 pub fn open_log(source: Source) { router.replace("?log={source.name}") }
 

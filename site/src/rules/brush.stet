@@ -7,9 +7,6 @@ pub data Span { from: Int, to: Int } where from <= to
 
 pub fn Span.has(self, bar: Int) -> Bool { @from <= bar < @to }
 
-// The bars that a drag passes over, in either direction.
-pub fn Span.across(a: Int, b: Int) -> Span { Span { from: min(a, b), to: max(a, b) + 1 } }
-
 // The last bar also has all the waves that are higher.
 pub const wave_bar_count = 16
 pub const centimeters_per_bar = 25
@@ -34,10 +31,6 @@ fn hour_bar(stretch: Stretch) -> Int { (stretch.hour + 24 - dawn) % 24 }
 pub data Brush { waves: Span = all_waves, hours: Span = all_hours, skipped: List<Watch> = [] }
 
 pub fn Brush.is_open(self) -> Bool { self == Brush {} }
-
-pub fn Brush.toggle(edit self, watch: Watch) {
-  if @skipped.has(watch) { @skipped.retain(other => other != watch) } else { @skipped.push(watch) }
-}
 
 // Whether a stretch goes into the charts. One that's off the map never does.
 pub fn Brush.admits(self, stretch: Stretch) -> Bool {

@@ -31,11 +31,3 @@ test "a histogram heeds the other brushes, and not its own" {
   expect brush.wave_bars(stretches)[..5] == [0, 0, 0, 240, 0]
   expect brush.hour_bars(stretches).filter(seconds => seconds > 0) == [480, 60, 240]
 }
-
-test "a watch that's toggled twice is back" {
-  var brush = Brush {}
-  brush.toggle(:mere)
-  expect minutes(brush) == 7 and not brush.is_open()
-  brush.toggle(:mere)
-  expect brush.is_open()
-}

@@ -41,6 +41,14 @@
 .clear { --depth: 45% }
 .wide { --depth: 64% }
 
+.usual {
+  position: absolute;
+  inset: 0 0 auto auto;
+  width: 15px;
+  height: 15px;
+  background: linear-gradient(225deg, var(--sail) 44%, var(--card) 44% 53%, transparent 53%);
+}
+
 .boundary { all: unset; position: relative; z-index: 2; display: grid; place-items: center }
 .boundary::before { content: ""; position: absolute; border-radius: 3px; background: var(--ink) }
 .boundary.upright { width: 14px; margin-left: -7px }
@@ -50,6 +58,7 @@
 
 .legend { display: flex; flex-wrap: wrap; gap: 6px 14px; margin: 0; padding: 0; list-style: none; font-size: 12.5px }
 .legend li { margin: 0; white-space: nowrap }
+.key { margin: -4px 0 0; min-height: 2lh; color: var(--muted-foreground); font-size: 12px }
 
 @media (width < 640px) {
   .win b { font-size: 10px }

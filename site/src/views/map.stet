@@ -17,9 +17,7 @@ pub view MapCard() {
     <header>
       <hgroup>
         <h2 id="map-title">"Fastest sail"</h2>
-        <p id="map-summary">
-          "{state.map.cells_won()} of {state.map.contests.size} cells have a winner."
-        </p>
+        <p id="map-summary" role="status">{summary()}</p>
       </hgroup>
       <label class="inline">
         "Enough time"
@@ -37,6 +35,13 @@ pub view MapCard() {
     </div>
     <Legend/>
   </section>
+}
+
+fn summary() -> Text {
+  if state.stretches.is_empty() { return "No steady sailing matches these conditions." }
+  won = "{state.map.cells_won()} of {state.map.contests.size} cells won"
+  changed = state.map.cells_changed(state.whole_map)
+  if changed == 0 { won } else { "{won}, {changed} by a different sail than usual" }
 }
 
 view Axes() {
@@ -61,6 +66,12 @@ fn depth(margin: Int) -> Literal {
   if margin >= wide_margin { "wide" } else if margin >= clear_margin { "clear" } else { "narrow" }
 }
 
+fn describe(contest: Contest) -> Text {
+  verdict = "{cell_name(contest.cell)}: {verdict_text(contest.verdict)}."
+  usual = state.map.displaced(state.whole_map, contest.cell) else return verdict
+  "{verdict} Over the whole log, the {usual.code} wins."
+}
+
 view Square(contest: Contest) {
   live cell = contest.cell
 
@@ -69,13 +80,16 @@ view Square(contest: Contest) {
     id="cell-{@cell.row}-{@cell.column}"
     style.grid-row={grid_row(@cell)}
     style.grid-column={@cell.column + 1}
-    data-tip="{cell_name(@cell)}: {verdict_text(contest.verdict)}"
+    data-tip={describe(contest)}
   >
     if contest.verdict is :won(win) {
       <span class="win {depth(win.margin)} sail-{win.sail.name}">
         <b>{win.sail.code}</b>
         <small>"+{decimal(win.margin)}"</small>
       </span>
+    }
+    if state.map.displaced(state.whole_map, @cell) is some(usual) {
+      <span class="usual sail-{usual.name}"></span>
     }
   </div>
 }
@@ -99,4 +113,11 @@ view Legend() {
       </li>
     }
   </ul>
+  <p class="key">
+    "Each cell gives its winner's lead in knots. It's blank unless one sail beat another, "
+    "each with {state.enough / 60} minutes there. "
+    if state.map.cells_changed(state.whole_map) > 0 {
+      "A turned corner has the color of the sail that wins over the whole log."
+    }
+  </p>
 }

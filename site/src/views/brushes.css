@@ -1,0 +1,16 @@
+.brushes > header { gap: 0 8px; align-items: center }
+.brushes > header button { margin-left: auto }
+.brushes > header p { flex-basis: 100% }
+
+.brush { display: grid; gap: 2px; align-content: start }
+
+h3 { display: flex; align-items: center; gap: 6px; margin: 0 0 4px; font-size: 13.5px }
+h3 output { margin-left: auto; color: var(--primary-text); font-weight: 500; font-variant-numeric: tabular-nums }
+
+.segmented { display: flex; margin-top: 4px }
+.segmented button { flex: 1 }
+
+.watch { display: grid; grid-template-columns: 72px 1fr 74px; align-items: center; gap: 6px; min-height: 24px }
+.watch .number { color: var(--muted-foreground); font-size: 12px; text-align: right; white-space: nowrap }
+.bar { height: 10px; border-radius: 2px; background: var(--unbrushed); transition: width 0.2s }
+.watch:has(:checked) .bar { background: var(--brush) }

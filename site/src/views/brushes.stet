@@ -1,0 +1,106 @@
+// The three brushes: wave height, time of day and crew watch.
+import icons { Icon }
+import widgets/range_slider { Range }
+import ../rules/boat { Watch }
+import ../rules/brush { Brush, Span, all_hours, all_waves, day_hours, night_hours }
+import ../state
+import ./histogram { Histogram }
+import ./words { duration, hours_text, waves_text }
+
+const flat_water = Span { from: 0, to: 5 }
+const rough_water = Span { from: 8, to: all_waves.to }
+
+var waves = range_of(all_waves)
+var hours = range_of(all_hours)
+var skipped: List<Watch> = []
+
+pub live chosen = Brush { waves: span_of(@waves), hours: span_of(@hours), skipped: @skipped }
+
+fn range_of(span: Span) -> Range { Range { low: span.from, high: span.to } }
+fn span_of(range: Range) -> Span { Span { from: range.low, to: range.high } }
+
+fn toggle(watch: Watch) {
+  if @skipped.has(watch) { @skipped.retain(other => other != watch) } else { @skipped.push(watch) }
+}
+
+pub fn clear() {
+  @waves = range_of(all_waves)
+  @hours = range_of(all_hours)
+  @skipped = []
+}
+
+pub view Brushes() {
+  <section class="panel brushes" aria-labelledby="brushes-title">
+    <header>
+      <h2 id="brushes-title">"Conditions"</h2>
+      <button class="small ghost end" disabled={@chosen.is_open()} on.click={clear()}>
+        <Icon name={icons.rotate_ccw}/>
+        "Clear"
+      </button>
+      <p>"Drag across the bars to redraw the charts."</p>
+    </header>
+    <Waves/>
+    <Hours/>
+    <Watches/>
+  </section>
+}
+
+view Waves() {
+  <div class="brush" id="waves">
+    <h3><Icon name={icons.waves}/>"Waves" <output>{waves_text(@chosen.waves)}</output></h3>
+    <Histogram
+      name="Wave height"
+      bars={@chosen.wave_bars(state.survey.stretches)}
+      ticks={["0", "1 m", "2 m", "3 m", "4+"]}
+      range={edit @waves}
+    />
+    <div class="segmented">
+      <Preset label="Any sea" span={all_waves} range={edit @waves}/>
+      <Preset label="Flat" span={flat_water} range={edit @waves}/>
+      <Preset label="Rough" span={rough_water} range={edit @waves}/>
+    </div>
+  </div>
+}
+
+view Hours() {
+  <div class="brush" id="hours">
+    <h3><Icon name={icons.sun_moon}/>"Hours" <output>{hours_text(@chosen.hours)}</output></h3>
+    <Histogram
+      name="Hours"
+      bars={@chosen.hour_bars(state.survey.stretches)}
+      ticks={["06:00", "12:00", "18:00", "00:00", "06:00"]}
+      range={edit @hours}
+    />
+    <div class="segmented">
+      <Preset label="Any hour" span={all_hours} range={edit @hours}/>
+      <Preset label="Day" span={day_hours} range={edit @hours}/>
+      <Preset label="Night" span={night_hours} range={edit @hours}/>
+    </div>
+  </div>
+}
+
+view Preset(label: Str, span: Span, edit range: Range) {
+  <button class="small" aria-pressed={@range == range_of(span)} on.click={@range = range_of(span)}>
+    {label}
+  </button>
+}
+
+view Watches() {
+  live bars = @chosen.watch_bars(state.survey.stretches)
+  live longest = max(1, @bars.max() else 0)
+
+  <div class="brush" id="watches" role="group" aria-labelledby="watches-title">
+    <h3 id="watches-title"><Icon name={icons.users}/>"Watch on deck"</h3>
+    for watch in Watch.all {
+      seconds = @bars[Int(watch)]
+      <div class="watch">
+        <label>
+          <input type="checkbox" checked={not @skipped.has(watch)} on.change={toggle(watch)}/>
+          {watch.leader}
+        </label>
+        <div><div class="bar" style.width="{seconds * 100 / @longest}%"></div></div>
+        <span class="number">{duration(seconds)}</span>
+      </div>
+    }
+  </div>
+}
