@@ -9,6 +9,7 @@
   --card: light-dark(#fff, #111f2f);
   --brush: light-dark(#2b6f9e, #6fb3e0);
   --unbrushed: light-dark(#ccd6df, #2c3e52);
+  --wash: light-dark(#f3f7fa, #0c1826);
   --grid-line: light-dark(#0d233918, #eaf2fa16);
 }
 
@@ -53,7 +54,7 @@
 label.inline { display: flex; align-items: center; gap: 8px; font-size: 13px; white-space: nowrap }
 label.inline select { width: auto }
 
-.dashboard { display: grid; grid-template-columns: 268px minmax(0, 1fr); gap: 14px; max-width: 1600px; margin: 0 auto; padding: 14px 20px 32px }
+.dashboard { display: grid; grid-template-columns: 268px minmax(0, 1.55fr) minmax(0, 1fr); gap: 14px; max-width: 1600px; margin: 0 auto; padding: 14px 20px 32px }
 
 .panel {
   display: flex;
@@ -69,6 +70,8 @@ label.inline select { width: auto }
 .panel > header hgroup { flex: 1 1 200px; margin: 0 }
 .panel h2 { margin: 0; font: 600 19px/1.25 Georgia, "Liberation Serif", serif }
 .panel > header p { margin: 2px 0 0; color: var(--muted-foreground); font-size: 13px }
+
+.key { margin: -4px 0 0; min-height: 2lh; color: var(--muted-foreground); font-size: 12px }
 
 @media (width < 640px) {
   .dashboard { padding: 10px 8px 24px }

@@ -5,6 +5,7 @@ import ./logs/sources { Source }
 import ./state
 import ./views/brushes { Brushes }
 import ./views/map { MapCard }
+import ./views/polar_chart { PolarCard }
 
 view Page() {
   <div>
@@ -12,6 +13,7 @@ view Page() {
     <main class="dashboard">
       <Brushes/>
       <MapCard/>
+      <PolarCard/>
     </main>
     <tooltips.Tooltips/>
   </div>

@@ -2,6 +2,7 @@
 import router
 import ./logs/sources { Source }
 import ./rules/contest { Enough }
+import ./rules/grid { Row }
 import ./rules/sail_map { SailMap }
 import ./rules/survey { Survey }
 import ./views/brushes
@@ -12,6 +13,9 @@ pub live survey = Survey(@source.logbook())
 
 pub var enough: Enough = 600
 
+// The band of wind that the circular chart shows.
+pub var row: Row = 4
+
 pub live stretches = brushes.chosen.select(@survey.stretches)
 pub live map = SailMap(@stretches, @enough)
 
@@ -21,3 +25,5 @@ pub live whole_map = SailMap(@survey.stretches, @enough)
 pub fn open_log(source: Source) { router.replace("?log={source.name}") }
 
 pub fn set_enough(seconds: Enough) { @enough = seconds }
+
+pub fn show_row(row: Row) { @row = row }

@@ -37,7 +37,7 @@ pub view Brushes() {
         <Icon name={icons.rotate_ccw}/>
         "Clear"
       </button>
-      <p>"Drag across the bars to redraw the charts."</p>
+      <p>"Drag across the bars to choose."</p>
     </header>
     <Waves/>
     <Hours/>

@@ -58,8 +58,6 @@
 
 .legend { display: flex; flex-wrap: wrap; gap: 6px 14px; margin: 0; padding: 0; list-style: none; font-size: 12.5px }
 .legend li { margin: 0; white-space: nowrap }
-.key { margin: -4px 0 0; min-height: 2lh; color: var(--muted-foreground); font-size: 12px }
-
 @media (width < 640px) {
   .win b { font-size: 10px }
   .win small { display: none }

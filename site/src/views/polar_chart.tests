@@ -1,0 +1,40 @@
+import test_tabs { css, open_tab }
+
+with test_tabs
+
+test "the targets are the best of the tested angles, in the chosen wind and conditions" {
+  tab = open_tab("/?log=example")
+  expect tab.texts(css(".targets dd")) == ["7.4 kn at 45°", "10.5 kn at 135°", "10.5 kn at 135°"]
+  tab.click("Night")
+  expect tab.texts(css(".targets dd")) == ["7.4 kn at 45°", "10.1 kn at 115°", "10.1 kn at 115°"]
+  tab.type("True wind", "5")
+  expect tab.is_visible("14–16 kn") and tab.count(css(".polar .dot")) == 0
+  expect tab.texts(css(".targets dd")) == ["untested", "untested", "untested"]
+}
+
+// The rim is at 12 knots, so a knot is 15 units. The code zero made 9.2 knots at 75 degrees, 10.4
+// at 105 and 10.15 at 115, and was never flown between 80 and 100.
+test "a sail's line passes through its speeds, and breaks where it's untested" {
+  tab = open_tab("/?log=example")
+  expect tab.attribute(css(".curve.sail-c0"), "d")
+    == "M133.3 -35.7h0M150.7 40.4h0L138 64.3M-133.3 -35.7h0M-150.7 40.4h0L-138 64.3"
+  expect tab.attribute(css(".curve.sail-a2"), "d") == ""
+}
+
+test "only a cell that's won has a wedge" {
+  tab = open_tab("/?log=example")
+  expect tab.count(css(".wedge")) == 2
+  expect tab.attribute(css(".wedge.sail-c0"), "d")
+    == "M0 0L153.6 27.1L146.6 53.4ZM0 0L-153.6 27.1L-146.6 53.4Z"
+}
+
+test "each stretch is a dot on its own tack, and a brush leaves the whole log's line behind" {
+  tab = open_tab("/?log=example")
+  expect tab.count(css(".polar .dot")) == 11 and tab.count(css(".polar .whole")) == 0
+
+  // The working jib made 7.4 knots at 45 degrees, on port.
+  dot = css(".polar .dot.sail-j2")
+  expect tab.attribute(dot, "cx") == "78.5" and tab.attribute(dot, "cy") == "-78.5"
+  tab.click("Day")
+  expect tab.count(css(".polar .dot")) == 5 and tab.count(css(".polar .whole")) == 1
+}
