@@ -9,6 +9,7 @@
   --card: light-dark(#fff, #111f2f);
   --brush: light-dark(#2b6f9e, #6fb3e0);
   --unbrushed: light-dark(#ccd6df, #2c3e52);
+  --pick: light-dark(#d4142f, #ffe14d);
   --wash: light-dark(#f3f7fa, #0c1826);
   --grid-line: light-dark(#0d233918, #eaf2fa16);
 }
@@ -55,6 +56,8 @@ label.inline { display: flex; align-items: center; gap: 8px; font-size: 13px; wh
 label.inline select { width: auto }
 
 .dashboard { display: grid; grid-template-columns: 268px minmax(0, 1.55fr) minmax(0, 1fr); gap: 14px; max-width: 1600px; margin: 0 auto; padding: 14px 20px 32px }
+
+.evidence { grid-column: 1 / -1 }
 
 .panel {
   display: flex;

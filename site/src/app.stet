@@ -4,6 +4,7 @@ import widgets/tooltips
 import ./logs/sources { Source }
 import ./state
 import ./views/brushes { Brushes }
+import ./views/evidence { EvidenceCard }
 import ./views/map { MapCard }
 import ./views/polar_chart { PolarCard }
 
@@ -14,6 +15,7 @@ view Page() {
       <Brushes/>
       <MapCard/>
       <PolarCard/>
+      <EvidenceCard/>
     </main>
     <tooltips.Tooltips/>
   </div>

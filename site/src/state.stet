@@ -2,6 +2,7 @@
 import router
 import ./logs/sources { Source }
 import ./rules/contest { Enough }
+import ./rules/focus { Focus, busiest }
 import ./rules/grid { Row }
 import ./rules/sail_map { SailMap }
 import ./rules/survey { Survey }
@@ -13,8 +14,8 @@ pub live survey = Survey(@source.logbook())
 
 pub var enough: Enough = 600
 
-// The band of wind that the circular chart shows.
-pub var row: Row = 4
+var chosen_focus: Focus? = none
+var chosen_row: Row? = none
 
 pub live stretches = brushes.chosen.select(@survey.stretches)
 pub live map = SailMap(@stretches, @enough)
@@ -22,8 +23,19 @@ pub live map = SailMap(@stretches, @enough)
 // The map with nothing brushed out, against which a brush's effect is shown.
 pub live whole_map = SailMap(@survey.stretches, @enough)
 
+pub live focus = @chosen_focus else busiest(@whole_map)
+pub live evidence = @focus.evidence(@map)
+
+// The band of wind that the circular chart shows. It follows the focus until its slider is moved.
+pub live row: Row = @chosen_row else @focus.cells()[0].row
+
 pub fn open_log(source: Source) { router.replace("?log={source.name}") }
 
 pub fn set_enough(seconds: Enough) { @enough = seconds }
 
-pub fn show_row(row: Row) { @row = row }
+pub fn show_row(row: Row) { @chosen_row = row }
+
+pub fn examine(focus: Focus) {
+  @chosen_focus = focus
+  @chosen_row = none
+}

@@ -25,7 +25,11 @@
 .axis-title.up { grid-area: 1 / 1; writing-mode: vertical-rl; rotate: 180deg; line-height: 1 }
 .axis-title.across { grid-area: 3 / 3; display: flex; justify-content: space-between }
 
-.square { all: unset; position: relative; display: grid; outline: 0.5px solid var(--grid-line); outline-offset: -0.25px }
+.square, .boundary { all: unset; position: relative; display: grid; cursor: pointer }
+.square::after { content: ""; position: absolute; inset: 0; box-shadow: inset 0 0 0 0.5px var(--grid-line) }
+.square:hover::after { background: color-mix(in oklab, var(--ink) 9%, transparent) }
+.square.examined::after { inset: 2.5px; border-radius: 3px; box-shadow: 0 0 0 1px var(--card), inset 0 0 0 1.5px var(--pick) }
+.square:focus-visible, .boundary:focus-visible { z-index: 3; outline: 2px solid var(--ring) }
 
 .win {
   display: grid;
@@ -49,12 +53,16 @@
   background: linear-gradient(225deg, var(--sail) 44%, var(--card) 44% 53%, transparent 53%);
 }
 
-.boundary { all: unset; position: relative; z-index: 2; display: grid; place-items: center }
+.boundary { z-index: 2 }
 .boundary::before { content: ""; position: absolute; border-radius: 3px; background: var(--ink) }
 .boundary.upright { width: 14px; margin-left: -7px }
 .boundary.upright::before { inset: -1.5px 5.5px }
 .boundary.level { height: 12px; margin-bottom: -6px; align-self: end }
 .boundary.level::before { inset: 4.5px -1.5px }
+.boundary:is(:hover, [aria-current]) { z-index: 3 }
+.boundary:is(:hover, [aria-current])::before { background: var(--pick); box-shadow: 0 0 0 2px var(--pick), 0 0 0 3.5px var(--card) }
+
+.key b { color: var(--foreground) }
 
 .legend { display: flex; flex-wrap: wrap; gap: 6px 14px; margin: 0; padding: 0; list-style: none; font-size: 12.5px }
 .legend li { margin: 0; white-space: nowrap }

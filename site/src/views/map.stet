@@ -1,16 +1,39 @@
 // The map of which sail wins at each true wind speed and angle.
 import ../rules/boat { Sail }
 import ../rules/contest { Contest }
+import ../rules/focus { Focus }
 import ../rules/grid { Cell, angle_at, column_count, knots_at, row_count }
-import ../rules/sail_map { Edge }
+import ../rules/sail_map { Edge, neighbor }
 import ../state
-import ./words { cell_name, decimal, verdict_text }
+import ./words { cell_name, decimal, edge_text, verdict_text }
 
 // The winning margins, in hundredths of a knot, at which a cell's color deepens.
 const clear_margin = 10
 const wide_margin = 30
 
 const minute_choices = [5, 10, 20, 40]
+
+// The Tab key stops at this one cell, and then at its boundaries. The arrow keys move it.
+var cursor = Cell { row: 4, column: 7 }
+
+fn move_cursor(from: Cell, event: KeyEvent) {
+  (rows, columns) = match event.key {
+    "ArrowUp" => (1, 0)
+    "ArrowDown" => (-1, 0)
+    "ArrowLeft" => (0, -1)
+    "ArrowRight" => (0, 1)
+    else => return
+  }
+
+  event.prevent_default()
+  @cursor = neighbor(from, rows, columns) else from
+  Window.focus("cell-{@cursor.row}-{@cursor.column}")
+}
+
+fn examine(focus: Focus) {
+  state.examine(focus)
+  Window.scroll_into_view("evidence")
+}
 
 pub view MapCard() {
   <section class="panel map-card" aria-labelledby="map-title">
@@ -74,13 +97,22 @@ fn describe(contest: Contest) -> Text {
 
 view Square(contest: Contest) {
   live cell = contest.cell
+  live description = describe(contest)
 
-  <div
+  <button
     class="square"
+    class.examined={state.focus.cells().has(@cell)}
     id="cell-{@cell.row}-{@cell.column}"
     style.grid-row={grid_row(@cell)}
     style.grid-column={@cell.column + 1}
-    data-tip={describe(contest)}
+    tabindex={if @cell == @cursor { 0 } else { -1 }}
+    aria-label={@description}
+    data-tip={@description}
+    on.keydown={move_cursor(@cell, event)}
+    on.click={
+      @cursor = @cell
+      examine(:cell(@cell))
+    }
   >
     if contest.verdict is :won(win) {
       <span class="win {depth(win.margin)} sail-{win.sail.name}">
@@ -91,16 +123,23 @@ view Square(contest: Contest) {
     if state.map.displaced(state.whole_map, @cell) is some(usual) {
       <span class="usual sail-{usual.name}"></span>
     }
-  </div>
+  </button>
 }
 
 // A boundary is drawn along the bottom or the left of the second of its cells.
 view Boundary(edge: Edge) {
-  <div
+  live description = "{edge_text(state.map, edge)}. Show the sailing behind this."
+
+  <button
     class="boundary {if edge.is_between_rows() { "level" } else { "upright" }}"
     style.grid-row={grid_row(edge.to)}
     style.grid-column={edge.to.column + 1}
-  ></div>
+    tabindex={if edge.from == @cursor or edge.to == @cursor { 0 } else { -1 }}
+    aria-label={@description}
+    aria-current={if state.focus == :edge(edge) { "true" }}
+    data-tip={@description}
+    on.click={examine(:edge(edge))}
+  ></button>
 }
 
 view Legend() {
@@ -114,6 +153,7 @@ view Legend() {
     }
   </ul>
   <p class="key">
+    <b>"Click a boundary or a cell to see the sailing behind it. "</b>
     "Each cell gives its winner's lead in knots. It's blank unless one sail beat another, "
     "each with {state.enough / 60} minutes there. "
     if state.map.cells_changed(state.whole_map) > 0 {

@@ -2,6 +2,8 @@
 import ../rules/brush { Span, all_hours, all_waves, centimeters_per_bar, dawn }
 import ../rules/contest { Verdict }
 import ../rules/grid { Cell, angle_at, knots_at }
+import ../rules/logbook { readings_per_minute }
+import ../rules/sail_map { Edge, SailMap }
 
 // A speed or a height that's kept in hundredths.
 pub fn decimal(hundredths: Int, places: Int = 2) -> Text {
@@ -21,6 +23,20 @@ pub fn verdict_text(verdict: Verdict) -> Text {
     :dead_heat(first, second) => "The {first.code} and the {second.code} are level"
     :won(win) => "The {win.sail.code} beats the {win.rival.code} by {decimal(win.margin)} kn"
   }
+}
+
+pub fn edge_text(map: SailMap, edge: Edge) -> Text {
+  place = if edge.is_between_rows() {
+    "{knots_at(edge.to.row)} kn"
+  } else {
+    "{angle_at(edge.to.column)}°"
+  }
+
+  if map.winner(edge.from) is some(from) and map.winner(edge.to) is some(to) and from != to {
+    return "The {from.code} gives way to the {to.code} at {place}"
+  }
+
+  "No boundary at {place} in these conditions"
 }
 
 // A length of time, in its two largest units. What's smaller is dropped.
@@ -43,3 +59,17 @@ pub fn hours_text(span: Span) -> Text {
   if span.from == span.to { return "none chosen" }
   "{((dawn + span.from) % 24).zero_pad(2)}:00–{((dawn + span.to) % 24).zero_pad(2)}:00"
 }
+
+// The ship's time at a reading, as in "Day 2, 04:35".
+pub fn clock(first_hour: Int, at: Int) -> Text {
+  "Day {(first_hour * 60 + at / readings_per_minute) / (24 * 60) + 1}, {time_of_day(first_hour, at)}"
+}
+
+pub fn time_of_day(first_hour: Int, at: Int) -> Text {
+  minutes = first_hour * 60 + at / readings_per_minute
+  "{(minutes / 60 % 24).zero_pad(2)}:{(minutes % 60).zero_pad(2)}"
+}
+
+expect clock(6, 0) == "Day 1, 06:00"
+expect clock(6, 18 * 360 - 1) == "Day 1, 23:59"
+expect clock(6, 18 * 360) == "Day 2, 00:00"

@@ -1,0 +1,82 @@
+import test_tabs { BrowserTab, css, open_tab }
+
+with test_tabs
+
+fn heading(tab: BrowserTab) -> Text { tab.texts(css("#evidence-title")).join("") }
+
+fn listed(tab: BrowserTab, column: Int) -> List<Text> {
+  tab.texts(css(".stretches tbody td:nth-child({column})"))
+}
+
+test "clicking a boundary shows the stretches on both sides of it, and no others" {
+  tab = open_tab("/?log=example")
+  tab.click(css("#cell-4-0"))
+  expect heading(tab) == "Sailing in 12–14 kn at 40–50°"
+  tab.click(css(".boundary"))
+  expect heading(tab) == "The C0 gives way to the A3 at 110°"
+  expect tab.is_visible("6 steady stretches, 1 h 35 min in all")
+  expect listed(tab, 1)
+    == ["18:00", "18:22", "18:44", "19:02", "20:02", "20:24"].map(it => "Day 1, {it}")
+  expect listed(tab, 2) == ["C0", "C0", "A3", "A3", "A3", "C0"]
+  expect tab.texts(css(".stretches tbody td"))[36..45] == [
+    "Day 1, 20:02", "A3", "Tomas", "14 min 40 s", "13.0 kn", "115°", "2.1 m", "9.80 kn", "9.80 kn",
+  ]
+}
+
+test "each side ranks its sails, on one scale from 9 to 11 knots" {
+  tab = open_tab("/?log=example")
+  expect tab.texts(css(".verdict"))
+    == ["The C0 beats the A3 by 0.40 kn", "The A3 beats the C0 by 0.16 kn"]
+  expect tab.texts(css(".standing b")) == ["10.40 kn", "10.00 kn", "10.31 kn", "10.15 kn"]
+  expect tab.texts(css(".standing small"))
+    == ["19 min", "16 min 40 s", "29 min 40 s", "29 min 40 s"]
+  expect tab.texts(css(".cell-side:first-child .scale span")) == ["9", "10", "11"]
+  expect (tab.attribute(css(".cell-side:first-child .sail-c0 .dot"), "style") else "").contains(
+    "left: 70%"
+  )
+}
+
+test "the evidence follows the brush, and says when the boundary has gone" {
+  tab = open_tab("/?log=example")
+  tab.click(css(".boundary"))
+  tab.click("Night")
+  expect heading(tab) == "No boundary at 110° in these conditions"
+  expect listed(tab, 3) == ["Tomas", "Tomas"]
+  expect tab.texts(css(".verdict"))
+    == ["No sail has enough time here", "The C0 beats the A3 by 0.30 kn"]
+  tab.click("Tomas")
+  expect tab.is_visible("There's no steady sailing here in these conditions.")
+}
+
+test "a blank cell says why it's blank" {
+  tab = open_tab("/?log=example")
+  tab.click(css("#cell-4-3"))
+  expect tab.texts(css(".verdict")) == ["Only the C0 has enough time here"]
+  expect tab.texts(css(".standing small")) == ["14 min 40 s", "5 min, too little"]
+  tab.click(css("#cell-4-0"))
+  expect tab.has_text(css(".verdict"), "are level")
+  tab.click(css("#cell-9-9"))
+  expect tab.texts(css(".verdict")) == ["No sail has enough time here"]
+  expect tab.value("True wind") == "9"
+}
+
+test "the stretches sort by speed as numbers" {
+  tab = open_tab("/?log=example")
+  tab.click("Logged")
+  expect listed(tab, 8)
+    == ["9.80", "10.00", "10.10", "10.20", "10.40", "10.80"].map(it => "{it} kn")
+}
+
+test "the arrow keys walk the map, and Tab goes on to the boundaries of the cell they reach" {
+  tab = open_tab("/?log=example")
+  tab.click(css("#cell-3-0"))
+  tab.press("left")
+  tab.press("up")
+  for _ in 0..6 { tab.press("right") }
+  expect tab.is_focused(css("#cell-4-6"))
+  tab.press("enter")
+  expect heading(tab) == "Sailing in 12–14 kn at 100–110°"
+  tab.press("tab")
+  tab.press("enter")
+  expect heading(tab) == "The C0 gives way to the A3 at 110°"
+}

@@ -1,0 +1,78 @@
+// A table of stretches, which can be sorted by any column.
+import fields
+import extra/data_table { column }
+import ../rules/boat { Sail }
+import ../rules/stretch { Stretch }
+import ../state
+import ./words { clock, decimal, duration }
+
+data Line {
+  from: Int,
+  sail: Sail,
+  seconds: Int,
+  wind_speed: Int,
+  wind_angle: Int,
+  waves: Int,
+  watch: Text,
+  boat_speed: Int,
+  level_speed: Int,
+}
+
+Line is fields.Fields
+
+fn line_for(stretch: Stretch) -> Line {
+  Line {
+    from: stretch.from,
+    sail: stretch.sail,
+    seconds: stretch.seconds(),
+    wind_speed: stretch.wind_speed,
+    wind_angle: stretch.wind_angle,
+    waves: stretch.waves,
+    watch: stretch.watch.leader,
+    boat_speed: stretch.boat_speed,
+    level_speed: stretch.level_speed,
+  }
+}
+
+pub view StretchTable(stretches: [Stretch]) {
+  live columns = [
+    column("from", "Began", width: 112),
+    column("sail", "Sail", width: 64),
+    column("watch", "Watch", width: 76),
+    column("seconds", "Lasted", width: 100, numeric: true),
+    column("wind_speed", "Wind", width: 76, numeric: true),
+    column("wind_angle", "Angle", width: 72, numeric: true),
+    column("waves", "Waves", width: 78, numeric: true),
+    column("boat_speed", "Logged", width: 84, numeric: true),
+    column("level_speed", "Leveled", width: 86, numeric: true),
+  ]
+  live table = data_table.table(
+    stretches.map(line_for),
+    line => "{line.from}",
+    @columns,
+    default_sort: "from",
+    is_paged: false,
+  )
+
+  <data_table.Table
+    table={@table}
+    label="Stretches"
+    empty="There's no steady sailing here in these conditions."
+    cards={false}
+    class="stretches"
+  >
+    view cell(line, field) {
+      match field {
+        "from" => "{clock(state.survey.logbook.first_hour, line.from)}"
+        "sail" => <span class="sail-tag sail-{line.sail.name}">{line.sail.code}</span>
+        "watch" => "{line.watch}"
+        "seconds" => "{duration(line.seconds)}"
+        "wind_speed" => "{decimal(line.wind_speed, 1)} kn"
+        "wind_angle" => "{line.wind_angle}°"
+        "waves" => "{decimal(line.waves, 1)} m"
+        "boat_speed" => "{decimal(line.boat_speed)} kn"
+        else => "{decimal(line.level_speed)} kn"
+      }
+    }
+  </data_table.Table>
+}
