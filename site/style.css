@@ -10,6 +10,8 @@
   --brush: light-dark(#2b6f9e, #6fb3e0);
   --unbrushed: light-dark(#ccd6df, #2c3e52);
   --pick: light-dark(#d4142f, #ffe14d);
+  --discard: light-dark(#7d8791, #7b8794);
+  --felt: light-dark(#d9730d, #f0a35a);
   --wash: light-dark(#f3f7fa, #0c1826);
   --grid-line: light-dark(#0d233918, #eaf2fa16);
 }
@@ -24,6 +26,14 @@
 .sail-a3 { --sail: light-dark(#edb800, #cfa312) }
 .sail-a2 { --sail: #f5762a }
 .sail-a5 { --sail: #e03a72 }
+
+/* What's kept is solid blue, and what's discarded is gray, with a pattern for each reason. */
+.fate-charted { --fate: var(--brush) }
+.fate-brushed-out { --fate: color-mix(in oklab, var(--brush) 50%, var(--card)) }
+.fate-off-map { --fate: color-mix(in oklab, var(--brush) 22%, var(--card)) }
+.fate-sail_change { --fate: repeating-linear-gradient(135deg, var(--discard) 0 2px, var(--wash) 2px 5px) }
+.fate-turn { --fate: var(--discard) }
+.fate-unsettled { --fate: radial-gradient(var(--discard) 1.3px, var(--wash) 1.6px) 0 0 / 4px 4px }
 
 .sail-tag {
   display: inline-block;
@@ -58,6 +68,7 @@ label.inline select { width: auto }
 .dashboard { display: grid; grid-template-columns: 268px minmax(0, 1.55fr) minmax(0, 1fr); gap: 14px; max-width: 1600px; margin: 0 auto; padding: 14px 20px 32px }
 
 .evidence { grid-column: 1 / -1 }
+.log-card { grid-column: 2 / -1 }
 
 .panel {
   display: flex;

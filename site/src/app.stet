@@ -3,8 +3,10 @@ import icons { Icon }
 import widgets/tooltips
 import ./logs/sources { Source }
 import ./state
+import ./views/accounts { LedgerCard }
 import ./views/brushes { Brushes }
 import ./views/evidence { EvidenceCard }
+import ./views/log_reader { LogCard }
 import ./views/map { MapCard }
 import ./views/polar_chart { PolarCard }
 
@@ -16,6 +18,8 @@ view Page() {
       <MapCard/>
       <PolarCard/>
       <EvidenceCard/>
+      <LedgerCard/>
+      <LogCard/>
     </main>
     <tooltips.Tooltips/>
   </div>

@@ -4,9 +4,12 @@ import ./logs/sources { Source }
 import ./rules/contest { Enough }
 import ./rules/focus { Focus, busiest }
 import ./rules/grid { Row }
+import ./rules/logbook { readings_per_hour }
 import ./rules/sail_map { SailMap }
 import ./rules/survey { Survey }
 import ./views/brushes
+
+pub const readings_per_page = 2 * readings_per_hour
 
 // The log is named in the address, so that a link or a reload opens the same one.
 pub live source = Source.from_name(router.query("log") else "") else Source.atlantic
@@ -16,6 +19,7 @@ pub var enough: Enough = 600
 
 var chosen_focus: Focus? = none
 var chosen_row: Row? = none
+var chosen_moment: Int? = none
 
 pub live stretches = brushes.chosen.select(@survey.stretches)
 pub live map = SailMap(@stretches, @enough)
@@ -29,7 +33,19 @@ pub live evidence = @focus.evidence(@map)
 // The band of wind that the circular chart shows. It follows the focus until its slider is moved.
 pub live row: Row = @chosen_row else @focus.cells()[0].row
 
-pub fn open_log(source: Source) { router.replace("?log={source.name}") }
+// The reading that's being looked at. Until one is chosen, it's in the focus's first stretch.
+pub live moment = (@chosen_moment else @focus.evidence(@whole_map).first()?.middle() else 0).clamp(
+  0,
+  @survey.samples.size - 1,
+)
+
+pub live page_start = @moment / readings_per_page * readings_per_page
+pub live page_end = min(@page_start + readings_per_page, @survey.samples.size)
+
+pub fn open_log(source: Source) {
+  router.replace("?log={source.name}")
+  @chosen_moment = none
+}
 
 pub fn set_enough(seconds: Enough) { @enough = seconds }
 
@@ -38,4 +54,7 @@ pub fn show_row(row: Row) { @chosen_row = row }
 pub fn examine(focus: Focus) {
   @chosen_focus = focus
   @chosen_row = none
+  @chosen_moment = none
 }
+
+pub fn read_at(moment: Int) { @chosen_moment = moment }

@@ -24,6 +24,8 @@ pub data Stretch {
 
 pub fn Stretch.seconds(self) -> Int { (@to - @from) * seconds_per_reading }
 
+pub fn Stretch.middle(self) -> Int { (@from + @to) / 2 }
+
 pub fn summarize(log: [Sample], first_hour: Hour, piece: Piece) -> Stretch {
   require piece.to <= log.size
   claim result.from == piece.from and result.to == piece.to

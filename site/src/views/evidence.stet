@@ -32,6 +32,7 @@ pub view EvidenceCard() {
           "{duration(@seconds)} in all"
         </p>
       </hgroup>
+      if not state.evidence.is_empty() { <p>"Click a row to find it in the log."</p> }
     </header>
     <div class="evidence-body">
       <div class="sides">

@@ -8,6 +8,7 @@ import ./words { clock, decimal, duration }
 
 data Line {
   from: Int,
+  to: Int,
   sail: Sail,
   seconds: Int,
   wind_speed: Int,
@@ -23,6 +24,7 @@ Line is fields.Fields
 fn line_for(stretch: Stretch) -> Line {
   Line {
     from: stretch.from,
+    to: stretch.to,
     sail: stretch.sail,
     seconds: stretch.seconds(),
     wind_speed: stretch.wind_speed,
@@ -63,7 +65,7 @@ pub view StretchTable(stretches: [Stretch]) {
   >
     view cell(line, field) {
       match field {
-        "from" => "{clock(state.survey.logbook.first_hour, line.from)}"
+        "from" => <Opener line={line}/>
         "sail" => <span class="sail-tag sail-{line.sail.name}">{line.sail.code}</span>
         "watch" => "{line.watch}"
         "seconds" => "{duration(line.seconds)}"
@@ -75,4 +77,18 @@ pub view StretchTable(stretches: [Stretch]) {
       }
     }
   </data_table.Table>
+}
+
+// A `row-link` covers its whole row.
+view Opener(line: Line) {
+  <button
+    class="link row-link"
+    aria-current={if line.from <= state.moment < line.to { "true" }}
+    on.click={
+      state.read_at((line.from + line.to) / 2)
+      Window.scroll_into_view("log")
+    }
+  >
+    {clock(state.survey.logbook.first_hour, line.from)}
+  </button>
 }

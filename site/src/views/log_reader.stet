@@ -1,0 +1,54 @@
+// Leafs through the log itself, two hours at a time.
+import icons { Icon }
+import ../state { readings_per_page }
+import ./trace { Trace }
+import ./words { clock, time_of_day }
+
+pub view LogCard() {
+  live first_hour = state.survey.logbook.first_hour
+  live page = state.page_start / readings_per_page
+  live last_page = (state.survey.samples.size - 1) / readings_per_page
+  live period = "{clock(@first_hour, state.page_start)}–{time_of_day(@first_hour, state.page_end)}"
+
+  fn turn_to(page: Int) { state.read_at(page * readings_per_page) }
+
+  <section class="panel log-card" id="log" aria-labelledby="log-title">
+    <header>
+      <hgroup>
+        <h2 id="log-title">"In the log"</h2>
+        <p>"Colored stretches are kept, and gray pieces are cut. Click to read any moment."</p>
+      </hgroup>
+      <div class="pager">
+        <button
+          class="icon ghost"
+          aria-label="Earlier"
+          disabled={@page == 0}
+          on.click={turn_to(@page - 1)}
+        >
+          <Icon name={icons.chevron_left}/>
+        </button>
+        <input
+          type="range"
+          aria-label="Page of the log"
+          aria-valuetext={@period}
+          min="0"
+          max={@last_page}
+          value={@page}
+          on.input={turn_to(value)}
+        />
+        <button
+          class="icon ghost"
+          aria-label="Later"
+          disabled={@page == @last_page}
+          on.click={turn_to(@page + 1)}
+        >
+          <Icon name={icons.chevron_right}/>
+        </button>
+        <output>{@period}</output>
+      </div>
+    </header>
+    <div class="log-body">
+      <div><Trace/></div>
+    </div>
+  </section>
+}

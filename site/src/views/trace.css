@@ -1,0 +1,24 @@
+.trace, .times { margin: 0 14px 0 34px }
+.trace { position: relative; padding-top: 22px; cursor: crosshair; touch-action: pan-y; user-select: none }
+
+/* A piece is a solid ribbon along the top, and a faint band down through the lanes. */
+.piece { position: absolute; top: 0; bottom: 0 }
+.piece::before { content: ""; position: absolute; inset: 22px 0 0; background: var(--fate); opacity: 0.24 }
+.piece span { display: block; height: 19px; margin-right: 1px; overflow: hidden; border-radius: 3px; background: var(--fate); font-size: 11px; font-weight: 650; line-height: 19px; text-align: center }
+.fate-steady { --fate: color-mix(in oklab, var(--sail) 64%, var(--card)) }
+.fate-steady::before { opacity: 0 }
+.fate-steady.current::before { opacity: 0.36 }
+
+.lane { position: relative; height: 64px; padding: 17px 0 4px; border-bottom: 1px solid var(--border) }
+.title { position: absolute; top: 1px; left: 4px; font-size: 11px; font-weight: 600 }
+.limits { position: absolute; inset: 10px calc(100% + 5px) -2px auto; display: grid; align-content: space-between; color: var(--muted-foreground); font-size: 10px; text-align: right }
+
+svg { display: block; width: 100%; height: 100%; overflow: visible }
+polyline { fill: none; stroke-linejoin: round; vector-effect: non-scaling-stroke }
+.solid { stroke: var(--ink); stroke-width: 1.2 }
+.felt { stroke: var(--felt); stroke-width: 1.1 }
+
+.cursor { position: absolute; top: 20px; bottom: 0; width: 1.5px; background: var(--pick) }
+
+.times { display: flex; justify-content: space-between; margin-top: 3px; color: var(--muted-foreground); font-size: 11px }
+.times span { display: flex; justify-content: center; width: 0 }
