@@ -11,7 +11,7 @@
   --unbrushed: light-dark(#ccd6df, #2c3e52);
   --pick: light-dark(#d4142f, #ffe14d);
   --discard: light-dark(#7d8791, #7b8794);
-  --felt: light-dark(#d9730d, #f0a35a);
+  --felt: light-dark(#c25e00, #f0a35a);
   --wash: light-dark(#f3f7fa, #0c1826);
   --grid-line: light-dark(#0d233918, #eaf2fa16);
 }

@@ -2,6 +2,7 @@
 import icons { Icon }
 import ../state { readings_per_page }
 import ./trace { Trace }
+import ./triangle { Triangle }
 import ./words { clock, time_of_day }
 
 pub view LogCard() {
@@ -49,6 +50,7 @@ pub view LogCard() {
     </header>
     <div class="log-body">
       <div><Trace/></div>
+      <Triangle/>
     </div>
   </section>
 }

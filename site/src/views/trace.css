@@ -11,6 +11,7 @@
 
 .lane { position: relative; height: 64px; padding: 17px 0 4px; border-bottom: 1px solid var(--border) }
 .title { position: absolute; top: 1px; left: 4px; font-size: 11px; font-weight: 600 }
+.title i { color: var(--felt); font-style: normal }
 .limits { position: absolute; inset: 10px calc(100% + 5px) -2px auto; display: grid; align-content: space-between; color: var(--muted-foreground); font-size: 10px; text-align: right }
 
 svg { display: block; width: 100%; height: 100%; overflow: visible }
