@@ -65,10 +65,38 @@
 label.inline { display: flex; align-items: center; gap: 8px; font-size: 13px; white-space: nowrap }
 label.inline select { width: auto }
 
-.dashboard { display: grid; grid-template-columns: 268px minmax(0, 1.55fr) minmax(0, 1fr); gap: 14px; max-width: 1600px; margin: 0 auto; padding: 14px 20px 32px }
+.dashboard {
+  display: grid;
+  grid-template-columns: 268px minmax(0, 1.55fr) minmax(0, 1fr);
+  grid-template-areas:
+    "brushes map polar"
+    "evidence evidence evidence"
+    "ledger log log"
+    "method method method";
+  gap: 14px;
+  max-width: 1600px;
+  margin: 0 auto;
+  padding: 14px 20px 32px;
+}
+.brushes { grid-area: brushes }
+.map-card { grid-area: map }
+.polar-card { grid-area: polar }
+.evidence { grid-area: evidence }
+.ledger { grid-area: ledger }
+.log-card { grid-area: log }
 
-.evidence { grid-column: 1 / -1 }
-.log-card { grid-column: 2 / -1 }
+.method {
+  grid-area: method;
+  display: grid;
+  grid-template-columns: repeat(auto-fit, minmax(220px, 1fr));
+  align-content: start;
+  gap: 10px 28px;
+  padding: 6px 16px;
+  color: var(--muted-foreground);
+  font-size: 12.5px;
+}
+.method p { margin: 0 }
+.method b { color: var(--foreground) }
 
 .panel {
   display: flex;
@@ -86,6 +114,26 @@ label.inline select { width: auto }
 .panel > header p { margin: 2px 0 0; color: var(--muted-foreground); font-size: 13px }
 
 .key { margin: -4px 0 0; min-height: 2lh; color: var(--muted-foreground); font-size: 12px }
+
+@media (width < 1240px) {
+  .dashboard {
+    grid-template-columns: minmax(0, 1fr) 350px;
+    grid-template-areas:
+      "brushes brushes"
+      "map polar"
+      "evidence evidence"
+      "log log"
+      "method ledger";
+  }
+}
+
+/* In one column the map comes first, since it's the answer. */
+@media (width < 940px) {
+  .dashboard {
+    grid-template-columns: minmax(0, 1fr);
+    grid-template-areas: "map" "brushes" "polar" "evidence" "log" "ledger" "method";
+  }
+}
 
 @media (width < 640px) {
   .dashboard { padding: 10px 8px 24px }

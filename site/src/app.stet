@@ -8,6 +8,7 @@ import ./views/brushes { Brushes }
 import ./views/evidence { EvidenceCard }
 import ./views/log_reader { LogCard }
 import ./views/map { MapCard }
+import ./views/method { Method }
 import ./views/polar_chart { PolarCard }
 
 view Page() {
@@ -20,6 +21,7 @@ view Page() {
       <EvidenceCard/>
       <LedgerCard/>
       <LogCard/>
+      <Method/>
     </main>
     <tooltips.Tooltips/>
   </div>

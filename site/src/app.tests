@@ -31,3 +31,16 @@ test "another log redraws the map, and outlasts a reload" {
   tab.reload()
   expect tab.count(css(".win")) == 2
 }
+
+test "the page fits a phone, a tablet and a laptop" {
+  tab = open_tab("/?log=biscay")
+  for width in [360, 768, 1000, 1280] {
+    tab.resize(width, 800)
+    expect not tab.overflows_horizontally(css("html"))
+  }
+}
+
+test "no run of clicks and keys breaks the page" {
+  set_time_limit(120s)
+  open_tab("/?log=example").run_random_steps(60)
+}

@@ -14,7 +14,7 @@ test "the ledger has the worked example's seconds, and a brush only moves those 
   expect tab.texts(css(".ledger dt")).join(", ")
     == "Kept, In the charts, Brushed out, Wind off the map, Discarded, Sail changes, Turns, Unsettled, Whole log"
   expect figures(tab) == [11_400, 10_380, 0, 1020, 3000, 1680, 1200, 120, 14_400]
-  expect tab.is_visible("3 h 10 min of steady sailing, in a log of 4 h 00 min")
+  expect tab.is_visible("3 h 10 min of steady sailing, in a log of 4 h")
   tab.click("Night")
   expect figures(tab) == [11_400, 5400, 4980, 1020, 3000, 1680, 1200, 120, 14_400]
 }

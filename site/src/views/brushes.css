@@ -14,3 +14,14 @@ h3 output { margin-left: auto; color: var(--primary-text); font-weight: 500; fon
 .watch .number { color: var(--muted-foreground); font-size: 12px; text-align: right; white-space: nowrap }
 .bar { height: 10px; border-radius: 2px; background: var(--unbrushed); transition: width 0.2s }
 .watch:has(:checked) .bar { background: var(--brush) }
+
+@media (width >= 1240px) {
+  .brushes { justify-content: space-between }
+}
+
+@media (720px <= width < 1240px) {
+  .brushes { display: grid; grid-template-columns: repeat(3, minmax(0, 1fr)); gap: 8px 24px }
+  .brushes > header { grid-column: 1 / -1 }
+  .brushes > header p { flex-basis: auto }
+  .brushes > header button { order: 1 }
+}

@@ -1,5 +1,5 @@
 .evidence { scroll-margin: 12px }
-.evidence-body { display: grid; grid-template-columns: minmax(0, 5fr) minmax(0, 7fr); gap: 12px 24px; align-items: start }
+.evidence-body { display: grid; grid-template-columns: minmax(0, 1fr) 750px; gap: 12px 24px; align-items: start }
 
 .sides { display: grid; gap: 10px }
 .sides .key { margin: 0 }
@@ -31,7 +31,7 @@ h3 { grid-column: 1 / -1; display: flex; flex-wrap: wrap; justify-content: space
 .scale { grid-column: 2; display: flex; justify-content: space-between; color: var(--muted-foreground); font-size: 11px }
 .scale span { display: flex; justify-content: center; width: 0 }
 
-@media (width < 1100px) {
+@media (width < 1240px) {
   .evidence-body { grid-template-columns: minmax(0, 1fr) }
 }
 

@@ -1,7 +1,7 @@
 /* The slider's thumbs point at values with their inner edges, so the bars are a thumb in from each side. */
 .bars, .ticks { display: flex; margin-inline: 16px }
 
-.bars { height: 58px; cursor: crosshair; touch-action: pan-y; user-select: none }
+.bars { height: 68px; cursor: crosshair; touch-action: pan-y; user-select: none }
 .slot { flex: 1; display: flex; align-items: end; padding: 4px 0.5px 0 }
 .slot.chosen { background: color-mix(in oklab, var(--brush) 11%, transparent) }
 

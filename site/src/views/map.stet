@@ -156,8 +156,6 @@ view Legend() {
     <b>"Click a boundary or a cell to see the sailing behind it. "</b>
     "Each cell gives its winner's lead in knots. It's blank unless one sail beat another, "
     "each with {state.enough / 60} minutes there. "
-    if state.map.cells_changed(state.whole_map) > 0 {
-      "A turned corner has the color of the sail that wins over the whole log."
-    }
+    "When brushing changes a winner, the old one's color stays in the corner."
   </p>
 }

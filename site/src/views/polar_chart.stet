@@ -142,9 +142,9 @@ view Targets() {
     <Target title="Best downwind" point={@best.downwind}/>
   </dl>
   <p class="key">
-    "Faint lines are the best speeds in lighter winds. "
+    "These are the best of the angles tested. Faint lines are lighter winds. "
     if not brushes.chosen.is_open() {
-      "The dashed one is the best in this wind over the whole log."
+      "The dashed line is before brushing."
     }
   </p>
 }

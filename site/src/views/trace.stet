@@ -104,7 +104,9 @@ view Lane(title: Str, least_span: F64, solid: [F64], felt: [F64] = [], is_compas
   }
 
   <div class="lane">
-    <span class="title">{title} if not felt.is_empty() { ": true and " <i>"felt"</i> }</span>
+    <span class="title">
+      {title} if not felt.is_empty() { ": true and " <i>"felt"</i> }
+    </span>
     <div class="limits"><span>{label(@range.1)}</span><span>{label(@range.0)}</span></div>
     <svg viewBox="0 0 {solid.size} 100" preserveAspectRatio="none" aria-hidden="true">
       <polyline class="felt" points={points(felt, @range)}/>

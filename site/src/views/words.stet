@@ -42,6 +42,7 @@ pub fn edge_text(map: SailMap, edge: Edge) -> Text {
 // A length of time, in its two largest units. What's smaller is dropped.
 pub fn duration(seconds: Int) -> Text {
   minutes = seconds / 60
+  if minutes >= 60 and minutes % 60 == 0 { return "{minutes / 60} h" }
   if minutes >= 60 { return "{minutes / 60} h {(minutes % 60).zero_pad(2)} min" }
   if seconds % 60 == 0 { "{minutes} min" } else { "{minutes} min {seconds % 60} s" }
 }
