@@ -16,7 +16,7 @@ const evening = [
   leg(20, :c0, 13.0, 115.0, 10.2),
   leg(20, :a3, 13.0, 115.0, 10.8),
   leg(20, :a3, 13.0, 105.0, 10.0),
-  leg(20, :a3, 13.0, 135.0, 10.5),
+  leg(20, :a3, 12.0, 135.0, 10.0),
   leg(2, :a3, 17.0, 135.0, 12.0),
   leg(18, :a3, 3.0, 135.0, 2.5),
 ]

@@ -19,7 +19,7 @@ test "clicking a boundary shows the stretches on both sides of it, and no others
     == ["18:00", "18:22", "18:44", "19:02", "20:02", "20:24"].map(it => "Day 1, {it}")
   expect listed(tab, 2) == ["C0", "C0", "A3", "A3", "A3", "C0"]
   expect tab.texts(css(".stretches tbody td"))[36..45] == [
-    "Day 1, 20:02", "A3", "Tomas", "14 min 40 s", "13.0 kn", "115°", "2.1 m", "9.80 kn", "9.80 kn",
+    "Day 1, 20:02", "A3", "9.80 kn", "9.80 kn", "14 min 40 s", "13.0 kn", "115°", "2.1 m", "Tomas",
   ]
 }
 
@@ -41,7 +41,7 @@ test "the evidence follows the brush, and says when the boundary has gone" {
   tab.click(css(".boundary"))
   tab.click("Night")
   expect heading(tab) == "No boundary at 110° in these conditions"
-  expect listed(tab, 3) == ["Tomas", "Tomas"]
+  expect listed(tab, 9) == ["Tomas", "Tomas"]
   expect tab.texts(css(".verdict"))
     == ["No sail has enough time here", "The C0 beats the A3 by 0.30 kn"]
   tab.click("Tomas")
@@ -60,10 +60,19 @@ test "a blank cell says why it's blank" {
   expect tab.value("True wind") == "9"
 }
 
+// The designer predicts 9.65 knots in the 12 that blew, and 10.175 in the middle of the cell.
+test "a stretch at the light end of its cell is judged by its leveled speed" {
+  tab = open_tab("/?log=example")
+  tab.click(css("#cell-4-9"))
+  expect listed(tab, 3) == ["10.54 kn"] and listed(tab, 4) == ["10.00 kn"]
+  expect tab.texts(css(".standing b")) == ["10.54 kn"]
+  expect (tab.attribute(css(".strip .dot"), "style") else "").contains("left: 54%")
+}
+
 test "the stretches sort by speed as numbers" {
   tab = open_tab("/?log=example")
   tab.click("Logged")
-  expect listed(tab, 8)
+  expect listed(tab, 4)
     == ["9.80", "10.00", "10.10", "10.20", "10.40", "10.80"].map(it => "{it} kn")
 }
 

@@ -143,9 +143,7 @@ view Targets() {
   </dl>
   <p class="key">
     "These are the best of the angles tested. Faint lines are lighter winds. "
-    if not brushes.chosen.is_open() {
-      "The dashed line is before brushing."
-    }
+    if not brushes.chosen.is_open() { "The dashed line is before brushing." }
   </p>
 }
 

@@ -40,13 +40,13 @@ pub view StretchTable(stretches: [Stretch]) {
   live columns = [
     column("from", "Began", width: 112),
     column("sail", "Sail", width: 64),
-    column("watch", "Watch", width: 76),
+    column("level_speed", "Leveled", width: 86, numeric: true),
+    column("boat_speed", "Logged", width: 84, numeric: true),
     column("seconds", "Lasted", width: 100, numeric: true),
     column("wind_speed", "Wind", width: 76, numeric: true),
     column("wind_angle", "Angle", width: 72, numeric: true),
     column("waves", "Waves", width: 78, numeric: true),
-    column("boat_speed", "Logged", width: 84, numeric: true),
-    column("level_speed", "Leveled", width: 86, numeric: true),
+    column("watch", "Watch", width: 76),
   ]
   live table = data_table.table(
     stretches.map(line_for),
