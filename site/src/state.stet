@@ -2,7 +2,7 @@
 import router
 import ./logs/sources { Source }
 import ./rules/contest { Enough }
-import ./rules/focus { Focus, busiest }
+import ./rules/focus { Focus, first_focus }
 import ./rules/grid { Row }
 import ./rules/logbook { readings_per_hour }
 import ./rules/sail_map { SailMap }
@@ -27,17 +27,17 @@ pub live map = SailMap(@stretches, @enough)
 // The map with nothing brushed out, against which a brush's effect is shown.
 pub live whole_map = SailMap(@survey.stretches, @enough)
 
-pub live focus = @chosen_focus else busiest(@whole_map)
+pub live focus = @chosen_focus else first_focus(@whole_map)
 pub live evidence = @focus.evidence(@map)
 
 // The band of wind that the circular chart shows. It follows the focus until its slider is moved.
 pub live row: Row = @chosen_row else @focus.cells()[0].row
 
 // The reading that's being looked at. Until one is chosen, it's in the focus's first stretch.
-pub live moment = (@chosen_moment else @focus.evidence(@whole_map).first()?.middle() else 0).clamp(
-  0,
-  @survey.samples.size - 1,
-)
+pub live moment = {
+  wanted = @chosen_moment else @focus.evidence(@whole_map).first()?.middle() else 0
+  wanted.clamp(0, @survey.samples.size - 1)
+}
 
 pub live page_start = @moment / readings_per_page * readings_per_page
 pub live page_end = min(@page_start + readings_per_page, @survey.samples.size)

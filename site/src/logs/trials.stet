@@ -21,9 +21,8 @@ pub fn Program.next_trial(edit self, edit rng: Rng, knots: F64) -> List<Order> {
   firsts.retain(column => is_sensible(knots, column) and is_sensible(knots, column + 2))
   rng.shuffle(edit firsts)
   edit tries = @tries[row]
-  first = firsts.min_by(
-    column => min(tries[column], tries[column + 2]) * 2 + tries[column] + tries[column + 2]
-  ) else panic("some angle is sensible in any wind")
+  first = firsts.min_by(column => familiarity(tries[column], tries[column + 2]))
+    else panic("some angle is sensible in any wind")
   tries[first] += 1
   tries[first + 2] += 1
 
@@ -37,6 +36,9 @@ pub fn Program.next_trial(edit self, edit rng: Rng, knots: F64) -> List<Order> {
     minutes: rng.between(17, 26),
   })
 }
+
+// How well a pair of angles is known. The one that has been tried less counts for more.
+fn familiarity(a: Int, b: Int) -> Int { 3 * min(a, b) + max(a, b) }
 
 // Nobody runs deep in a drifter, or pinches in a near gale.
 fn is_sensible(knots: F64, column: Int) -> Bool {

@@ -28,8 +28,12 @@ pub fn Focus.evidence(self, map: SailMap) -> List<Stretch> {
   }
 }
 
-// The boundary with the most stretches behind it, which is a good place to start.
-pub fn busiest(map: SailMap) -> Focus {
-  map.boundaries().map(edge => Focus.edge(edge)).max_by(focus => focus.evidence(map).size)
-    else :cell(Cell { row: 4, column: 7 })
+const moderate_row = 5
+
+// A good place to start: the boundary with the most stretches behind it, in a moderate wind if
+// there's one there.
+pub fn first_focus(map: SailMap) -> Focus {
+  best = map.boundaries()
+    .max_by(edge => (edge.from.row == moderate_row, Focus.edge(edge).evidence(map).size))
+  if best is some(edge) { :edge(edge) } else { :cell(Cell { row: moderate_row, column: 7 }) }
 }

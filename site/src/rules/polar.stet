@@ -4,7 +4,7 @@ import ./grid { Cell, Row, column_count }
 import ./sail_map { SailMap }
 
 // A sail's mean speed in a cell where it has enough time.
-pub data Point { cell: Cell, sail: Sail, speed: Int }
+pub data Point { cell: Cell, speed: Int }
 
 // Points in neighboring cells, which a line may join. No line crosses an untested cell.
 pub type Curve = List<Point>
@@ -14,7 +14,7 @@ pub fn Point.made_good(self) -> F64 { F64(@speed) * F64(@cell.middle_angle()).to
 
 fn point(map: SailMap, cell: Cell, sail: Sail) -> Point? {
   tally = map.at(cell).tally(sail)
-  if tally.has_enough { Point { cell, sail, speed: tally.speed } } else { none }
+  if tally.has_enough { Point { cell, speed: tally.speed } } else { none }
 }
 
 pub fn sail_curves(map: SailMap, row: Row, sail: Sail) -> List<Curve> {
