@@ -73,10 +73,18 @@ pub fn SailMap.is_boundary(self, edge: Edge) -> Bool {
 pub fn SailMap.boundaries(self) -> List<Edge> {
   // A boundary is never drawn beside a blank cell.
   claim every edge in result { edge.joins_neighbors() and @is_boundary(edge) }
+  claim every edge: Edge {
+    if edge.joins_neighbors() and @is_boundary(edge) { result.has(edge) }
+  }
 
   var edges = List<Edge>()
-  for contest in @contests {
-    from = contest.cell
+  for index in 0..cell_count {
+    invariant every edge in edges { edge.joins_neighbors() }
+    invariant every edge: Edge {
+      if edge.joins_neighbors() and index_of(edge.from) < index { edges.has(edge) }
+    }
+
+    from = cell_at(index)
     if neighbor(from, 1, 0) is some(to) { edges.push(Edge { from, to }) }
     if neighbor(from, 0, 1) is some(to) { edges.push(Edge { from, to }) }
   }

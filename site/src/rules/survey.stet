@@ -1,6 +1,7 @@
 // A log that has been cut up. Everything that the page shows is worked out from one of these.
 import ./cutting { Piece, covers, cut, is_fair, is_steady }
-import ./logbook { Hour, Logbook, Sample, seconds_per_reading }
+import ./cutting { steady_has_one_sail_and_one_course }
+import ./logbook { Hour, Logbook, Sample, degrees_between, seconds_per_reading }
 import ./stretch { Stretch, summarize }
 
 pub type Survey {
@@ -11,6 +12,7 @@ pub type Survey {
 }
   claim @samples.size == @logbook.readings.size and covers(@pieces, @samples.size)
   claim @pieces.sum(piece => piece.seconds()) == @samples.size * seconds_per_reading
+  claim every piece in @pieces { is_fair(@samples, piece) }
   claim @stretches.sum(stretch => stretch.seconds()) == @pieces.sum(steady_seconds)
   claim every stretch in @stretches { is_true_to(@samples, stretch) }
 
@@ -45,3 +47,14 @@ fn summarize_steady(log: [Sample], first_hour: Hour, pieces: [Piece]) -> List<St
 }
 
 pub fn Survey.seconds(self) -> Int { @logbook.readings.size * seconds_per_reading }
+
+// No second is credited to a sail that wasn't up, and no stretch has two courses in it.
+pub proof fn each_stretch_is_as_labeled(survey: Survey, stretch: Stretch, a: Int, b: Int) {
+  require survey.stretches.has(stretch) and stretch.from <= a <= b < stretch.to
+  claim survey.samples[b].sail == stretch.sail
+  claim survey.samples[a].tack == survey.samples[b].tack
+  claim degrees_between(survey.samples[a].heading, survey.samples[b].heading) <= 8
+
+  steady_has_one_sail_and_one_course(survey.samples, stretch.from, stretch.to, stretch.from, b)
+  steady_has_one_sail_and_one_course(survey.samples, stretch.from, stretch.to, a, b)
+}
