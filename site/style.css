@@ -113,6 +113,9 @@ label.inline select { width: auto }
 .panel h2 { margin: 0; font: 600 19px/1.25 Georgia, "Liberation Serif", serif }
 .panel > header p { margin: 2px 0 0; color: var(--muted-foreground); font-size: 13px }
 
+/* A tooltip covers other cells, which have to stay within the pointer's reach. */
+.map-tip { max-width: min(26rem, 90vw); font-size: 12px; pointer-events: none }
+
 .key { margin: -4px 0 0; min-height: 2lh; color: var(--muted-foreground); font-size: 12px }
 
 @media (width < 1240px) {

@@ -23,7 +23,7 @@ view Page() {
       <LogCard/>
       <Method/>
     </main>
-    <tooltips.Tooltips/>
+    <tooltips.Tooltips popup_class="map-tip"/>
   </div>
 }
 

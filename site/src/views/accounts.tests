@@ -27,3 +27,9 @@ test "three weeks add up too" {
   expect saved == charted + brushed + off_map and cut == changes + turns + unsettled
   expect saved + cut == whole and whole == 21 * 86_400
 }
+
+test "the bar is shared out as the seconds are" {
+  tab = open_tab("/?log=example")
+  whole = tab.bounding_box(css(".shares")).width
+  expect tab.bounding_box(css(".shares .fate-turn")).width.is_near(whole * 1200.0 / 14_400.0, 1.0)
+}

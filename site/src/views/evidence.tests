@@ -66,6 +66,7 @@ test "a stretch at the light end of its cell is judged by its leveled speed" {
   tab.click(css("#cell-4-9"))
   expect listed(tab, 3) == ["10.54 kn"] and listed(tab, 4) == ["10.00 kn"]
   expect tab.texts(css(".standing b")) == ["10.54 kn"]
+  expect (tab.attribute(css(".strip .mean"), "style") else "").contains("left: 54%")
   expect (tab.attribute(css(".strip .dot"), "style") else "").contains("left: 54%")
 }
 

@@ -154,7 +154,7 @@ view Legend() {
   </ul>
   <p class="key">
     <b>"Click a boundary or a cell to see the sailing behind it. "</b>
-    "Each cell gives its winner's lead in knots. It's blank unless one sail beat another, "
+    "Deeper color is a bigger lead, in knots. A cell is blank unless one sail beat another, "
     "each with {state.enough / 60} minutes there. "
     "When brushing changes a winner, the old one's color stays in the corner."
   </p>

@@ -38,3 +38,14 @@ test "each stretch is a dot on its own tack, and a brush leaves the whole log's 
   tab.click("Day")
   expect tab.count(css(".polar .dot")) == 5 and tab.count(css(".polar .whole")) == 1
 }
+
+test "a dot is at its logged speed, and the dashed line doesn't move with the brush" {
+  tab = open_tab("/?log=example")
+  tab.click("Day")
+
+  // The kite logged 10 knots at 135 degrees on starboard, which levels to 10.54.
+  expect tab.count(css(".polar .dot[cx='-106.1'][cy='106.1']")) == 1
+
+  // The jibs' 7.4 knots at 45 degrees were made at night.
+  expect (tab.attribute(css(".polar .whole"), "d") else "").starts_with("M78.5 -78.5h0")
+}

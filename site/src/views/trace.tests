@@ -1,0 +1,23 @@
+import test_tabs { css, open_tab }
+import ../rules/wind { Wind }
+
+test "the heading's line carries on through north" {
+  course = [350.0, 5.0, 340.0].map(heading => Reading {
+    heading,
+    boat_knots: 8.0,
+    apparent: Wind { knots: 10.0, angle: 40.0 },
+    wave_meters: 1.0,
+    sail: :j1,
+    watch: :ines,
+  })
+
+  expect unwound(course) == [350.0, 365.0, 340.0]
+}
+
+test "the sail change is shaded from the 37th minute to the 44th" with test_tabs {
+  tab = open_tab("/?log=example")
+  whole = tab.bounding_box(css(".trace"))
+  piece = tab.bounding_box(css(".piece.fate-sail_change"))
+  minute = whole.width / 120.0
+  expect (piece.x - whole.x).is_near(37.0 * minute, 1.0) and piece.width.is_near(7.0 * minute, 1.0)
+}
