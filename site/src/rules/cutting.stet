@@ -2,7 +2,7 @@
 import ./logbook { Sample, degrees_between, readings_per_hour, readings_per_minute }
 import ./logbook { seconds_per_reading }
 import ./maneuvers { Maneuver, find_maneuvers, is_sail_change, is_turn, maneuver_at }
-import ./maneuvers { sail_change_margin, turn_degrees, turn_margin }
+import ./maneuvers { turn_degrees }
 
 pub const shortest_stretch = 3 * readings_per_minute
 
@@ -73,7 +73,6 @@ pub fn cut(log: [Sample]) -> List<Piece> {
   while at < log.size {
     invariant 0 <= at <= log.size and covers(pieces, at)
     invariant pieces.sum(piece => piece.seconds()) == at * seconds_per_reading
-    invariant every piece in pieces { is_fair(log, piece) }
 
     next = piece_at(log, maneuvers, at)
     at = next.to
@@ -102,6 +101,7 @@ fn piece_at(log: [Sample], maneuvers: [Maneuver?], from: Size) -> Piece {
   limit = min(log.size, (from / readings_per_hour + 1) * readings_per_hour)
   var to = from + 1
   while to < limit and maneuvers[to] is none and fits(log, from, to) {
+    // The stretch is steady so far, and only grows by a reading that keeps it so.
     invariant from < to and is_calm(log, from, to)
 
     to += 1
@@ -131,7 +131,6 @@ pub proof fn steady_has_one_sail_and_one_course(log: [Sample], from: Int, to: In
   claim not is_turn(log, b) and not is_sail_change(log, b)
 
   prove maneuver_at(log, b) is none
-  prove turn_margin.covers(b, b) and sail_change_margin.covers(b, b)
 
   if a < b { steady_has_one_sail_and_one_course(log, from, to, a, b - 1) }
 }

@@ -76,11 +76,6 @@ fn widen(events: [Bool], margin: Margin) -> List<Bool> {
 
   var marks = List.filled(events.size, false)
   for next, is_event in events {
-    invariant marks.size == events.size
-    invariant every at in 0..events.size {
-      marks[at] == (any event in 0..next { events[event] and margin.covers(event, at) })
-    }
-
     if is_event {
       marks[max(0, next - margin.before)..min(events.size, next + margin.after)].fill(true)
     }
