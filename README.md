@@ -8,7 +8,7 @@ A dashboard for an ocean racing navigator. It derives the true wind from a yacht
     stet release        # writes the site to site/dist
 
 ## Using it
-- **Brush** wave height or hours by dragging across the bars, or untick a watch. The map and the circular speed chart redraw. Try Night: the kites give up ground, and each cell that changes hands keeps its old color in one corner.
+- **Brush** wave height or hours by dragging across the bars, or untick a watch. The map and the circular speed chart redraw. Try Night: the reaching kite gives up ground, and each cell that changes hands keeps its old color in one corner.
 - **Click a boundary** or a cell to see how each sail did there, and every stretch behind the verdict. By keyboard, the arrows move among the cells, and Tab goes on to that cell's boundaries.
 - **Click a stretch** to find it in the log, among the pieces that were cut. Click the log to see a moment's wind triangle.
 - **Enough time** is how long a sail needs in a cell before it counts. **Log** switches among two simulated passages and a four-hour example in round numbers.
@@ -16,7 +16,7 @@ A dashboard for an ocean racing navigator. It derives the true wind from a yacht
 ## The rules, and what's proved
 **No steady stretch includes a turn or a sail change.** It's proved that all of a stretch's readings have the sail that it's credited to, are on one tack, and have headings within 8° of each other. A turn is a tack, a gybe or a swing of over 8° in 30 seconds. No stretch has a reading from 1 minute before one to 2 minutes after, or from 3 minutes before a sail change to 4 after. It's also proved that nothing is cut without cause: a discarded reading is within those margins, or no steady three minutes begin at it.
 
-**A sail wins a cell only when a rival also has enough time there, and untested cells stay blank.** It's proved that a cell has a winner exactly when two or more sails have enough time in it and one of those is faster than the rest, to a hundredth of a knot. So a lone sail or a dead heat has none. A cell is judged from just the brushed stretches whose mean wind is in it, and a boundary is found wherever two neighbors have different winners, and nowhere else.
+**A sail wins a cell only when a rival also has enough time there, and untested cells stay blank.** It's proved that a cell has a winner exactly when two or more sails have enough time in it and one of those is faster than the rest, to a hundredth of a knot. So a lone sail or a dead heat has none. Of the stretches that the map is given, a cell is judged from just those whose mean wind is in it, and a boundary is found wherever two neighbors have different winners, and nowhere else.
 
 **Kept and discarded seconds add up to the log.** It's proved that the pieces cover the log with no gap or overlap, and that the ledger's six lines add up to its length under any brush.
 
@@ -24,7 +24,7 @@ The proofs are about calls that return, so they don't rule out a panic, as from 
 
 ## What's only tested
 - The trigonometry of the true wind, a stretch's means, the leveling of its speed and each sail's weighted mean.
-- Which stretches a wave or watch brush lets through, and which of the ledger's lines a discarded second goes on.
+- Which stretches a wave or watch brush lets through, that the page gives the map just those, and which of the ledger's lines a discarded second goes on.
 - That these definitions find real maneuvers. In six simulated weeks no stretch has a moment when the crew were turning or changing sail. On the three-week log, at least 85% of the winners are within 0.1 knot of the simulation's truly fastest sail.
 - All that's drawn, including that a cell with no winner has no color. Page tests read the figures and drawings back, mostly against the example's answers, which were worked out by hand.
 
