@@ -12,6 +12,13 @@ test "no stretch includes a moment when the crew were really maneuvering" {
   }
 }
 
+test "the Biscay log's quick swing at reading 4535 is cut from a full minute before" {
+  survey = Survey(sail_for(7, 4).logbook)
+  expect survey.samples[4535].heading == 287
+  expect survey.samples[4533..4535].any(sample => sample.heading == 278)
+  expect not survey.stretches.any(stretch => stretch.from < 4547 and stretch.to > 4529)
+}
+
 // How much faster the best sail really is than this one, in average conditions.
 fn knots_lost(sail: Sail, knots: Int, angle: Int) -> F64 {
   usual = Conditions {

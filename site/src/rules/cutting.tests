@@ -1,4 +1,4 @@
-import ./samples { held, reaching }
+import ./samples { held, reaching, steered }
 
 fn outline(log: [Sample]) -> List<(Int, Int, Fate)> {
   cut(log).map(piece => (Int(piece.from), Int(piece.to), piece.fate))
@@ -12,6 +12,11 @@ test "a sail change is cut from between two stretches" {
 test "a tack is cut from between two stretches" {
   log = held(10, reaching) + held(10, Sample { ..reaching, heading: 170, tack: :port })
   expect outline(log) == [(0, 54, :steady), (54, 74, :turn), (74, 120, :steady)]
+}
+
+test "a quick swing that comes back to its course is cut as a turn" {
+  log = held(10, reaching) + steered([352, 8]) + held(10, reaching)
+  expect outline(log) == [(0, 55, :steady), (55, 73, :turn), (73, 122, :steady)]
 }
 
 test "a gust is unsettled" {

@@ -1,7 +1,7 @@
 // Finds the turns and the sail changes in a log, and the time that each one spoils.
 import ./logbook { Sample, degrees_between, readings_per_minute }
 
-// A turn is a tack, a gybe, or a swing of more than this many degrees in half a minute.
+// A turn is a tack, a gybe, or a swing of more than this many degrees within half a minute.
 pub const turn_degrees = 8
 const turn_readings = readings_per_minute / 2
 
@@ -19,9 +19,14 @@ pub fn is_turn(log: [Sample], at: Size) -> Bool {
   require at < log.size
 
   if at == 0 { return false }
-  earlier = log[max(0, at - turn_readings)]
-  log[at].tack != log[at - 1].tack
-    or degrees_between(earlier.heading, log[at].heading) > turn_degrees
+  if log[at].tack != log[at - 1].tack { return true }
+
+  // A swing may be over in less than half a minute, so every reading in that time is compared.
+  for earlier in max(0, at - turn_readings)..at {
+    if degrees_between(log[earlier].heading, log[at].heading) > turn_degrees { return true }
+  }
+
+  false
 }
 
 pub fn is_sail_change(log: [Sample], at: Size) -> Bool {

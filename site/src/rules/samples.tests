@@ -20,6 +20,11 @@ pub fn held(minutes: Int, sample: Sample) -> List<Sample> {
   List.filled(minutes * readings_per_minute, sample)
 }
 
+// One reading on each heading.
+pub fn steered(headings: [Int]) -> List<Sample> {
+  headings.map(heading => Sample { ..reaching, heading })
+}
+
 pub const beam_cell = Cell { row: 4, column: 5 }
 
 pub fn flown(sail: Sail, minutes: Int, speed: Int, cell: Cell = beam_cell) -> Stretch {
