@@ -1,8 +1,8 @@
 // Cuts a log into steady stretches, and the pieces that are discarded between them.
 import ./logbook { Sample, degrees_between, readings_per_hour, readings_per_minute }
 import ./logbook { seconds_per_reading }
-import ./maneuvers { Maneuver, find_maneuvers, is_sail_change, is_turn, maneuver_at }
-import ./maneuvers { turn_degrees }
+import ./maneuvers { Maneuver, find_maneuvers, maneuver_at, turn_degrees }
+import ./terms { is_calm, is_fair, is_steady }
 
 pub const shortest_stretch = 3 * readings_per_minute
 
@@ -24,35 +24,6 @@ fn are_alike(a: Sample, b: Sample) -> Bool {
     and (a.wind_angle - b.wind_angle).abs() <= wind_angle_spread
     and degrees_between(a.heading, b.heading) <= turn_degrees
     and a.watch == b.watch
-}
-
-// A stretch never runs past the hour, so that a brush on the clock takes all of it or none.
-pub spec fn is_calm(log: [Sample], from: Int, to: Int) -> Bool {
-  0 <= from <= to <= log.size
-    and to <= (from / readings_per_hour + 1) * readings_per_hour
-    and (every at in from..to { maneuver_at(log, at) is none })
-    and (every later in from..to {
-      every at in from..later { are_alike(log[at], log[later]) }
-    })
-}
-
-pub spec fn is_steady(log: [Sample], from: Int, to: Int) -> Bool {
-  to - from >= shortest_stretch and is_calm(log, from, to)
-}
-
-// Why a reading may be discarded. An unsettled one is where no steady stretch could begin.
-spec fn is_reason(log: [Sample], at: Int, fate: Fate) -> Bool {
-  match fate {
-    :steady => false
-    :turn => maneuver_at(log, at) == some(Maneuver.turn)
-    :sail_change => maneuver_at(log, at) == some(Maneuver.sail_change)
-    :unsettled => maneuver_at(log, at) is none and not is_calm(log, at, at + shortest_stretch)
-  }
-}
-
-pub spec fn is_fair(log: [Sample], piece: Piece) -> Bool {
-  if piece.fate == :steady { return is_steady(log, piece.from, piece.to) }
-  every at in piece.from..piece.to { is_reason(log, at, piece.fate) }
 }
 
 // Whether the pieces cover the first `size` readings in order, with no gap and no overlap.
@@ -98,6 +69,7 @@ fn piece_at(log: [Sample], maneuvers: [Maneuver?], from: Size) -> Piece {
     none => {}
   }
 
+  // A stretch never runs past the hour, so that a brush on the clock takes all of it or none.
   limit = min(log.size, (from / readings_per_hour + 1) * readings_per_hour)
   var to = from + 1
   while to < limit and maneuvers[to] is none and fits(log, from, to) {
@@ -127,8 +99,8 @@ fn fits(log: [Sample], from: Size, next: Size) -> Bool {
 pub proof fn steady_has_one_sail_and_one_course(log: [Sample], from: Int, to: Int, a: Int, b: Int) {
   require is_steady(log, from, to) and from <= a <= b < to
   claim log[a].sail == log[b].sail and log[a].tack == log[b].tack
-  claim degrees_between(log[a].heading, log[b].heading) <= 8
-  claim not is_turn(log, b) and not is_sail_change(log, b)
+  claim terms.is_one_course(log[a], log[b])
+  claim not terms.is_turn(log, b) and not terms.is_sail_change(log, b)
 
   prove maneuver_at(log, b) is none
 

@@ -1,5 +1,6 @@
 // Finds the turns and the sail changes in a log, and the time that each one spoils.
 import ./logbook { Sample, degrees_between, readings_per_minute }
+import ./terms
 
 // A turn is a tack, a gybe, or a swing of more than this many degrees within half a minute.
 pub const turn_degrees = 8
@@ -15,8 +16,9 @@ pub const sail_change_margin = Margin {
   after: 4 * readings_per_minute,
 }
 
-pub fn is_turn(log: [Sample], at: Size) -> Bool {
+fn is_turn(log: [Sample], at: Size) -> Bool {
   require at < log.size
+  claim result == terms.is_turn(log, at)
 
   if at == 0 { return false }
   if log[at].tack != log[at - 1].tack { return true }
@@ -29,32 +31,21 @@ pub fn is_turn(log: [Sample], at: Size) -> Bool {
   false
 }
 
-pub fn is_sail_change(log: [Sample], at: Size) -> Bool {
+fn is_sail_change(log: [Sample], at: Size) -> Bool {
   require at < log.size
+  claim result == terms.is_sail_change(log, at)
 
   at > 0 and log[at].sail != log[at - 1].sail
 }
 
-pub spec fn Margin.covers(self, event: Int, at: Int) -> Bool {
-  event - @before <= at < event + @after
-}
-
-pub spec fn is_near_turn(log: [Sample], at: Int) -> Bool {
-  any event in 0..log.size { is_turn(log, event) and turn_margin.covers(event, at) }
-}
-
-pub spec fn is_near_sail_change(log: [Sample], at: Int) -> Bool {
-  any event in 0..log.size {
-    is_sail_change(log, event) and sail_change_margin.covers(event, at)
-  }
-}
+spec fn Margin.covers(self, event: Int, at: Int) -> Bool { event - @before <= at < event + @after }
 
 pub type Maneuver = turn | sail_change
 
 // A sail change often comes with a turn, and then it takes the blame.
 pub spec fn maneuver_at(log: [Sample], at: Int) -> Maneuver? {
-  if is_near_sail_change(log, at) { return :sail_change }
-  if is_near_turn(log, at) { return :turn }
+  if terms.is_near_sail_change(log, at) { return :sail_change }
+  if terms.is_near_turn(log, at) { return :turn }
   none
 }
 

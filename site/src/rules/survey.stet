@@ -1,8 +1,8 @@
 // A log that has been cut up. Everything that the page shows is worked out from one of these.
-import ./cutting { Piece, covers, cut, is_fair, is_steady }
-import ./cutting { steady_has_one_sail_and_one_course }
-import ./logbook { Hour, Logbook, Sample, degrees_between, seconds_per_reading }
+import ./cutting { Piece, covers, cut, steady_has_one_sail_and_one_course }
+import ./logbook { Hour, Logbook, Sample, seconds_per_reading }
 import ./stretch { Stretch, summarize }
+import ./terms { is_fair, is_steady }
 
 pub type Survey {
   pub readonly logbook: Logbook,
@@ -53,7 +53,7 @@ pub proof fn each_stretch_is_as_labeled(survey: Survey, stretch: Stretch, a: Int
   require survey.stretches.has(stretch) and stretch.from <= a <= b < stretch.to
   claim survey.samples[b].sail == stretch.sail
   claim survey.samples[a].tack == survey.samples[b].tack
-  claim degrees_between(survey.samples[a].heading, survey.samples[b].heading) <= 8
+  claim terms.is_one_course(survey.samples[a], survey.samples[b])
 
   steady_has_one_sail_and_one_course(survey.samples, stretch.from, stretch.to, stretch.from, b)
   steady_has_one_sail_and_one_course(survey.samples, stretch.from, stretch.to, a, b)

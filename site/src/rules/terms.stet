@@ -1,0 +1,73 @@
+// What the words in README.md mean. The claims are written in these terms.
+//
+// This file imports only types, and writes each limit out as the README gives it. Keep it so: if it
+// shared a function or a constant with the code, one slip would change a rule and its claim
+// together.
+import ./cutting { Fate, Piece }
+import ./logbook { Sample }
+
+// The seconds from one reading to another.
+pub spec fn elapsed(from: Int, to: Int) -> Int { (to - from) * 10 }
+
+// Two headings are within 8 degrees, perhaps with north between them.
+pub spec fn is_one_course(a: Sample, b: Sample) -> Bool {
+  (a.heading - b.heading).abs() <= 8 or (a.heading - b.heading).abs() >= 352
+}
+
+// A turn is timed at the reading that shows the new tack, or at the later reading of a swing.
+pub spec fn is_turn(log: [Sample], at: Int) -> Bool {
+  0 < at < log.size
+    and (log[at].tack != log[at - 1].tack or any earlier in 0..at {
+      elapsed(earlier, at) <= 30 and not is_one_course(log[earlier], log[at])
+    })
+}
+
+pub spec fn is_sail_change(log: [Sample], at: Int) -> Bool {
+  0 < at < log.size and log[at].sail != log[at - 1].sail
+}
+
+pub spec fn is_near_turn(log: [Sample], at: Int) -> Bool {
+  any turn in 0..log.size { is_turn(log, turn) and -60 <= elapsed(turn, at) < 120 }
+}
+
+pub spec fn is_near_sail_change(log: [Sample], at: Int) -> Bool {
+  any change in 0..log.size {
+    is_sail_change(log, change) and -180 <= elapsed(change, at) < 240
+  }
+}
+
+spec fn are_alike(a: Sample, b: Sample) -> Bool {
+  -200 <= a.wind_speed - b.wind_speed <= 200
+    and -150 <= a.boat_speed - b.boat_speed <= 150
+    and -8 <= a.wind_angle - b.wind_angle <= 8
+    and is_one_course(a, b)
+    and a.watch == b.watch
+}
+
+// The readings are within one hour of the clock, clear of every maneuver, and all alike.
+pub spec fn is_calm(log: [Sample], from: Int, to: Int) -> Bool {
+  0 <= from < to <= log.size
+    and elapsed(0, from) / 3600 == elapsed(0, to - 1) / 3600
+    and (every at in from..to {
+      not is_near_turn(log, at) and not is_near_sail_change(log, at)
+    })
+    and (every later in from..to {
+      every at in from..later { are_alike(log[at], log[later]) }
+    })
+}
+
+pub spec fn is_steady(log: [Sample], from: Int, to: Int) -> Bool {
+  elapsed(from, to) >= 180 and is_calm(log, from, to)
+}
+
+// Why a reading is discarded. An unsettled one is where no steady three minutes begin.
+pub spec fn is_reason(log: [Sample], at: Int, fate: Fate) -> Bool {
+  if is_near_sail_change(log, at) { return fate == :sail_change }
+  if is_near_turn(log, at) { return fate == :turn }
+  fate == :unsettled and not is_steady(log, at, at + 18)
+}
+
+pub spec fn is_fair(log: [Sample], piece: Piece) -> Bool {
+  if piece.fate == :steady { return is_steady(log, piece.from, piece.to) }
+  every at in piece.from..piece.to { is_reason(log, at, piece.fate) }
+}
