@@ -37,3 +37,20 @@ test "nobody wins a dead heat" {
   contest = Contest([flown(:j1, 10, 800), flown(:c0, 20, 800)], beam_cell, ten_minutes)
   expect contest.verdict is :dead_heat(_, _) and contest.winner() is none
 }
+
+test "a hundredth of a knot is enough to win" {
+  contest = Contest([flown(:j1, 10, 800), flown(:c0, 10, 801)], beam_cell, ten_minutes)
+  expect contest.verdict == :won(Win { sail: :c0, rival: :j1, margin: 1 })
+  expect contest.winner() == Sail.c0
+}
+
+test "half a hundredth rounds up to a lead, and less is a dead heat" {
+  expect verdict([flown(:j1, 10, 800), flown(:c0, 5, 800), flown(:c0, 5, 801)]) is :won(_)
+  expect verdict([flown(:j1, 10, 800), flown(:c0, 6, 800), flown(:c0, 5, 801)]) is :dead_heat(_, _)
+}
+
+test "a tie for second place leaves a winner, and a tie for first doesn't" {
+  expect verdict([flown(:j1, 10, 800), flown(:j2, 10, 800), flown(:c0, 10, 810)]) is :won(_)
+  expect verdict([flown(:j1, 10, 800), flown(:j2, 10, 810), flown(:c0, 10, 810)])
+    is :dead_heat(_, _)
+}

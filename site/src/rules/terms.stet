@@ -3,8 +3,10 @@
 // This file imports only types, and writes each limit out as the README gives it. Keep it so: if it
 // shared a function or a constant with the code, one slip would change a rule and its claim
 // together.
+import ./boat { Sail }
 import ./cutting { Fate, Piece }
 import ./logbook { Sample }
+import ./stretch { Stretch }
 
 // The seconds from one reading to another.
 pub spec fn elapsed(from: Int, to: Int) -> Int { (to - from) * 10 }
@@ -70,4 +72,34 @@ pub spec fn is_reason(log: [Sample], at: Int, fate: Fate) -> Bool {
 pub spec fn is_fair(log: [Sample], piece: Piece) -> Bool {
   if piece.fate == :steady { return is_steady(log, piece.from, piece.to) }
   every at in piece.from..piece.to { is_reason(log, at, piece.fate) }
+}
+
+pub spec fn time_in(stretches: [Stretch]) -> Int {
+  stretches.sum(stretch => elapsed(stretch.from, stretch.to))
+}
+
+pub spec fn time_under(stretches: [Stretch], sail: Sail) -> Int {
+  time_in(stretches.filter(stretch => stretch.sail == sail))
+}
+
+pub spec fn distance_in(stretches: [Stretch]) -> Int {
+  stretches.sum(stretch => stretch.level_speed * elapsed(stretch.from, stretch.to))
+}
+
+// A sail's mean leveled speed over its time, to the nearest hundredth of a knot.
+pub spec fn speed_under(stretches: [Stretch], sail: Sail) -> Int {
+  seconds = time_under(stretches, sail)
+  distance = distance_in(stretches.filter(stretch => stretch.sail == sail))
+  if seconds > 0 { (distance + seconds / 2) / seconds } else { 0 }
+}
+
+// A sail has enough time, so has a rival, and it's faster than every rival that has.
+pub spec fn wins(stretches: [Stretch], enough: Int, sail: Sail) -> Bool {
+  time_under(stretches, sail) >= enough
+    and (any rival: Sail { rival != sail and time_under(stretches, rival) >= enough })
+    and every rival: Sail {
+      rival == sail
+        or time_under(stretches, rival) < enough
+        or speed_under(stretches, rival) < speed_under(stretches, sail)
+    }
 }
