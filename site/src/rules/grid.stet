@@ -1,5 +1,6 @@
 // The cells of the map, each of which is two knots of true wind by ten degrees of wind angle.
 import ./logbook { Centiknots, WindAngle }
+import ./terms
 
 pub const least_knots = 4
 pub const knots_per_row = 2
@@ -21,15 +22,13 @@ pub fn angle_at(column: Int) -> Int { least_angle + column * degrees_per_column 
 pub fn Cell.middle_knots(self) -> Int { knots_at(@row) + knots_per_row / 2 }
 pub fn Cell.middle_angle(self) -> Int { angle_at(@column) + degrees_per_column / 2 }
 
-// The last column takes in a dead run, which is exactly 180 degrees.
-pub spec fn Cell.holds(self, wind_speed: Int, wind_angle: Int) -> Bool {
-  knots_at(@row) * 100 <= wind_speed < knots_at(@row + 1) * 100
-    and angle_at(@column) <= min(wind_angle, 179) < angle_at(@column + 1)
-}
-
 // Returns none for a wind that's off the map.
 pub fn cell_for(wind_speed: Centiknots, wind_angle: WindAngle) -> Cell? {
-  claim every cell: Cell { (result == cell) == cell.holds(wind_speed, wind_angle) }
+  claim every cell: Cell {
+    (result == cell) == terms.holds(cell, wind_speed, wind_angle)
+  }
+
+  claim (result is not none) == terms.is_on_map(wind_speed, wind_angle)
 
   row = try Row.of((wind_speed - least_knots * 100).floor_div(knots_per_row * 100))
   column = try Column.of((min(wind_angle, 179) - least_angle).floor_div(degrees_per_column))

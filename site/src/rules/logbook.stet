@@ -44,6 +44,8 @@ pub data Sample {
 pub fn hundredths(value: F64) -> Centiknots { (value * 100.0).round().to_int_clamped(0, 100_000) }
 
 pub fn Reading.sample(self) -> Sample {
+  claim result.sail == @sail and result.watch == @watch
+
   wind = true_wind(@apparent, @boat_knots)
   Sample {
     heading: @heading.round().to_int_clamped().floor_mod(360),

@@ -1,10 +1,11 @@
 // What a steady stretch comes to: its conditions, and how fast the boat went.
 import ./boat { Sail, Watch }
-import ./cutting { Piece }
+import ./cutting { Piece, steady_has_one_sail_and_one_course }
 import ./design { design_speed }
 import ./grid { Cell, cell_for }
 import ./logbook { Centiknots, Hour, Sample, Tack, WindAngle, hundredths }
 import ./logbook { readings_per_hour, seconds_per_reading }
+import ./terms
 
 // The wind, the waves and the speed are means over the stretch.
 pub data Stretch {
@@ -30,7 +31,18 @@ pub fn summarize(log: [Sample], first_hour: Hour, piece: Piece) -> Stretch {
   require piece.to <= log.size
   claim result.from == piece.from and result.to == piece.to
   claim result.sail == log[piece.from].sail and result.watch == log[piece.from].watch
-  claim result.cell == cell_for(result.wind_speed, result.wind_angle)
+  claim terms.has_true_means(log, result) and terms.has_true_cell(result)
+  claim if terms.is_steady(log, piece.from, piece.to) {
+    terms.has_true_labels(log, first_hour, result)
+  }
+
+  prove every at in piece.from..piece.to {
+    if terms.is_steady(log, piece.from, piece.to) {
+      log[at].sail == log[piece.from].sail and log[at].tack == log[piece.from].tack
+    }
+  } by {
+    steady_has_one_sail_and_one_course(log, piece.from, piece.to, piece.from, at)
+  }
 
   samples = log[piece.from..piece.to]
   wind_speed = mean(samples, sample => sample.wind_speed)

@@ -25,3 +25,20 @@ test "a stretch in a calm is off the map" {
   calm = whole(held(3, Sample { ..reaching, wind_speed: 0, boat_speed: 20 }))
   expect calm.cell is none and calm.level_speed == 20
 }
+
+type MappedSpeed = Int where 400 <= it < 2800
+type MappedAngle = Int where 40 <= it <= 180
+type Percent = Int where 50 <= it <= 120
+
+// The speed is rounded to a hundredth of a knot before it's leveled, and again after.
+test "a sail gains nothing by where in its cell it was flown" (
+  wind_speed: MappedSpeed,
+  wind_angle: MappedAngle,
+  of_design: Percent,
+) {
+  (knots, angle) = (F64(wind_speed) / 100.0, F64(wind_angle))
+  boat_speed = (F64(of_design) * design_speed(knots, angle)).round().to_int_clamped()
+  stretch = whole(held(3, Sample { ..reaching, wind_speed, wind_angle, boat_speed }))
+  at_middle = design_speed(F64(wind_speed / 200 * 2 + 1), F64(min(wind_angle, 179) / 10 * 10 + 5))
+  expect F64(stretch.level_speed).is_near(F64(of_design) * at_middle, 1.2)
+}

@@ -14,10 +14,26 @@ pub type Survey {
   claim @pieces.sum(piece => piece.seconds()) == @samples.size * seconds_per_reading
   claim every piece in @pieces { is_fair(@samples, piece) }
   claim @stretches.sum(stretch => stretch.seconds()) == @pieces.sum(steady_seconds)
-  claim every stretch in @stretches { is_true_to(@samples, stretch) }
+  claim every at in 0..@samples.size { @samples[at] == @logbook.readings[at].sample() }
+  claim every stretch in @stretches { is_true_to(@samples, @logbook.first_hour, stretch) }
+  claim are_the_steady_pieces(@stretches, @pieces) and are_apart(@stretches)
 
-spec fn is_true_to(log: [Sample], stretch: Stretch) -> Bool {
-  is_steady(log, stretch.from, stretch.to) and stretch.sail == log[stretch.from].sail
+spec fn is_true_to(log: [Sample], first_hour: Int, stretch: Stretch) -> Bool {
+  is_steady(log, stretch.from, stretch.to)
+    and terms.has_true_labels(log, first_hour, stretch)
+    and terms.has_true_means(log, stretch)
+    and terms.has_true_cell(stretch)
+}
+
+// No steady piece is left out or counted twice.
+spec fn are_the_steady_pieces(stretches: [Stretch], pieces: [Piece]) -> Bool {
+  stretches.map(stretch => (stretch.from, stretch.to))
+    == pieces.filter(piece => piece.fate == :steady).map(piece => (piece.from, piece.to))
+}
+
+// No second is in two stretches.
+spec fn are_apart(stretches: [Stretch]) -> Bool {
+  every i in 1..stretches.size { stretches[i - 1].to <= stretches[i].from }
 }
 
 pub spec fn steady_seconds(piece: Piece) -> Int {
@@ -25,7 +41,7 @@ pub spec fn steady_seconds(piece: Piece) -> Int {
 }
 
 pub fn Survey.new(take logbook: Logbook) -> Survey {
-  claim result.logbook.readings.size == logbook.readings.size
+  claim identical(result.logbook, logbook)
 
   samples = logbook.readings.map(reading => reading.sample())
   pieces = cut(samples)
@@ -34,12 +50,16 @@ pub fn Survey.new(take logbook: Logbook) -> Survey {
 }
 
 fn summarize_steady(log: [Sample], first_hour: Hour, pieces: [Piece]) -> List<Stretch> {
+  proved require covers(pieces, log.size)
   proved require every piece in pieces { is_fair(log, piece) }
   claim result.sum(stretch => stretch.seconds()) == pieces.sum(steady_seconds)
-  claim every stretch in result { is_true_to(log, stretch) }
+  claim every stretch in result { is_true_to(log, first_hour, stretch) }
+  claim are_the_steady_pieces(result, pieces) and are_apart(result)
 
   var stretches = List<Stretch>()
-  for piece in pieces {
+  for done, piece in pieces {
+    invariant every stretch in stretches { done > 0 and stretch.to <= pieces[done - 1].to }
+
     if piece.fate == :steady { stretches.push(summarize(log, first_hour, piece)) }
   }
 
@@ -51,7 +71,7 @@ pub fn Survey.seconds(self) -> Int { @logbook.readings.size * seconds_per_readin
 // No second is credited to a sail that wasn't up, and no stretch has two courses in it.
 pub proof fn each_stretch_is_as_labeled(survey: Survey, stretch: Stretch, a: Int, b: Int) {
   require survey.stretches.has(stretch) and stretch.from <= a <= b < stretch.to
-  claim survey.samples[b].sail == stretch.sail
+  claim survey.logbook.readings[b].sail == stretch.sail
   claim survey.samples[a].tack == survey.samples[b].tack
   claim terms.is_one_course(survey.samples[a], survey.samples[b])
 

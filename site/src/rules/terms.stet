@@ -5,6 +5,7 @@
 // together.
 import ./boat { Sail }
 import ./cutting { Fate, Piece }
+import ./grid { Cell }
 import ./logbook { Sample }
 import ./stretch { Stretch }
 
@@ -72,6 +73,50 @@ pub spec fn is_reason(log: [Sample], at: Int, fate: Fate) -> Bool {
 pub spec fn is_fair(log: [Sample], piece: Piece) -> Bool {
   if piece.fate == :steady { return is_steady(log, piece.from, piece.to) }
   every at in piece.from..piece.to { is_reason(log, at, piece.fate) }
+}
+
+// A cell is 2 knots by 10 degrees, from 4 knots and 40 degrees. The last column takes in a dead
+// run, which is exactly 180 degrees.
+pub spec fn holds(cell: Cell, wind_speed: Int, wind_angle: Int) -> Bool {
+  400 + 200 * cell.row <= wind_speed < 600 + 200 * cell.row
+    and 40 + 10 * cell.column <= min(wind_angle, 179) < 50 + 10 * cell.column
+}
+
+pub spec fn is_on_map(wind_speed: Int, wind_angle: Int) -> Bool {
+  400 <= wind_speed < 2800 and wind_angle >= 40
+}
+
+// To the nearest whole number, with a half rounded up.
+spec fn mean(total: Int, count: Int) -> Int {
+  if count > 0 { (total + count / 2) / count } else { 0 }
+}
+
+// A stretch's figures are the means of its own readings.
+pub spec fn has_true_means(log: [Sample], stretch: Stretch) -> Bool {
+  if stretch.to > log.size { return false }
+  own = log[stretch.from..stretch.to]
+  stretch.wind_speed == mean(own.sum(sample => sample.wind_speed), own.size)
+    and stretch.wind_angle == mean(own.sum(sample => sample.wind_angle), own.size)
+    and stretch.boat_speed == mean(own.sum(sample => sample.boat_speed), own.size)
+    and stretch.waves == mean(own.sum(sample => sample.waves), own.size)
+}
+
+// Every one of a stretch's readings has its sail, its tack, its watch and its hour of the clock.
+pub spec fn has_true_labels(log: [Sample], first_hour: Int, stretch: Stretch) -> Bool {
+  stretch.to <= log.size and every at in stretch.from..stretch.to {
+    log[at].sail == stretch.sail
+      and log[at].tack == stretch.tack
+      and log[at].watch == stretch.watch
+      and (first_hour + elapsed(0, at) / 3600) % 24 == stretch.hour
+  }
+}
+
+// A stretch is filed in the cell that holds its wind, or in none if that's off the map.
+pub spec fn has_true_cell(stretch: Stretch) -> Bool {
+  match stretch.cell {
+    some(cell) => holds(cell, stretch.wind_speed, stretch.wind_angle)
+    none => not is_on_map(stretch.wind_speed, stretch.wind_angle)
+  }
 }
 
 pub spec fn time_in(stretches: [Stretch]) -> Int {
