@@ -1,6 +1,7 @@
 // The conditions that the navigator wants to look at: waves, hours and watches.
 import ./boat { Watch }
 import ./stretch { Stretch }
+import ./terms
 
 // The bars of a histogram from `from` up to `to`, which is left out.
 pub data Span { from: Int, to: Int } where from <= to
@@ -34,6 +35,8 @@ pub fn Brush.is_open(self) -> Bool { self == Brush {} }
 
 // Whether a stretch goes into the charts. One that's off the map never does.
 pub fn Brush.admits(self, stretch: Stretch) -> Bool {
+  claim result == (stretch.cell is not none and terms.passes(self, stretch))
+
   stretch.cell is not none
     and @waves.has(wave_bar(stretch))
     and @hours.has(hour_bar(stretch))
@@ -41,23 +44,47 @@ pub fn Brush.admits(self, stretch: Stretch) -> Bool {
 }
 
 pub fn Brush.select(self, stretches: [Stretch]) -> List<Stretch> {
+  claim result == stretches.filter(it => it.cell is not none and terms.passes(self, it))
+
   stretches.filter(stretch => @admits(stretch))
 }
 
-// Each histogram shows the seconds that the other two brushes let through.
+spec fn Brush.charted(self, stretches: [Stretch]) -> Int {
+  terms.time_in(stretches.filter(it => it.cell is not none and terms.passes(self, it)))
+}
+
+// Each histogram shows the seconds that the other two brushes let through. So a bar is
+// as tall as the time that would be charted if it alone were chosen.
 pub fn Brush.wave_bars(self, stretches: [Stretch]) -> List<Int> {
+  claim result.size == 16 and every bar in 0..16 {
+    result[bar] == Brush { ..self, waves: Span { from: bar, to: bar + 1 } }.charted(stretches)
+  }
+
   Brush { ..self, waves: all_waves }.bars(stretches, wave_bar_count, wave_bar)
 }
 
 pub fn Brush.hour_bars(self, stretches: [Stretch]) -> List<Int> {
+  claim result.size == 24 and every bar in 0..24 {
+    result[bar] == Brush { ..self, hours: Span { from: bar, to: bar + 1 } }.charted(stretches)
+  }
+
   Brush { ..self, hours: all_hours }.bars(stretches, 24, hour_bar)
 }
 
 pub fn Brush.watch_bars(self, stretches: [Stretch]) -> List<Int> {
+  claim result.size == 3 and every watch: Watch {
+    result[Int(watch)]
+      == Brush { ..self, skipped: [] }.charted(stretches.filter(it => it.watch == watch))
+  }
+
   Brush { ..self, skipped: [] }.bars(stretches, Watch.all.size, stretch => Int(stretch.watch))
 }
 
 fn Brush.bars(self, stretches: [Stretch], count: Size, bar: fn(Stretch) -> Int) -> List<Int> {
+  claim result.size == count and every at in 0..count {
+    result[at] == terms.time_in(stretches.filter(it => @admits(it) and bar(it) == at))
+  }
+
   var seconds = List.filled(count, 0)
   for stretch in stretches {
     if @admits(stretch) { seconds[bar(stretch)] += stretch.seconds() }

@@ -1,6 +1,9 @@
 // Accounts for every second of a log.
 import ./brush { Brush }
+import ./cutting { Piece }
+import ./stretch { Stretch }
 import ./survey { Survey, steady_seconds }
+import ./terms { passes, time_cut_as, time_in }
 
 // The first three are kept as steady sailing, and the last three are discarded.
 pub data Ledger {
@@ -15,8 +18,30 @@ pub data Ledger {
 pub fn Ledger.kept(self) -> Int { @charted + @brushed_out + @off_map }
 pub fn Ledger.discarded(self) -> Int { @sail_changes + @turns + @unsettled }
 
+spec fn Ledger.sorts_kept(self, stretches: [Stretch], brush: Brush) -> Bool {
+  @charted == time_in(stretches.filter(it => it.cell is not none and passes(brush, it)))
+    and @brushed_out
+      == time_in(stretches.filter(it => it.cell is not none and not passes(brush, it)))
+    and @off_map == time_in(stretches.filter(it => it.cell is none))
+}
+
+spec fn Ledger.sorts_discarded(self, pieces: [Piece]) -> Bool {
+  @sail_changes == time_cut_as(pieces, :sail_change)
+    and @turns == time_cut_as(pieces, :turn)
+    and @unsettled == time_cut_as(pieces, :unsettled)
+}
+
+// Every second is on the right line, and the lines add up to the length of the log.
+pub spec fn Ledger.accounts_for(self, survey: Survey, brush: Brush) -> Bool {
+  @sorts_kept(survey.stretches, brush)
+    and @sorts_discarded(survey.pieces)
+    and @charted + @brushed_out + @off_map + @sail_changes + @turns + @unsettled
+      == terms.elapsed(0, survey.logbook.readings.size)
+}
+
 // Each line is added up by itself. None is just what the others leave over.
 pub fn Ledger.new(survey: Survey, brush: Brush) -> Ledger {
+  claim result.accounts_for(survey, brush)
   claim result.kept() + result.discarded() == survey.seconds()
   claim result.kept() == survey.stretches.sum(stretch => stretch.seconds())
   claim result.charted == brush.select(survey.stretches).sum(stretch => stretch.seconds())
@@ -26,6 +51,7 @@ pub fn Ledger.new(survey: Survey, brush: Brush) -> Ledger {
     invariant ledger.kept() == survey.stretches[..done].sum(it => it.seconds())
       and ledger.discarded() == 0
     invariant ledger.charted == brush.select(survey.stretches[..done]).sum(it => it.seconds())
+    invariant ledger.sorts_kept(survey.stretches[..done], brush)
 
     if brush.admits(stretch) {
       ledger.charted += stretch.seconds()
@@ -39,6 +65,7 @@ pub fn Ledger.new(survey: Survey, brush: Brush) -> Ledger {
   for done, piece in survey.pieces {
     invariant ledger.discarded() + survey.pieces[..done].sum(steady_seconds)
       == survey.pieces[..done].sum(it => it.seconds())
+    invariant ledger.sorts_discarded(survey.pieces[..done])
 
     match piece.fate {
       :sail_change => ledger.sail_changes += piece.seconds()

@@ -3,7 +3,7 @@ import ./boat { Sail, Watch }
 import ./cutting { Piece, steady_has_one_sail_and_one_course }
 import ./design { design_speed }
 import ./grid { Cell, cell_for }
-import ./logbook { Centiknots, Hour, Sample, Tack, WindAngle, hundredths }
+import ./logbook { Centiknots, Centimeters, Hour, Sample, Tack, WindAngle, hundredths }
 import ./logbook { readings_per_hour, seconds_per_reading }
 import ./terms
 
@@ -15,7 +15,7 @@ pub data Stretch {
   watch: Watch,
   tack: Tack,
   hour: Hour,
-  waves: Int,
+  waves: Centimeters,
   wind_speed: Centiknots,
   wind_angle: WindAngle,
   boat_speed: Centiknots,

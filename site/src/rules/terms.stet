@@ -4,6 +4,7 @@
 // shared a function or a constant with the code, one slip would change a rule and its claim
 // together.
 import ./boat { Sail }
+import ./brush { Brush }
 import ./cutting { Fate, Piece }
 import ./grid { Cell }
 import ./logbook { Sample }
@@ -147,4 +148,17 @@ pub spec fn wins(stretches: [Stretch], enough: Int, sail: Sail) -> Bool {
         or time_under(stretches, rival) < enough
         or speed_under(stretches, rival) < speed_under(stretches, sail)
     }
+}
+
+// A brush counts waves in bars of 25 cm, the last of which has all from 3.75 m up, and it counts
+// hours from 06:00.
+pub spec fn passes(brush: Brush, stretch: Stretch) -> Bool {
+  since_dawn = if stretch.hour >= 6 { stretch.hour - 6 } else { stretch.hour + 18 }
+  brush.waves.from * 25 <= min(stretch.waves, 375) < brush.waves.to * 25
+    and brush.hours.from <= since_dawn < brush.hours.to
+    and not brush.skipped.has(stretch.watch)
+}
+
+pub spec fn time_cut_as(pieces: [Piece], fate: Fate) -> Int {
+  pieces.sum(piece => if piece.fate == fate { elapsed(piece.from, piece.to) } else { 0 })
 }
