@@ -2,10 +2,13 @@
 import ./grid { Cell }
 import ./sail_map { Edge, SailMap }
 import ./stretch { Stretch }
+import ./terms
 
 pub type Focus = cell(Cell) | edge(Edge)
 
 pub fn Focus.cells(self) -> List<Cell> {
+  claim every cell: Cell { result.has(cell) == terms.touches(self, cell) }
+
   match self {
     :cell(cell) => [cell]
     :edge(edge) => [edge.from, edge.to]
@@ -20,6 +23,11 @@ pub fn Focus.evidence(self, map: SailMap) -> List<Stretch> {
 
   claim every cell in @cells() {
     every stretch in map.at(cell).stretches { result.has(stretch) }
+  }
+
+  // No stretch is repeated, so judging these again would give the same verdicts.
+  claim every cell in @cells() {
+    result.filter(stretch => stretch.cell == cell) == map.at(cell).stretches
   }
 
   match self {

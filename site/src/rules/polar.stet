@@ -2,6 +2,7 @@
 import ./boat { Sail }
 import ./grid { Cell, Row, column_count }
 import ./sail_map { SailMap }
+import ./terms
 
 // A sail's mean speed in a cell where it has enough time.
 pub data Point { cell: Cell, speed: Int }
@@ -13,6 +14,12 @@ pub type Curve = List<Point>
 pub fn Point.made_good(self) -> F64 { F64(@speed) * F64(@cell.middle_angle()).to_radians().cos() }
 
 fn point(map: SailMap, cell: Cell, sail: Sail) -> Point? {
+  spec contest = map.at(cell)
+  claim (result is none) == (terms.time_under(contest.stretches, sail) < contest.enough)
+  claim if result is some(found) {
+    found.cell == cell and found.speed == terms.speed_under(contest.stretches, sail)
+  }
+
   tally = map.at(cell).tally(sail)
   if tally.has_enough { Point { cell, speed: tally.speed } } else { none }
 }

@@ -27,3 +27,10 @@ test "a cell changes hands only if it has a winner on both maps" {
   expect now.displaced(before, corner) == Sail.a2
   expect now.cells_changed(before) == 1
 }
+
+test "the narrowest lead makes a boundary, and is counted" {
+  narrow = [flown(:a3, 10, 801, cell: beside), flown(:j3, 10, 800, cell: beside)]
+  map = SailMap(won_by(:a2, corner) + narrow, 600)
+  expect map.boundaries() == [Edge { from: beside, to: corner }]
+  expect map.cells_won() == 2 and map.cells_won_by(:a3) == 1
+}

@@ -6,6 +6,7 @@
 import ./boat { Sail }
 import ./brush { Brush }
 import ./cutting { Fate, Piece }
+import ./focus { Focus }
 import ./grid { Cell }
 import ./logbook { Sample }
 import ./stretch { Stretch }
@@ -161,4 +162,12 @@ pub spec fn passes(brush: Brush, stretch: Stretch) -> Bool {
 
 pub spec fn time_cut_as(pieces: [Piece], fate: Fate) -> Int {
   pieces.sum(piece => if piece.fate == fate { elapsed(piece.from, piece.to) } else { 0 })
+}
+
+// The cell is the one that was clicked, or is on either side of the boundary that was.
+pub spec fn touches(focus: Focus, cell: Cell?) -> Bool {
+  match focus {
+    :cell(clicked) => cell == clicked
+    :edge(edge) => cell == edge.from or cell == edge.to
+  }
 }
