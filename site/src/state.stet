@@ -2,6 +2,7 @@
 import router
 import ./logs/sources { Source }
 import ./rules/contest { Enough }
+import ./rules/findings { Findings }
 import ./rules/focus { Focus, first_focus }
 import ./rules/grid { Row }
 import ./rules/logbook { readings_per_hour }
@@ -21,8 +22,10 @@ var chosen_focus: Focus? = none
 var chosen_row: Row? = none
 var chosen_moment: Int? = none
 
-pub live stretches = brushes.chosen.select(@survey.stretches)
-pub live map = SailMap(@stretches, @enough)
+live findings = Findings(@survey, brushes.chosen, @enough)
+pub live stretches = @findings.stretches
+pub live map = @findings.map
+pub live ledger = @findings.ledger
 
 // The map with nothing brushed out, against which a brush's effect is shown.
 pub live whole_map = SailMap(@survey.stretches, @enough)

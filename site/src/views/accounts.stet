@@ -1,12 +1,10 @@
 // The ledger: where every second of the log went.
-import ../rules/ledger { Ledger }
 import ../state
-import ./brushes
 import ./words { duration }
 
 data Entry { key name: Literal, label: Literal, seconds: Int }
 
-live ledger = Ledger(state.survey, brushes.chosen)
+live ledger = state.ledger
 
 live kept: List<Entry> = [
   Entry { name: "charted", label: "In the charts", seconds: @ledger.charted },
