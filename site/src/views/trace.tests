@@ -1,4 +1,5 @@
 import test_tabs { css, open_tab }
+import ../logs/sources { Source }
 import ../rules/wind { Wind }
 
 test "the heading's line carries on through north" {
@@ -20,4 +21,17 @@ test "the sail change is shaded from the 37th minute to the 44th" with test_tabs
   piece = tab.bounding_box(css(".piece.fate-sail_change"))
   minute = whole.width / 120.0
   expect (piece.x - whole.x).is_near(37.0 * minute, 1.0) and piece.width.is_near(7.0 * minute, 1.0)
+}
+
+test "the line that's drawn doesn't leap where the boat heads through north" with test_tabs {
+  headings = Source.biscay.logbook().readings.map(reading => reading.heading)
+  before = List
+      .filled_by(headings.size - 1, at => (headings[at + 1] - headings[at]).abs())
+      .find_where(step => step > 355.0)
+    else panic("she heads north at some time in the week")
+  tab = open_tab("/?log=biscay")
+  tab.type("Page of the log", "{before / 720}")
+  points = tab.attribute(css(".lane:nth-child(1 of .lane) .solid"), "points") else ""
+  heights = points.words().list().filter_map(point => point.cut(',').1?.to_float())
+  expect heights[before % 720].is_near(heights[before % 720 + 1], 15.0)
 }
