@@ -36,6 +36,7 @@ pub fn summarize(log: [Sample], first_hour: Hour, piece: Piece) -> Stretch {
     terms.has_true_labels(log, first_hour, result)
   }
 
+  // The first reading can speak for all of them, since nothing changes in a steady piece.
   prove every at in piece.from..piece.to {
     if terms.is_steady(log, piece.from, piece.to) {
       log[at].sail == log[piece.from].sail and log[at].tack == log[piece.from].tack

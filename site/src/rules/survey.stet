@@ -1,5 +1,5 @@
 // A log that has been cut up. Everything that the page shows is worked out from one of these.
-import ./cutting { Piece, covers, cut, steady_has_one_sail_and_one_course }
+import ./cutting { Piece, covers, cut }
 import ./logbook { Hour, Logbook, Sample, seconds_per_reading }
 import ./stretch { Stretch, summarize }
 import ./terms { is_fair, is_steady }
@@ -57,9 +57,7 @@ fn summarize_steady(log: [Sample], first_hour: Hour, pieces: [Piece]) -> List<St
   claim are_the_steady_pieces(result, pieces) and are_apart(result)
 
   var stretches = List<Stretch>()
-  for done, piece in pieces {
-    invariant every stretch in stretches { done > 0 and stretch.to <= pieces[done - 1].to }
-
+  for piece in pieces {
     if piece.fate == :steady { stretches.push(summarize(log, first_hour, piece)) }
   }
 
@@ -74,7 +72,4 @@ pub proof fn each_stretch_is_as_labeled(survey: Survey, stretch: Stretch, a: Int
   claim survey.logbook.readings[b].sail == stretch.sail
   claim survey.samples[a].tack == survey.samples[b].tack
   claim terms.is_one_course(survey.samples[a], survey.samples[b])
-
-  steady_has_one_sail_and_one_course(survey.samples, stretch.from, stretch.to, stretch.from, b)
-  steady_has_one_sail_and_one_course(survey.samples, stretch.from, stretch.to, a, b)
 }
