@@ -14,22 +14,37 @@ A dashboard for an ocean racing navigator. It derives the true wind from a yacht
 - **Enough time** is how long a sail needs in a cell before it counts. **Log** switches among two simulated passages and a four-hour example in round numbers.
 
 ## The rules, and what's proved
-**No steady stretch includes a turn or a sail change.** It's proved that all of a stretch's readings have the sail that it's credited to, are on one tack, and have headings within 8° of each other. A turn is a tack, a gybe or a swing of over 8° in 30 seconds. No stretch has a reading from 1 minute before one to 2 minutes after, or from 3 minutes before a sail change to 4 after. It's also proved that nothing is cut without cause: a discarded reading is within those margins, or no steady three minutes begin at it.
+**No steady stretch includes a turn or a sail change.** A turn is a tack, a gybe, or a swing of over 8° between any two readings that are at most 30 seconds apart. It's proved that:
+- No stretch has a reading from 1 minute before a turn until 2 minutes after, or from 3 minutes before a sail change until 4 after.
+- All of a stretch's readings have the sail, tack, watch and hour that it's credited to, and headings within 8° of each other. Its wind, waves and logged speed are their means.
+- Nothing is cut without cause. A discarded reading is within those margins, or no steady three minutes begin at it.
 
-**A sail wins a cell only when a rival also has enough time there, and untested cells stay blank.** It's proved that a cell has a winner exactly when two or more sails have enough time in it and one of those is faster than the rest, to a hundredth of a knot. So a lone sail or a dead heat has none. Of the stretches that the map is given, a cell is judged from just those whose mean wind is in it, and a boundary is found wherever two neighbors have different winners, and nowhere else.
+**A sail wins a cell only when a rival also has enough time there, and untested cells stay blank.** It's proved that:
+- A sail wins a cell exactly when it and a rival have enough time there, and it's faster than every rival that has. Its speed is the mean of its leveled speeds, weighted by time, to a hundredth of a knot. So a lone sail or a dead heat has no winner, and a lead of 0.01 knot has one.
+- The winner is the one in the verdict that a cell is colored from, and the counts of cells won are of those verdicts.
+- A boundary is found wherever two neighbors have different winners, and nowhere else.
 
-**Kept and discarded seconds add up to the log.** It's proved that the pieces cover the log with no gap or overlap, and that the ledger's six lines add up to its length under any brush.
+**Kept and discarded seconds add up to the log.** It's proved that the pieces cover the log with no gap or overlap, that each steady piece is one stretch, and that under any brush each second is on the right one of the ledger's six lines, which add up to the log's length.
 
-The proofs are about calls that return, so they don't rule out a panic, as from a sum that overflows.
+**The map, the stretches behind it and the ledger agree.** For any log, brush and choice of enough time, it's proved that:
+- A cell is judged from just the stretches that pass the brush and whose mean wind is in it.
+- The time in all of the cells is the ledger's "In the charts".
+- The evidence for a cell or a boundary is those cells' stretches, once each, and judging it afresh gives the map's winners.
+- Each bar of a brush has the time that the other two brushes let through.
+
+The claims take these meanings from site/src/rules/terms.stet, which has its own numbers and calls none of the code. So a slip in a helper or a limit fails a proof, and a rule that's meant to change has to be changed in both places.
+
+The proofs begin at the samples, in which a reading's true wind has been derived, and its angles rounded to a degree and its speeds to a hundredth of a knot. They end at the values that the views are given. They're about calls that return, so they don't rule out a panic, as from a sum that overflows. An index or a number's range that the compiler can't prove is checked at run time.
 
 ## What's only tested
-- The trigonometry of the true wind, a stretch's means, the leveling of its speed and each sail's weighted mean.
-- Which stretches a wave or watch brush lets through, that the page gives the map just those, and which of the ledger's lines a discarded second goes on.
+- The trigonometry of the true wind, which also decides the tack, the rounding of a sample, and the leveling of a stretch's speed.
 - That these definitions find real maneuvers. In six simulated weeks no stretch has a moment when the crew were turning or changing sail. On the three-week log, at least 85% of the winners are within 0.1 knot of the simulation's truly fastest sail.
-- All that's drawn, including that a cell with no winner has no color. Page tests read the figures and drawings back, mostly against the example's answers, which were worked out by hand.
+- The speed chart's lines and targets, and the count of cells that a brush makes change hands.
+- That the controls make the right brush, and all that's drawn, including that a cell with no winner has no color. Page tests read the figures and drawings back against the example's answers, which were worked out by hand. On the Biscay log, under 16 brushes, they compare every cell and boundary, the counts and the ledger's kept seconds with a plain model, and open some of the boundaries to compare their stretches, wedges and dots.
 
 ## Choices that the brief left open
 - The log has a reading every 10 seconds. Leeway, heel and current are left out.
+- A swing is timed at the later of its two readings. A reading that's near both a turn and a sail change is put down to the sail change.
 - A stretch lasts at least 3 minutes, and its wind holds to 2 knots and 8°, and its speed to 1.5 knots. It ends on the hour and at a change of watch, so that a brush takes all of it or none. Scraps that this leaves too short count as unsettled.
 - Night is 20:00 to 06:00 by the ship's clock.
 - A knot more wind is worth more than most sail changes, so each stretch's speed is *leveled* to the middle of its cell, by the slope of the designer's predicted speeds. The simulated boat is built on the same predictions, so this works better here than it would at sea.
