@@ -2,8 +2,9 @@ import ../rules/sail_map { SailMap }
 import ../rules/survey { Survey }
 
 test "no stretch includes a moment when the crew were really maneuvering" {
-  voyage = sail_for(7, each(1..=6))
-  expect voyage.logbook.readings.size == 7 * 24 * 360 and voyage.disturbed.size > 3000
+  (days, seed) = each((21, 1), (7, 1), (7, 2), (7, 3), (7, 4), (7, 5), (7, 6))
+  voyage = sail_for(days, seed)
+  expect voyage.logbook.readings.size == days * 24 * 360 and voyage.disturbed.size > 3000
   stretches = Survey(voyage.logbook).stretches
   expect stretches.size > 400
   for stretch in stretches {
