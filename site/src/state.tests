@@ -29,7 +29,7 @@ fn model_square(all: [Stretch], choices: Choices, knots: Int, angle: Int) -> Squ
   sailed = all.filter(
     it => is_chosen(choices, it)
       and it.wind_speed / 200 * 2 == knots
-      and min(it.wind_angle, 179) / 10 * 10 == angle
+      and min(it.wind_angle, 17_999) / 1000 * 10 == angle
   )
   var speeds = List<(Int, Sail)>()
   for sail in Sail.all {

@@ -17,7 +17,7 @@ test "the four hours are all accounted for" {
 test "bearing away from one cell to the next parts two stretches" {
   stretches = Survey(logbook()).stretches[..2]
   expect stretches.map(stretch => (stretch.wind_angle, stretch.seconds()))
-    == [(105, 1140), (115, 880)]
+    == [(10_500, 1140), (11_500, 880)]
 }
 
 test "the kite wins at 115 degrees, but not at night" {

@@ -1,14 +1,14 @@
 // Cuts a log into steady stretches, and the pieces that are discarded between them.
-import ./logbook { Sample, degrees_between, readings_per_hour, readings_per_minute }
+import ./logbook { Sample, angle_between, readings_per_hour, readings_per_minute }
 import ./logbook { seconds_per_reading }
-import ./maneuvers { Maneuver, find_maneuvers, maneuver_at, turn_degrees }
+import ./maneuvers { Maneuver, find_maneuvers, maneuver_at, turn_swing }
 import ./terms { is_calm, is_fair, is_steady }
 
 pub const shortest_stretch = 3 * readings_per_minute
 
-// How far any two readings of one stretch may differ.
+// How far any two readings of one stretch may differ, in hundredths.
 pub const wind_speed_spread = 200
-pub const wind_angle_spread = 8
+pub const wind_angle_spread = 800
 pub const boat_speed_spread = 150
 
 pub type Fate = steady | turn | sail_change | unsettled
@@ -22,7 +22,7 @@ fn are_alike(a: Sample, b: Sample) -> Bool {
   (a.wind_speed - b.wind_speed).abs() <= wind_speed_spread
     and (a.boat_speed - b.boat_speed).abs() <= boat_speed_spread
     and (a.wind_angle - b.wind_angle).abs() <= wind_angle_spread
-    and degrees_between(a.heading, b.heading) <= turn_degrees
+    and angle_between(a.heading, b.heading) <= turn_swing
     and a.watch == b.watch
 }
 

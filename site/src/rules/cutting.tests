@@ -10,7 +10,7 @@ test "a sail change is cut from between two stretches" {
 }
 
 test "a tack is cut from between two stretches" {
-  log = held(10, reaching) + held(10, Sample { ..reaching, heading: 170, tack: :port })
+  log = held(10, reaching) + held(10, Sample { ..reaching, heading: 17_000, tack: :port })
   expect outline(log) == [(0, 54, :steady), (54, 74, :turn), (74, 120, :steady)]
 }
 
@@ -25,7 +25,7 @@ test "a gust is unsettled" {
 }
 
 test "a turn that's too slow to notice still isn't steady" {
-  log = List.filled_by(60, at => Sample { ..reaching, heading: at })
+  log = List.filled_by(60, at => Sample { ..reaching, heading: at * 100 })
   expect outline(log) == [(0, 60, :unsettled)]
 }
 
@@ -44,7 +44,7 @@ test "each instrument may wander up to its limit, and no further" {
   for (inside, outside) in [
     (Sample { ..reaching, wind_speed: 1500 }, Sample { ..reaching, wind_speed: 1501 }),
     (Sample { ..reaching, boat_speed: 650 }, Sample { ..reaching, boat_speed: 649 }),
-    (Sample { ..reaching, wind_angle: 103 }, Sample { ..reaching, wind_angle: 104 }),
+    (Sample { ..reaching, wind_angle: 10_300 }, Sample { ..reaching, wind_angle: 10_301 }),
   ] {
     expect outline(held(2, reaching) + held(2, inside)) == [(0, 24, :steady)]
     expect outline(held(2, reaching) + held(2, outside)) == [(0, 24, :unsettled)]

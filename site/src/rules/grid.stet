@@ -31,13 +31,14 @@ pub fn cell_for(wind_speed: Centiknots, wind_angle: WindAngle) -> Cell? {
   claim (result is not none) == terms.is_on_map(wind_speed, wind_angle)
 
   row = try Row.of((wind_speed - least_knots * 100).floor_div(knots_per_row * 100))
-  column = try Column.of((min(wind_angle, 179) - least_angle).floor_div(degrees_per_column))
+  column =
+    try Column.of((min(wind_angle, 17_999) - least_angle * 100).floor_div(degrees_per_column * 100))
   Cell { row, column }
 }
 
-expect cell_for(400, 40) == Cell { row: 0, column: 0 }
-expect cell_for(1399, 99) == Cell { row: 4, column: 5 }
-expect cell_for(2799, 180) == Cell { row: 11, column: 13 }
-expect cell_for(399, 90) is none
-expect cell_for(2800, 90) is none
-expect cell_for(1000, 39) is none
+expect cell_for(400, 4000) == Cell { row: 0, column: 0 }
+expect cell_for(1399, 9999) == Cell { row: 4, column: 5 }
+expect cell_for(2799, 18_000) == Cell { row: 11, column: 13 }
+expect cell_for(399, 9000) is none
+expect cell_for(2800, 9000) is none
+expect cell_for(1000, 3999) is none

@@ -22,11 +22,12 @@ pub type Hour = Int where 0 <= it < 24
 // A log begins on the hour, by the ship's clock.
 pub data Logbook { first_hour: Hour, readings: List<Reading> }
 
-// The rules work in whole numbers, so that their sums and comparisons are exact.
+// The rules count in whole hundredths of a knot, a meter or a degree, so that their sums and
+// comparisons are exact.
 pub type Centiknots = Int where 0 <= it <= 100_000
 pub type Centimeters = Int where 0 <= it <= 100_000
-pub type Heading = Int where 0 <= it < 360
-pub type WindAngle = Int where 0 <= it <= 180
+pub type Heading = Int where 0 <= it < 36_000
+pub type WindAngle = Int where 0 <= it <= 18_000
 pub type Tack = port | starboard
 
 // A reading with its true wind worked out.
@@ -48,10 +49,10 @@ pub fn Reading.sample(self) -> Sample {
 
   wind = true_wind(@apparent, @boat_knots)
   Sample {
-    heading: @heading.round().to_int_clamped().floor_mod(360),
+    heading: (@heading * 100.0).round().to_int_clamped().floor_mod(36_000),
     boat_speed: hundredths(@boat_knots),
     wind_speed: hundredths(wind.knots),
-    wind_angle: wind.angle.abs().round().to_int_clamped(0, 180),
+    wind_angle: (wind.angle.abs() * 100.0).round().to_int_clamped(0, 18_000),
     tack: if wind.angle < 0.0 { :port } else { :starboard },
     waves: hundredths(@wave_meters),
     sail: @sail,
@@ -60,10 +61,10 @@ pub fn Reading.sample(self) -> Sample {
 }
 
 // The angle between two headings, the short way round the compass.
-pub fn degrees_between(a: Heading, b: Heading) -> Int {
-  claim 0 <= result <= 180
-  claim (a + result) % 360 == b or (b + result) % 360 == a
+pub fn angle_between(a: Heading, b: Heading) -> Int {
+  claim 0 <= result <= 18_000
+  claim (a + result) % 36_000 == b or (b + result) % 36_000 == a
 
   gap = (a - b).abs()
-  min(gap, 360 - gap)
+  min(gap, 36_000 - gap)
 }

@@ -1,9 +1,10 @@
 // Finds the turns and the sail changes in a log, and the time that each one spoils.
-import ./logbook { Sample, degrees_between, readings_per_minute }
+import ./logbook { Sample, angle_between, readings_per_minute }
 import ./terms
 
-// A turn is a tack, a gybe, or a swing of more than this many degrees within half a minute.
-pub const turn_degrees = 8
+// A turn is a tack, a gybe, or a swing of more than this many hundredths of a degree within half a
+// minute.
+pub const turn_swing = 800
 const turn_readings = readings_per_minute / 2
 
 // The crew ease off before a maneuver, and the boat takes a while to regain her speed after it.
@@ -25,7 +26,7 @@ fn is_turn(log: [Sample], at: Size) -> Bool {
 
   // A swing may be over in less than half a minute, so every reading in that time is compared.
   for earlier in max(0, at - turn_readings)..at {
-    if degrees_between(log[earlier].heading, log[at].heading) > turn_degrees { return true }
+    if angle_between(log[earlier].heading, log[at].heading) > turn_swing { return true }
   }
 
   false

@@ -17,15 +17,15 @@ test "a gybe is a turn, however little the heading changes" {
   expect spoiled(log, :turn) == (some(54), some(71))
 }
 
-test "a swing of nine degrees is a turn, and one of eight across north is not" {
-  expect spoiled(held(10, reaching) + held(10, Sample { ..reaching, heading: 9 }), :turn)
+test "a swing of just over eight degrees is a turn, and one of eight across north is not" {
+  expect spoiled(held(10, reaching) + held(10, Sample { ..reaching, heading: 801 }), :turn)
     == (some(54), some(73))
-  expect spoiled(held(10, reaching) + held(10, Sample { ..reaching, heading: 352 }), :turn)
+  expect spoiled(held(10, reaching) + held(10, Sample { ..reaching, heading: 35_200 }), :turn)
     == (none, none)
 }
 
 test "a turn during a sail change counts as the sail change" {
-  log = held(10, reaching) + held(10, Sample { ..reaching, sail: :c0, heading: 40 })
+  log = held(10, reaching) + held(10, Sample { ..reaching, sail: :c0, heading: 4000 })
   expect spoiled(log, :turn) == (none, none)
 }
 

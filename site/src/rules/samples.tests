@@ -9,7 +9,7 @@ pub const reaching = Sample {
   heading: 0,
   boat_speed: 800,
   wind_speed: 1300,
-  wind_angle: 95,
+  wind_angle: 9500,
   tack: :starboard,
   waves: 100,
   sail: :j1,
@@ -20,9 +20,9 @@ pub fn held(minutes: Int, sample: Sample) -> List<Sample> {
   List.filled(minutes * readings_per_minute, sample)
 }
 
-// One reading on each heading.
+// One reading on each heading, which is given in whole degrees.
 pub fn steered(headings: [Int]) -> List<Sample> {
-  headings.map(heading => Sample { ..reaching, heading })
+  headings.map(degrees => Sample { ..reaching, heading: degrees * 100 })
 }
 
 pub const beam_cell = Cell { row: 4, column: 5 }
@@ -37,7 +37,7 @@ pub fn flown(sail: Sail, minutes: Int, speed: Int, cell: Cell = beam_cell) -> St
     hour: 12,
     waves: 100,
     wind_speed: cell.middle_knots() * 100,
-    wind_angle: cell.middle_angle(),
+    wind_angle: cell.middle_angle() * 100,
     boat_speed: speed,
     cell,
     level_speed: speed,

@@ -74,6 +74,6 @@ fn mean(samples: [Sample], value: fn(Sample) -> Int) -> Int {
 fn level(boat_speed: Centiknots, wind_speed: Centiknots, wind_angle: WindAngle) -> Centiknots {
   cell = cell_for(wind_speed, wind_angle) else return boat_speed
   at_middle = design_speed(F64(cell.middle_knots()), F64(cell.middle_angle()))
-  as_sailed = design_speed(F64(wind_speed) / 100.0, F64(wind_angle))
+  as_sailed = design_speed(F64(wind_speed) / 100.0, F64(wind_angle) / 100.0)
   hundredths(F64(boat_speed) / 100.0 * at_middle / as_sailed)
 }

@@ -2,7 +2,7 @@
 //
 // This file imports only types, and writes each limit out as the README gives it. Keep it so: if it
 // shared a function or a constant with the code, one slip would change a rule and its claim
-// together.
+// together. Speeds, angles and heights are in hundredths.
 import ./boat { Sail }
 import ./brush { Brush }
 import ./cutting { Fate, Piece }
@@ -16,7 +16,7 @@ pub spec fn elapsed(from: Int, to: Int) -> Int { (to - from) * 10 }
 
 // Two headings are within 8 degrees, perhaps with north between them.
 pub spec fn is_one_course(a: Sample, b: Sample) -> Bool {
-  (a.heading - b.heading).abs() <= 8 or (a.heading - b.heading).abs() >= 352
+  (a.heading - b.heading).abs() <= 800 or (a.heading - b.heading).abs() >= 35_200
 }
 
 // A turn is timed at the reading that shows the new tack, or at the later reading of a swing.
@@ -44,7 +44,7 @@ pub spec fn is_near_sail_change(log: [Sample], at: Int) -> Bool {
 spec fn are_alike(a: Sample, b: Sample) -> Bool {
   -200 <= a.wind_speed - b.wind_speed <= 200
     and -150 <= a.boat_speed - b.boat_speed <= 150
-    and -8 <= a.wind_angle - b.wind_angle <= 8
+    and -800 <= a.wind_angle - b.wind_angle <= 800
     and is_one_course(a, b)
     and a.watch == b.watch
 }
@@ -81,11 +81,11 @@ pub spec fn is_fair(log: [Sample], piece: Piece) -> Bool {
 // run, which is exactly 180 degrees.
 pub spec fn holds(cell: Cell, wind_speed: Int, wind_angle: Int) -> Bool {
   400 + 200 * cell.row <= wind_speed < 600 + 200 * cell.row
-    and 40 + 10 * cell.column <= min(wind_angle, 179) < 50 + 10 * cell.column
+    and 4000 + 1000 * cell.column <= min(wind_angle, 17_999) < 5000 + 1000 * cell.column
 }
 
 pub spec fn is_on_map(wind_speed: Int, wind_angle: Int) -> Bool {
-  400 <= wind_speed < 2800 and wind_angle >= 40
+  400 <= wind_speed < 2800 and wind_angle >= 4000
 }
 
 // To the nearest whole number, with a half rounded up.

@@ -3,7 +3,7 @@ import ../rules/cutting {
   boat_speed_spread, shortest_stretch, wind_angle_spread, wind_speed_spread,
 }
 import ../rules/logbook { readings_per_minute, seconds_per_reading }
-import ../rules/maneuvers { Margin, sail_change_margin, turn_degrees, turn_margin }
+import ../rules/maneuvers { Margin, sail_change_margin, turn_margin, turn_swing }
 import ./words { decimal }
 
 fn margin_text(margin: Margin) -> Text {
@@ -19,14 +19,15 @@ pub view Method() {
     </p>
     <p>
       <b>"Cut. "</b>
-      "A tack, a gybe or a swing of over {turn_degrees}° is cut with {margin_text(turn_margin)}, "
-      "and a sail change with {margin_text(sail_change_margin)}."
+      "A tack, a gybe or a swing of over {decimal(turn_swing, 0)}° is cut with "
+      "{margin_text(turn_margin)}, and a sail change with {margin_text(sail_change_margin)}."
     </p>
     <p>
       <b>"Keep. "</b>
       "A stretch lasts {shortest_stretch / readings_per_minute} minutes or more within one hour "
       "of the clock. Its wind holds to {decimal(wind_speed_spread, 0)} kn and "
-      "{wind_angle_spread}°, and its speed to {decimal(boat_speed_spread, 1)} kn. The rest is unsettled."
+      "{decimal(wind_angle_spread, 0)}°, and its speed to {decimal(boat_speed_spread, 1)} kn. "
+      "The rest is unsettled."
     </p>
     <p>
       <b>"Compare. "</b>

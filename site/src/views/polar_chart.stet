@@ -20,9 +20,9 @@ live rim_knots = {
 }
 
 // On starboard tack the wind is on the boat's right, so she points to the left of it.
-fn place(speed: Int, angle: Int, tack: Tack) -> (F64, F64) {
+fn place(speed: Int, degrees: F64, tack: Tack) -> (F64, F64) {
   reach = radius * F64(speed) / F64(@rim_knots * 100)
-  bearing = F64(if tack == :starboard { -angle } else { angle }).to_radians()
+  bearing = (if tack == :starboard { -degrees } else { degrees }).to_radians()
   ((reach * bearing.sin()).round_to(1), (-reach * bearing.cos()).round_to(1))
 }
 
@@ -32,7 +32,7 @@ fn outline(curves: [Curve]) -> Text {
   for tack in Tack.all {
     for curve in curves {
       for i, point in curve {
-        (x, y) = place(point.speed, point.cell.middle_angle(), tack)
+        (x, y) = place(point.speed, F64(point.cell.middle_angle()), tack)
 
         // A line of no length still shows as a dot.
         path.add(if i == 0 { "M{x} {y}h0" } else { "L{x} {y}" })
@@ -87,7 +87,7 @@ view Dial() {
   }
   for angle in 30..=180 by 30 {
     for tack in Tack.all if angle < 180 or tack == :port {
-      (x, y) = place(@rim_knots * 100, angle, tack)
+      (x, y) = place(@rim_knots * 100, F64(angle), tack)
       <line class="ring" x2={x} y2={y}/>
       <text x={x * 1.09} y={y * 1.07}>"{angle}°"</text>
     }
@@ -102,8 +102,8 @@ view Dial() {
 fn wedges(cell: Cell, speed: Int) -> Text {
   Tack.all
     .map(tack => {
-      (x1, y1) = place(speed, angle_at(cell.column), tack)
-      (x2, y2) = place(speed, angle_at(cell.column + 1), tack)
+      (x1, y1) = place(speed, F64(angle_at(cell.column)), tack)
+      (x2, y2) = place(speed, F64(angle_at(cell.column + 1)), tack)
       "M0 0L{x1} {y1}L{x2} {y2}Z"
     })
     .join("")
@@ -125,7 +125,7 @@ view Speeds() {
     <path class="whole" d={outline(best_curves(state.whole_map, state.row))}/>
   }
   for stretch in @stretches {
-    (x, y) = place(stretch.boat_speed, stretch.wind_angle, stretch.tack)
+    (x, y) = place(stretch.boat_speed, F64(stretch.wind_angle) / 100.0, stretch.tack)
     <circle class="dot sail-{stretch.sail.name}" cx={x} cy={y} r="2.4"/>
   }
   for sail in Sail.all {

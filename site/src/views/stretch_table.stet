@@ -70,7 +70,7 @@ pub view StretchTable(stretches: [Stretch]) {
         "watch" => "{line.watch}"
         "seconds" => "{duration(line.seconds)}"
         "wind_speed" => "{decimal(line.wind_speed, 1)} kn"
-        "wind_angle" => "{line.wind_angle}°"
+        "wind_angle" => "{decimal(line.wind_angle)}°"
         "waves" => "{decimal(line.waves, 1)} m"
         "boat_speed" => "{decimal(line.boat_speed)} kn"
         else => "{decimal(line.level_speed)} kn"

@@ -61,7 +61,7 @@ pub view Trace() {
     <Lane
       title="Wind angle, degrees"
       least_span={40.0}
-      solid={@samples.map(sample => F64(sample.wind_angle))}
+      solid={@samples.map(sample => F64(sample.wind_angle) / 100.0)}
       felt={@readings.map(reading => reading.apparent.angle.abs())}
     />
     <Lane

@@ -5,7 +5,7 @@ import ../rules/grid { Cell, angle_at, knots_at }
 import ../rules/logbook { readings_per_minute }
 import ../rules/sail_map { Edge, SailMap }
 
-// A speed or a height that's kept in hundredths.
+// A speed, an angle or a height that's kept in hundredths.
 pub fn decimal(hundredths: Int, places: Int = 2) -> Text {
   (F64(hundredths) / 100.0).to_fixed(places)
 }
