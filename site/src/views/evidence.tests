@@ -71,6 +71,26 @@ test "a stretch at the light end of its cell is judged by its leveled speed" {
   expect (tab.attribute(css(".strip .dot"), "style") else "").contains("left: 54%")
 }
 
+fn figures(tab: BrowserTab, column: Int) -> List<F64> {
+  listed(tab, column).map(text => text.cut(' ').0.to_float() else panic("{text} has no number"))
+}
+
+test "a stretch just short of 14 knots isn't listed with the wind of the cell above" {
+  tab = open_tab("/?log=biscay")
+  tab.click(css("#cell-4-9"))
+  expect listed(tab, 1).has("Day 3, 17:46")
+  expect figures(tab, 6).all(knots => 12.0 <= knots < 14.0)
+}
+
+test "a stretch that a brush from 2 meters up leaves out isn't listed with waves of 2 meters" {
+  tab = open_tab("/?log=biscay")
+  tab.click(css("#cell-4-8"))
+  expect listed(tab, 1).has("Day 2, 02:12")
+  expect figures(tab, 8).all(meters => meters < 2.0)
+  tab.click("Rough")
+  expect listed(tab, 1).is_empty()
+}
+
 test "the stretches sort by speed as numbers" {
   tab = open_tab("/?log=example")
   tab.click("Logged")
