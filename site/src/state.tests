@@ -71,13 +71,13 @@ fn choose(tab: BrowserTab, choices: Choices) {
   tab.type("Enough time", "{choices.minutes} min")
 }
 
-fn in_knots(hundredths: Int) -> Text { "{hundredths / 100}.{(hundredths % 100).zero_pad(2)}" }
+fn in_full(hundredths: Int) -> Text { "{hundredths / 100}.{(hundredths % 100).zero_pad(2)}" }
 
 fn Square.code(self) -> Text { @winner?.code else "" }
 
 fn expect_map(tab: BrowserTab, squares: [Square], unbrushed: [Square]) {
   expect tab.texts(css(".square")).map(text => text.replace(" ", ""))
-    == squares.map(it => if it.lead > 0 { "{it.code()}+{in_knots(it.lead)}" } else { "" })
+    == squares.map(it => if it.lead > 0 { "{it.code()}+{in_full(it.lead)}" } else { "" })
 
   won = Sail.all.map(sail => squares.count(it => it.winner == sail))
   expect Sail.all.map(sail => tab.count(css(".win.sail-{sail.name}"))) == won
@@ -124,6 +124,12 @@ fn began(stretch: Stretch) -> Text {
   "Day {minute / 1440 + 1}, {(minute % 1440 / 60).zero_pad(2)}:{(minute % 60).zero_pad(2)}"
 }
 
+fn lasted(stretch: Stretch) -> Text {
+  (minutes, seconds) = (seconds_in([stretch]) / 60, seconds_in([stretch]) % 60)
+  if seconds == 0 { "{minutes} min" } else { "{minutes} min {seconds} s" }
+}
+
+// Each figure of a stretch is listed just as the rules used it, so that the verdict can be checked.
 fn expect_evidence(tab: BrowserTab, a: Square, b: Square) {
   place = if a.knots == b.knots { "{b.angle}°" } else { "{b.knots} kn" }
   expect tab.texts(css("#evidence-title"))
@@ -131,14 +137,20 @@ fn expect_evidence(tab: BrowserTab, a: Square, b: Square) {
   verdicts = tab.texts(css(".verdict"))
   for side, square in [a, b] {
     expect verdicts[side].starts_with("The {square.code()} beats ")
-    expect verdicts[side].ends_with(" by {in_knots(square.lead)} kn")
+    expect verdicts[side].ends_with(" by {in_full(square.lead)} kn")
   }
 
   sailed = (a.sailed + b.sailed).sorted_by(it => it.from)
   column = ".stretches tbody td:nth-child"
   expect tab.texts(css("{column}(1)")) == sailed.map(began)
   expect tab.texts(css("{column}(2)")) == sailed.map(it => "{it.sail.code}")
-  expect tab.texts(css("{column}(3)")) == sailed.map(it => "{in_knots(it.level_speed)} kn")
+  expect tab.texts(css("{column}(3)")) == sailed.map(it => "{in_full(it.level_speed)} kn")
+  expect tab.texts(css("{column}(4)")) == sailed.map(it => "{in_full(it.boat_speed)} kn")
+  expect tab.texts(css("{column}(5)")) == sailed.map(lasted)
+  expect tab.texts(css("{column}(6)")) == sailed.map(it => "{in_full(it.wind_speed)} kn")
+  expect tab.texts(css("{column}(7)")) == sailed.map(it => "{in_full(it.wind_angle)}°")
+  expect tab.texts(css("{column}(8)")) == sailed.map(it => "{in_full(it.waves)} m")
+  expect tab.texts(css("{column}(9)")) == sailed.map(it => "{it.watch.leader}")
   expect tab.texts(css("#evidence-total"))[0].starts_with("{sailed.size} steady stretches,")
   expect tab.count(css(".standing .dot")) == sailed.size
 }
