@@ -19,7 +19,7 @@ test "clicking a boundary shows the stretches on both sides of it, and no others
     == ["18:00", "18:22", "18:44", "19:02", "20:02", "20:24"].map(it => "Day 1, {it}")
   expect listed(tab, 2) == ["C0", "C0", "A3", "A3", "A3", "C0"]
   expect tab.texts(css(".stretches tbody td"))[36..45] == [
-    "Day 1, 20:02", "A3", "9.80 kn", "9.80 kn", "14 min 40 s", "13.0 kn", "115.00°", "2.1 m",
+    "Day 1, 20:02", "A3", "9.80 kn", "9.80 kn", "14 min 40 s", "13.00 kn", "115.00°", "2.10 m",
     "Tomas",
   ]
 }

@@ -1,4 +1,5 @@
-// A table of stretches, which can be sorted by any column.
+// A table of stretches, which can be sorted by any column. Its figures aren't rounded, since that
+// could put one on the wrong side of a cell's edge or a brush's.
 import fields
 import extra/data_table { column }
 import ../rules/boat { Sail }
@@ -69,9 +70,9 @@ pub view StretchTable(stretches: [Stretch]) {
         "sail" => <span class="sail-tag sail-{line.sail.name}">{line.sail.code}</span>
         "watch" => "{line.watch}"
         "seconds" => "{duration(line.seconds)}"
-        "wind_speed" => "{decimal(line.wind_speed, 1)} kn"
+        "wind_speed" => "{decimal(line.wind_speed)} kn"
         "wind_angle" => "{decimal(line.wind_angle)}°"
-        "waves" => "{decimal(line.waves, 1)} m"
+        "waves" => "{decimal(line.waves)} m"
         "boat_speed" => "{decimal(line.boat_speed)} kn"
         else => "{decimal(line.level_speed)} kn"
       }
