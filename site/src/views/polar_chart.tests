@@ -1,4 +1,4 @@
-import test_tabs { css, open_tab }
+import test_tabs { BrowserTab, css, open_tab }
 
 with test_tabs
 
@@ -48,4 +48,31 @@ test "a dot is at its logged speed, and the dashed line doesn't move with the br
 
   // The jibs' 7.4 knots at 45 degrees were made at night.
   expect (tab.attribute(css(".polar .whole"), "d") else "").starts_with("M78.5 -78.5h0")
+}
+
+// How far from the center each point of the matching paths is. The rim is at 180.
+fn reaches(tab: BrowserTab, paths: Str) -> List<F64> {
+  var found = List<F64>()
+  for nth in 1..=tab.count(css(".polar {paths}")) {
+    path = tab.attribute(css(".polar :nth-child({nth} of {paths})"), "d") else panic("it's a path")
+    numbers = path
+      .replace("h0", "")
+      .replace("M", " ")
+      .replace("L", " ")
+      .replace("Z", " ")
+      .words()
+      .list()
+      .map(word => word.to_float() else panic("{word} isn't a number"))
+    for point in numbers.chunks(2) { found.push(point[0].hypot(point[1])) }
+  }
+
+  found
+}
+
+// The kite's 10.54 knots were made in the band below, and the rim is then at 12.
+test "a lighter wind's line is on the dial, in a band that wasn't sailed" {
+  tab = open_tab("/?log=example")
+  tab.type("True wind", "5")
+  expect reaches(tab, ".lighter").all(reach => reach < 180.0)
+  expect reaches(tab, ".lighter").any(reach => reach.is_near(180.0 * 10.54 / 12.0, 0.1))
 }
