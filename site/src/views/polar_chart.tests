@@ -76,3 +76,18 @@ test "a lighter wind's line is on the dial, in a band that wasn't sailed" {
   expect reaches(tab, ".lighter").all(reach => reach < 180.0)
   expect reaches(tab, ".lighter").any(reach => reach.is_near(180.0 * 10.54 / 12.0, 0.1))
 }
+
+test "every line and wedge is on the dial, in every band" {
+  set_time_limit(120s)
+  tab = open_tab("/?log={each("example", "biscay")}")
+  tab.click("Night")
+  var points = 0
+  for band in 0..12 {
+    tab.type("True wind", "{band}")
+    drawn = reaches(tab, ":is(.lighter, .whole, .curve, .wedge)")
+    expect drawn.all(reach => reach <= 180.0)
+    points += drawn.size
+  }
+
+  expect points > 50
+}
