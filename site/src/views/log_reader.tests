@@ -67,3 +67,19 @@ test "a drag moves the moment, as far as the end of the page, and passing over d
   tab.point_at(trace, 5.0, 50.0)
   expect moment(tab) == "Day 1, 19:59"
 }
+
+fn fate(tab: BrowserTab) -> Text { tab.texts(css(".reading small")).join("") }
+
+// The first turn is cut until 18:22:20.
+test "the keys can find the reading at which a stretch begins" {
+  tab = open_tab("/?log=example")
+  tab.click("Later")
+  tab.click("Earlier")
+  for _ in 0..22 { tab.press_in("Moment in the log", "right") }
+  tab.press("up")
+  expect fate(tab) == "Cut for a turn"
+  tab.press("up")
+  expect fate(tab) == "Kept as steady"
+  tab.press("down")
+  expect fate(tab) == "Cut for a turn"
+}
