@@ -83,3 +83,26 @@ test "the keys can find the reading at which a stretch begins" {
   tab.press("down")
   expect fate(tab) == "Cut for a turn"
 }
+
+test "the keys read whatever the pointer can, and each reading has a time of its own" {
+  tab = open_tab("/?log=biscay")
+  tab.resize(1440, 900)
+  tab.type("Page of the log", "1")
+  trace = css(".trace")
+  width = tab.bounding_box(trace).width
+  var pointed = List<List<Text>>(), times = Set<Text>()
+  for reading in reverse 0..14 {
+    tab.point_at(trace, width * (F64(reading) + 0.5) / 720.0, 50.0)
+    tab.pointer_down()
+    tab.pointer_up()
+    pointed.push(tab.texts(css(".reading")))
+    times.add(moment(tab))
+  }
+
+  for shown in reverse pointed {
+    expect tab.texts(css(".reading")) == shown
+    tab.press_in("Moment in the log", "up")
+  }
+
+  expect times.size == 14
+}
