@@ -10,7 +10,7 @@ A dashboard for an ocean racing navigator. It derives the true wind from a yacht
 ## Using it
 - **Brush** wave height or hours by dragging across the bars, or untick a watch. The map and the circular speed chart redraw. Try Night: the reaching kite gives up ground, and each cell that changes hands keeps its old color in one corner.
 - **Click a boundary** or a cell to see how each sail did there, and every stretch behind the verdict. By keyboard, the arrows move among the cells, and Tab goes on to that cell's boundaries.
-- **Click a stretch** to find it in the log, among the pieces that were cut. Click the log to see a moment's wind triangle.
+- **Click a stretch** to find it in the log, among the pieces that were cut. Click the log to see a moment's wind triangle. By keyboard, left and right step a minute, and down and up one reading.
 - **Enough time** is how long a sail needs in a cell before it counts. **Log** switches among two simulated passages and a four-hour example in round numbers.
 
 ## The rules, and what's proved

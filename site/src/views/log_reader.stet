@@ -17,7 +17,10 @@ pub view LogCard() {
     <header>
       <hgroup>
         <h2 id="log-title">"In the log"</h2>
-        <p>"Colored stretches are kept, and gray pieces are cut. Click to read any moment."</p>
+        <p>
+          "Colored stretches are kept, and gray pieces are cut. Click to read any moment, or step "
+          "a minute with ← and →, and ten seconds with ↓ and ↑."
+        </p>
       </hgroup>
       <div class="pager">
         <button

@@ -31,7 +31,7 @@ test "the lanes draw the instruments on the scales that they show" {
 test "a stretch in the table opens in the log, at its middle" {
   tab = open_tab("/?log=example")
   tab.click("Day 1, 20:24")
-  expect period(tab) == "Day 1, 20:00–22:00" and moment(tab) == "Day 1, 20:31"
+  expect period(tab) == "Day 1, 20:00–22:00" and moment(tab) == "Day 1, 20:31:30"
   expect tab.texts(css(".piece.current")) == ["C0"]
 }
 
@@ -39,11 +39,11 @@ test "the arrow keys step by a minute, and stop at the start of the log" {
   tab = open_tab("/?log=example")
   tab.click("Later")
   tab.press_in("Moment in the log", "left")
-  expect period(tab) == "Day 1, 18:00–20:00" and moment(tab) == "Day 1, 19:59"
+  expect period(tab) == "Day 1, 18:00–20:00" and moment(tab) == "Day 1, 19:59:00"
   tab.click("Later")
   tab.click("Earlier")
   tab.press_in("Moment in the log", "left")
-  expect moment(tab) == "Day 1, 18:00"
+  expect moment(tab) == "Day 1, 18:00:00"
 }
 
 test "a shorter log can be opened from the last page of a longer one" {
@@ -59,13 +59,13 @@ test "a drag moves the moment, as far as the end of the page, and passing over d
   trace = css(".trace")
   width = tab.bounding_box(trace).width
   tab.point_at(trace, width * 0.504, 50.0)
-  expect moment(tab) == "Day 1, 18:09"
+  expect moment(tab) == "Day 1, 18:09:30"
   tab.pointer_down()
-  expect moment(tab) == "Day 1, 19:00"
+  expect moment(tab) == "Day 1, 19:00:20"
   tab.point_at(trace, width + 10.0, 50.0)
   tab.pointer_up()
   tab.point_at(trace, 5.0, 50.0)
-  expect moment(tab) == "Day 1, 19:59"
+  expect moment(tab) == "Day 1, 19:59:50"
 }
 
 fn fate(tab: BrowserTab) -> Text { tab.texts(css(".reading small")).join("") }

@@ -2,7 +2,7 @@
 import ../rules/cutting { Piece }
 import ../rules/logbook { Reading, readings_per_minute }
 import ../state
-import ./words { clock, time_of_day }
+import ./words { exact_clock, time_of_day }
 
 const readings_per_tick = 20 * readings_per_minute
 
@@ -45,7 +45,7 @@ pub view Trace() {
     aria-valuemin="0"
     aria-valuemax={state.survey.samples.size - 1}
     aria-valuenow={state.moment}
-    aria-valuetext={clock(@first_hour, state.moment)}
+    aria-valuetext={exact_clock(@first_hour, state.moment)}
     on.pointerdown={
       @is_dragging = event.button == 0
       if @is_dragging { point_at(event) }
@@ -55,6 +55,8 @@ pub view Trace() {
     on.pointercancel={@is_dragging = false}
     on.keydown.left.prevent={state.read_at(state.moment - readings_per_minute)}
     on.keydown.right.prevent={state.read_at(state.moment + readings_per_minute)}
+    on.keydown.down.prevent={state.read_at(state.moment - 1)}
+    on.keydown.up.prevent={state.read_at(state.moment + 1)}
   >
     for piece in @pieces key piece.from { <Band piece={piece}/> }
     <Lane title="Heading" least_span={40.0} solid={unwound(@readings)} is_compass/>

@@ -2,7 +2,7 @@
 import ../rules/cutting { Fate }
 import ../rules/wind { Wind, true_wind }
 import ../state
-import ./words { clock }
+import ./words { exact_clock }
 
 // The picture's longest arrow, in its own units.
 const longest = 118.0
@@ -26,7 +26,7 @@ pub view Triangle() {
 
   <div class="reading">
     <h3>
-      {clock(state.survey.logbook.first_hour, state.moment)}
+      {exact_clock(state.survey.logbook.first_hour, state.moment)}
       <small>{fate_text(@piece.fate)}</small>
     </h3>
     <Arrows felt={@reading.apparent} wind={@wind} boat_knots={@reading.boat_knots}/>
