@@ -17,7 +17,7 @@ A dashboard for an ocean racing navigator. It derives the true wind from a yacht
 **No steady stretch includes a turn or a sail change.** A turn is a tack, a gybe, or a swing of over 8° between any two readings that are at most 30 seconds apart. It's proved that:
 - No stretch has a reading from 1 minute before a turn until 2 minutes after, or from 3 minutes before a sail change until 4 after.
 - All of a stretch's readings have the sail, tack, watch and hour that it's credited to, and headings within 8° of each other. Its wind, waves and logged speed are their means.
-- Nothing is cut without cause. A discarded reading is within those margins, or no steady three minutes begin at it.
+- Nothing is cut without cause. A stretch ends only where one more reading would make it unsteady or run past the hour. A discarded reading is within those margins, or no steady three minutes begin at it.
 
 **A sail wins a cell only when a rival also has enough time there, and untested cells stay blank.** It's proved that:
 - A sail wins a cell exactly when it and a rival have enough time there, and it's faster than every rival that has. Its speed is the mean of its leveled speeds, weighted by time, to a hundredth of a knot. So a lone sail or a dead heat has no winner, and a lead of 0.01 knot has one.

@@ -72,8 +72,12 @@ pub spec fn is_reason(log: [Sample], at: Int, fate: Fate) -> Bool {
   fate == :unsettled and not is_steady(log, at, at + 18)
 }
 
+// A stretch goes on for as long as it can, and a discarded piece has its reason throughout.
 pub spec fn is_fair(log: [Sample], piece: Piece) -> Bool {
-  if piece.fate == :steady { return is_steady(log, piece.from, piece.to) }
+  if piece.fate == :steady {
+    return is_steady(log, piece.from, piece.to) and not is_steady(log, piece.from, piece.to + 1)
+  }
+
   every at in piece.from..piece.to { is_reason(log, at, piece.fate) }
 }
 
