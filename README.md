@@ -34,10 +34,10 @@ A dashboard for an ocean racing navigator. It derives the true wind from a yacht
 
 The claims take these meanings from site/src/rules/terms.stet, which has its own numbers and calls none of the code. So a slip in a helper or a limit fails a proof, and a rule that's meant to change has to be changed in both places.
 
-The proofs begin at the samples, in which a reading's true wind has been derived, and its angles and speeds rounded to a hundredth of a degree or a knot. They end at the values that the views are given. They're about calls that return, so they don't rule out a panic, as from a sum that overflows. An index or a number's range that the compiler can't prove is checked at run time.
+The rules work on samples, and it's proved that a sample has its reading's heading, speed, waves and derived wind to the nearest hundredth of a degree, knot or meter. That's for headings from 0 to 360°, and speeds and heights from 0 to 1,000. So a swing within 0.01° of the limit may count either way. The proofs take the derived wind on trust, and end at the values that the views are given. They're about calls that return, so they don't rule out a panic, as from a sum that overflows. An index or a number's range that the compiler can't prove is checked at run time.
 
 ## What's only tested
-- The trigonometry of the true wind, which also decides the tack, the rounding of a sample, and the leveling of a stretch's speed.
+- The trigonometry of the true wind, which also decides the tack, and the leveling of a stretch's speed.
 - That these definitions find real maneuvers. In the three-week log and six other simulated weeks, no stretch has a moment when the crew were turning or changing sail. On the three-week log, at least 85% of the winners are within 0.1 knot of the simulation's truly fastest sail.
 - The speed chart's lines and targets, and the count of cells that a brush makes change hands.
 - That the controls make the right brush, and all that's drawn, including that a cell with no winner has no color. Page tests read the figures and drawings back against the example's answers, which were worked out by hand. On the Biscay log, under 16 brushes, they compare every cell and boundary, the counts and the ledger's kept seconds with a plain model, and open some of the boundaries to compare their stretches, wedges and dots.

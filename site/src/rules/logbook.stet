@@ -1,5 +1,6 @@
 // The instrument log, and the samples that are derived from it.
 import ./boat { Sail, Watch }
+import ./terms
 import ./wind { Wind, true_wind }
 
 // The instruments are read this often, and each reading stands for the time until the next.
@@ -44,12 +45,32 @@ pub data Sample {
 
 pub fn hundredths(value: F64) -> Centiknots { (value * 100.0).round().to_int_clamped(0, 100_000) }
 
+fn round_heading(degrees: F64) -> Heading {
+  claim if 0.0 <= degrees < 360.0 { terms.is_rounded_heading(result, degrees) }
+
+  rounded = (degrees * 100.0).round().to_int_clamped()
+  prove if 0.0 <= degrees < 360.0 {
+    0 <= rounded <= 36_000 and terms.is_rounded(rounded, degrees)
+  }
+
+  rounded.floor_mod(36_000)
+}
+
 pub fn Reading.sample(self) -> Sample {
   claim result.sail == @sail and result.watch == @watch
+  claim if 0.0 <= @heading < 360.0 { terms.is_rounded_heading(result.heading, @heading) }
+  claim if 0.0 <= @boat_knots <= 1000.0 { terms.is_rounded(result.boat_speed, @boat_knots) }
+  claim if 0.0 <= @wave_meters <= 1000.0 { terms.is_rounded(result.waves, @wave_meters) }
+
+  // These take the trigonometry on trust. It's only tested.
+  spec derived = true_wind(@apparent, @boat_knots)
+  claim if 0.0 <= derived.knots <= 1000.0 { terms.is_rounded(result.wind_speed, derived.knots) }
+  claim if derived.angle.abs() <= 180.0 { terms.is_rounded(result.wind_angle, derived.angle.abs()) }
+  claim (result.tack == :port) == (derived.angle < 0.0)
 
   wind = true_wind(@apparent, @boat_knots)
   Sample {
-    heading: (@heading * 100.0).round().to_int_clamped().floor_mod(36_000),
+    heading: round_heading(@heading),
     boat_speed: hundredths(@boat_knots),
     wind_speed: hundredths(wind.knots),
     wind_angle: (wind.angle.abs() * 100.0).round().to_int_clamped(0, 18_000),

@@ -14,6 +14,16 @@ import ./stretch { Stretch }
 // The seconds from one reading to another.
 pub spec fn elapsed(from: Int, to: Int) -> Int { (to - from) * 10 }
 
+// A figure is an instrument's reading to the nearest hundredth, give or take a float's error.
+pub spec fn is_rounded(hundredths: Int, reading: F64) -> Bool {
+  (F64(hundredths) - reading * 100.0).abs() <= 0.500_001
+}
+
+// A heading that rounds up to 360 degrees is north.
+pub spec fn is_rounded_heading(hundredths: Int, reading: F64) -> Bool {
+  is_rounded(hundredths, reading) or (hundredths == 0 and is_rounded(36_000, reading))
+}
+
 // Two headings are within 8 degrees, perhaps with north between them.
 pub spec fn is_one_course(a: Sample, b: Sample) -> Bool {
   (a.heading - b.heading).abs() <= 800 or (a.heading - b.heading).abs() >= 35_200
