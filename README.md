@@ -23,6 +23,7 @@ A dashboard for an ocean racing navigator. It derives the true wind from a yacht
 - A sail wins a cell exactly when it and a rival have enough time there, and it's faster than every rival that has. Its speed is the mean of its leveled speeds, weighted by time, to a hundredth of a knot. So a lone sail or a dead heat has no winner, and a lead of 0.01 knot has one.
 - The winner is the one in the verdict that a cell is colored from, and the counts of cells won are of those verdicts.
 - A boundary is found wherever two neighbors have different winners, and nowhere else.
+- On the speed chart, a sail's line has a point in just the cells where it has enough time, at its speed there. The best speed's line has the fastest of those. No line skips over a cell.
 
 **Kept and discarded seconds add up to the log.** It's proved that the pieces cover the log with no gap or overlap, that each steady piece is one stretch, and that under any brush each second is on the right one of the ledger's six lines, which add up to the log's length.
 
@@ -39,7 +40,7 @@ The rules work on samples, and it's proved that a sample has its reading's headi
 ## What's only tested
 - The trigonometry of the true wind, which also decides the tack, and the leveling of a stretch's speed.
 - That these definitions find real maneuvers. In the three-week log and six other simulated weeks, no stretch has a moment when the crew were turning or changing sail. On the three-week log, at least 85% of the winners are within 0.1 knot of the simulation's truly fastest sail.
-- The speed chart's lines and targets, and the count of cells that a brush makes change hands.
+- That a line on the speed chart isn't broken needlessly, that chart's targets, and the count of cells that a brush makes change hands.
 - That the controls make the right brush, and all that's drawn, including that a cell with no winner has no color. Page tests read the figures and drawings back against the example's answers, which were worked out by hand. On the Biscay log, under 16 brushes, they compare every cell and boundary, the counts and the ledger's kept seconds with a plain model, and open some of the boundaries to compare their stretches, wedges and dots.
 
 ## Choices that the brief left open
