@@ -43,7 +43,11 @@ pub data Sample {
   watch: Watch,
 }
 
-pub fn hundredths(value: F64) -> Centiknots { (value * 100.0).round().to_int_clamped(0, 100_000) }
+pub fn hundredths(value: F64) -> Centiknots {
+  claim if 0.0 <= value <= 1000.0 { terms.is_rounded(result, value) }
+
+  (value * 100.0).round().to_int_clamped(0, 100_000)
+}
 
 fn round_heading(degrees: F64) -> Heading {
   claim if 0.0 <= degrees < 360.0 { terms.is_rounded_heading(result, degrees) }
