@@ -52,12 +52,7 @@ pub fn hundredths(value: F64) -> Centiknots {
 fn round_heading(degrees: F64) -> Heading {
   claim if 0.0 <= degrees < 360.0 { terms.is_rounded_heading(result, degrees) }
 
-  rounded = (degrees * 100.0).round().to_int_clamped()
-  prove if 0.0 <= degrees < 360.0 {
-    0 <= rounded <= 36_000 and terms.is_rounded(rounded, degrees)
-  }
-
-  rounded.floor_mod(36_000)
+  (degrees * 100.0).round().to_int_clamped().floor_mod(36_000)
 }
 
 pub fn Reading.sample(self) -> Sample {

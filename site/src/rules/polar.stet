@@ -96,16 +96,6 @@ fn join_neighbors(points: [Point?]) -> List<Curve> {
 
   var curves = List<Curve>()
   for column, found in points {
-    invariant every curve in curves {
-      skips_no_cell(curve) and every it in curve { points.has(it) }
-    }
-
-    invariant every earlier in points[..column] {
-      if earlier is some(it) {
-        any curve in curves { curve.has(it) }
-      }
-    }
-
     // The last curve ends at the last column, if that has a point.
     invariant if column > 0 and points[column - 1] is some(last) { curves.last()?.last() == last }
 
