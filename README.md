@@ -7,6 +7,16 @@ A dashboard for an ocean racing navigator. It derives the true wind from a yacht
     stet prove          # proves the claims
     stet release        # writes the site to site/dist
 
+## Questions for the owner
+The brief doesn't settle these. Each says what the page does now, and what it could do instead.
+1. **Is a small or slow change of course a turn?** It isn't, unless the compass swings over 8° in 30 seconds. So a stretch can hold the first or last 8° of a slow turn, and can begin at an 8° alteration, as one does in 9 of 300 simulated weeks. A lower limit or a longer window would catch more, and would cut more ordinary yawing too.
+2. **Should a log's first and last minutes be discarded?** They're kept, though a maneuver just outside the log can't be seen. In another 9 of those weeks, a stretch at one end has some of a turn or a sail change. Neither this nor the 8° alteration happens in the logs on the page. Dropping the first 4 minutes and the last 3 would give the ends a sail change's margins.
+3. **Does "enough time there" mean every second?** A whole stretch counts in the cell of its mean wind. In 5 of Biscay's 111 won cells, the winner or its rival has under 10 minutes of readings that are in the cell themselves, and as few as 7½. Counting by the reading would split stretches among cells.
+4. **Should the designer's predictions help to pick a winner?** They do, by leveling, which changes the winner in 18 of the Atlantic's 160 won cells. The slope could be fitted to the boat's own log instead.
+5. **Should a doubtful lead stay blank?** Any lead wins, whatever seas, hours and crew each sail had. In 14 of those 160 cells, the simulation's runner-up is really the faster in average conditions, and in 10 by over 0.1 knot. The sails could be compared only in like conditions, which would leave more cells blank.
+6. **Should steady sailing be lost on the hour?** A stretch ends there, which puts about 2 of the Atlantic's 504 hours down as unsettled. It could run on, and be brushed by its middle.
+7. **Should a reload keep the brushes?** It keeps only the log. They could go in the address too.
+
 ## Using it
 - **Brush** wave height or hours by dragging across the bars, or untick a watch. The map and the circular speed chart redraw. Try Night: the reaching kite gives up ground, and each cell that changes hands keeps its old color in one corner.
 - **Click a boundary** or a cell to see how each sail did there, and every stretch behind the verdict. By keyboard, the arrows move among the cells, and Tab goes on to that cell's boundaries.
@@ -17,7 +27,7 @@ A dashboard for an ocean racing navigator. It derives the true wind from a yacht
 **No steady stretch includes a turn or a sail change.** A turn is a tack, a gybe, or a swing of over 8° between any two readings that are at most 30 seconds apart. It's proved that:
 - No stretch has a reading from 1 minute before a turn until 2 minutes after, or from 3 minutes before a sail change until 4 after.
 - All of a stretch's readings have the sail, tack, watch and hour that it's credited to, and headings within 8° of each other. Its wind, waves and logged speed are their means.
-- Nothing is cut without cause. A stretch ends only where one more reading would make it unsteady or run past the hour. A discarded reading is within those margins, or no steady three minutes begin at it.
+- Nothing is cut without cause. A stretch ends only where one more reading would break a margin or a limit, or be in another hour or watch. A discarded reading is within those margins, or no steady three minutes begin at it.
 
 **A sail wins a cell only when a rival also has enough time there, and untested cells stay blank.** It's proved that:
 - A sail wins a cell exactly when it and a rival have enough time there, and it's faster than every rival that has. Its speed is the mean of its leveled speeds, weighted by time, to a hundredth of a knot. So a lone sail or a dead heat has no winner, and a lead of 0.01 knot has one.
