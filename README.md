@@ -8,20 +8,40 @@ A dashboard for an ocean racing navigator. It derives the true wind from a yacht
     stet release        # writes the site to site/dist
 
 ## Questions for the owner
-The brief doesn't settle these. Each says what the page does now, and what it could do instead.
-1. **Is a small or slow change of course a turn?** It isn't, unless the compass swings over 8° in 30 seconds. So a stretch can hold the first or last 8° of a slow turn, and can begin at an 8° alteration, as one does in 9 of 300 simulated weeks. A lower limit or a longer window would catch more, and would cut more ordinary yawing too.
-2. **Should a log's first and last minutes be discarded?** They're kept, though a maneuver just outside the log can't be seen. In another 9 of those weeks, a stretch at one end has some of a turn or a sail change. Neither this nor the 8° alteration happens in the logs on the page. Dropping the first 4 minutes and the last 3 would give the ends a sail change's margins.
-3. **Does "enough time there" mean every second?** A whole stretch counts in the cell of its mean wind. In 5 of Biscay's 111 won cells, the winner or its rival has under 10 minutes of readings that are in the cell themselves, and as few as 7½. Counting by the reading would split stretches among cells.
-4. **Should the designer's predictions help to pick a winner?** They do, by leveling, which changes the winner in 18 of the Atlantic's 160 won cells. The slope could be fitted to the boat's own log instead.
-5. **Should a doubtful lead stay blank?** Any lead wins, whatever seas, hours and crew each sail had. In 14 of those 160 cells, the simulation's runner-up is really the faster in average conditions, and in 10 by over 0.1 knot. The sails could be compared only in like conditions, which would leave more cells blank.
-6. **Should steady sailing be lost on the hour?** A stretch ends there, which puts about 2 of the Atlantic's 504 hours down as unsettled. It could run on, and be brushed by its middle.
-7. **Should a reload keep the brushes?** It keeps only the log. They could go in the address too.
+The ticket for her own logs doesn't settle these. Each says what the page does now, and what it could do instead.
+1. **Are "MH0" and "mh0" one sail?** They're two, since names are kept as she wrote them, apart from spaces at their ends. They could be merged, under one of the spellings.
+2. **Does a row that's a gap still count for anything?** Its time does, and a value in it that's out of range refuses the file. Its sail and watch aren't listed, and don't count toward the limits.
+3. **Which spreadsheets' CSV?** That with commas between cells, decimal points and UTF-8 text. A file with semicolons, or with accents in an older encoding, is refused. Those could be guessed at.
 
 ## Using it
 - **Brush** wave height or hours by dragging across the bars, or untick a watch. The map and the circular speed chart redraw. Try Night: the reaching kite gives up ground, and each cell that changes hands keeps its old color in one corner.
 - **Click a boundary** or a cell to see how each sail did there, and every stretch behind the verdict. By keyboard, the arrows move among the cells, and Tab goes on to that cell's boundaries.
 - **Click a stretch** to find it in the log, among the pieces that were cut. Click the log to see a moment's wind triangle. By keyboard, left and right step a minute, and down and up one reading.
 - **Enough time** is how long a sail needs in a cell before it counts. **Log** switches among two simulated passages and a four-hour example in round numbers.
+
+## Her own logs
+She chooses or drops CSV files, each of which is a passage. They join any that are open, and are pooled as "Your logs" in the Log menu. Removing the last returns to the Atlantic log. Nothing leaves the browser, and a reload forgets them.
+
+The header names these columns once each, in any order, and others are ignored. The page offers the worked example as such a file.
+
+| Column | What it holds |
+|-|-|
+| time | The ship's clock, as 2027-03-01 09:50:00, on a multiple of ten seconds, and later than the row before |
+| heading | 0 to 360 |
+| boat_speed, aws | 0 to 100 knots |
+| awa | -180 to 180, negative to port |
+| waves | 0 to 30 meters |
+| sail, watch | Her own names, of up to 6 and 20 characters |
+
+- **Limits.** Her files may together have 10 sails, 6 watches and 60 days of passages. Her names replace ours, in alphabetical order, and her times show their dates. Her speeds are leveled by our designer's predictions.
+- **Gaps.** A passage lasts from its first row until ten seconds after its last, and the time between passages isn't counted. A missing row, or one with an empty value other than its time, is a gap, and is discarded as "No readings". A line with nothing in any cell is skipped.
+- **Ends.** The readings in the 3 minutes before a gap or a passage's end, and in the 4 after a gap or its start, are discarded as "Near a gap or an end". That outranks a sail change, a turn and being unsettled, and applies to our three logs too.
+- **Refusals.** A file is refused if it breaks these rules or limits, has no rows, or overlaps another passage. The message has its name, what's wrong, and the first bad line if there is one, with the header as line 1. None of the files that were chosen with it is opened.
+
+These must always hold:
+- The same files give the same map, stretches and ledger, however they were opened.
+- No steady stretch includes a turn, a sail change, a gap or parts of two passages.
+- Kept and discarded seconds add up to the passages' lengths, and no second is counted twice.
 
 ## The rules, and what's proved
 **No steady stretch includes a turn or a sail change.** A turn is a tack, a gybe, or a swing of over 8° between any two readings that are at most 30 seconds apart. It's proved that:
@@ -55,11 +75,14 @@ The rules work on samples, and it's proved that a sample has its reading's headi
 
 ## Choices that the brief left open
 - The log has a reading every 10 seconds. Leeway, heel and current are left out.
+- A change of course isn't a turn unless the compass swings over 8° in 30 seconds, so a stretch can hold the first or last 8° of a slow one.
 - A swing is timed at the later of its two readings. A reading that's near both a turn and a sail change is put down to the sail change.
 - A stretch lasts at least 3 minutes, and its wind holds to 2 knots and 8°, and its speed to 1.5 knots. It ends on the hour and at a change of watch, so that a brush takes all of it or none. Scraps that this leaves too short count as unsettled.
+- A whole stretch counts in the cell of its mean wind, even if some of its readings are in the next.
 - Night is 20:00 to 06:00 by the ship's clock.
 - A knot more wind is worth more than most sail changes, so each stretch's speed is *leveled* to the middle of its cell, by the slope of the designer's predicted speeds. The simulated boat is built on the same predictions, so this works better here than it would at sea.
 - Nothing corrects for waves, darkness or crew, and no lead is tested for significance. That's what the brushes are for.
+- A reload keeps which of our logs is open, and forgets the brushes.
 
 ## The code
 In site/src, rules/ has the analysis and its claims, with no vars or views. logs/ makes up the logs, state.stet has what's been chosen, and views/ draws it.
