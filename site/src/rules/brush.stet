@@ -43,6 +43,16 @@ pub fn Brush.admits(self, stretch: Stretch) -> Bool {
     and not @skipped.has(stretch.watch)
 }
 
+// What becomes of a steady stretch, which is also the line of the ledger that it's on.
+pub type Usage = charted | brushed_out | off_map
+
+pub fn Brush.usage(self, stretch: Stretch) -> Usage {
+  claim (result == :off_map) == (stretch.cell is none)
+  claim (result == :charted) == (stretch.cell is not none and terms.passes(self, stretch))
+
+  if @admits(stretch) { :charted } else if stretch.cell is none { :off_map } else { :brushed_out }
+}
+
 pub fn Brush.select(self, stretches: [Stretch]) -> List<Stretch> {
   claim result == stretches.filter(it => it.cell is not none and terms.passes(self, it))
 

@@ -53,12 +53,10 @@ pub fn Ledger.new(survey: Survey, brush: Brush) -> Ledger {
     invariant ledger.charted == brush.select(survey.stretches[..done]).sum(it => it.seconds())
     invariant ledger.sorts_kept(survey.stretches[..done], brush)
 
-    if brush.admits(stretch) {
-      ledger.charted += stretch.seconds()
-    } else if stretch.cell is none {
-      ledger.off_map += stretch.seconds()
-    } else {
-      ledger.brushed_out += stretch.seconds()
+    match brush.usage(stretch) {
+      :charted => ledger.charted += stretch.seconds()
+      :brushed_out => ledger.brushed_out += stretch.seconds()
+      :off_map => ledger.off_map += stretch.seconds()
     }
   }
 

@@ -1,17 +1,21 @@
 // One reading of the log, and the triangle by which its true wind is derived.
+import ../rules/brush { Usage }
 import ../rules/cutting { Fate }
 import ../rules/wind { Wind, true_wind }
 import ../state
+import ./brushes
 import ./words { exact_clock }
 
 // The picture's longest arrow, in its own units.
 const longest = 118.0
 
-table fate_text(fate: Fate) -> Str {
-  :steady      => "Kept as steady"
-  :turn        => "Cut for a turn"
-  :sail_change => "Cut for a sail change"
-  :unsettled   => "Cut as unsettled"
+table fate_text(fate: Fate, usage: Usage?) -> Str {
+  :steady      | some(:brushed_out) => "Steady, but brushed out"
+  :steady      | some(:off_map)     => "Steady, but its wind is off the map"
+  :steady      | _                  => "Kept as steady"
+  :turn        | _                  => "Cut for a turn"
+  :sail_change | _                  => "Cut for a sail change"
+  :unsettled   | _                  => "Cut as unsettled"
 }
 
 fn wind_text(wind: Wind) -> Text {
@@ -23,11 +27,14 @@ pub view Triangle() {
   live wind = true_wind(@reading.apparent, @reading.boat_knots)
   live piece = state.survey.pieces.first_where(piece => state.moment < piece.to)
     else panic("the pieces cover the log")
+  live usage = state.survey.stretches
+    .first_where(stretch => stretch.from == @piece.from)
+    .map(stretch => brushes.chosen.usage(stretch))
 
   <div class="reading">
     <h3>
       {exact_clock(state.survey.logbook.first_hour, state.moment)}
-      <small>{fate_text(@piece.fate)}</small>
+      <small>{fate_text(@piece.fate, @usage)}</small>
     </h3>
     <Arrows felt={@reading.apparent} wind={@wind} boat_knots={@reading.boat_knots}/>
     <dl>

@@ -25,3 +25,18 @@ test "each moment says whether it was kept" {
   for _ in 0..17 { tab.press_in("Moment in the log", "right") }
   expect tab.texts(css(".reading small")) == ["Cut for a sail change"]
 }
+
+test "a steady moment says if it's brushed out, or off the map whatever the brush" {
+  tab = open_tab("/?log=example")
+  tab.click("Later")
+  for _ in 0..10 { tab.press_in("Moment in the log", "left") }
+  expect tab.texts(css(".reading h3")) == ["Day 1, 19:50:00 Steady, but its wind is off the map"]
+  tab.click("Night")
+  expect tab.texts(css(".reading small")) == ["Steady, but its wind is off the map"]
+  tab.click("Later")
+  tab.click("Earlier")
+  for _ in 0..10 { tab.press_in("Moment in the log", "right") }
+  expect tab.texts(css(".reading h3")) == ["Day 1, 18:10:00 Steady, but brushed out"]
+  tab.click("Day")
+  expect tab.texts(css(".reading small")) == ["Kept as steady"]
+}
