@@ -23,3 +23,4 @@ text { fill: var(--muted-foreground); font-size: 12px; text-anchor: middle; domi
 .targets dt { color: var(--muted-foreground); font-size: 12px; font-weight: 400 }
 .targets dd { margin: 0; font-size: 12.5px; line-height: 22px; white-space: nowrap }
 .targets b { font-size: 15px }
+.targets small { display: block; font-size: 12px; line-height: 1.2 }

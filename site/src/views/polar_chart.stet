@@ -138,9 +138,9 @@ view Targets() {
   live best = targets(state.map, state.row)
 
   <dl class="targets">
-    <Target title="Best upwind" point={@best.upwind}/>
+    <Target title="Best upwind" point={@best.upwind} is_made_good/>
     <Target title="Top speed" point={@best.fastest}/>
-    <Target title="Best downwind" point={@best.downwind}/>
+    <Target title="Best downwind" point={@best.downwind} is_made_good/>
   </dl>
   <p class="key">
     "These are the best of the angles tested. Faint lines are lighter winds. "
@@ -148,11 +148,18 @@ view Targets() {
   </p>
 }
 
-view Target(title: Str, point: Point?) {
+// `is_made_good` is for a target that's chosen by its speed toward the wind or away from it.
+view Target(title: Str, point: Point?, is_made_good: Bool = false) {
   <div>
     <dt>{title}</dt>
     if point is some(best) {
-      <dd><b>"{decimal(best.speed, 1)} kn"</b> " at {best.cell.middle_angle()}°"</dd>
+      <dd>
+        <b>"{decimal(best.speed, 1)} kn"</b>
+        " at {best.cell.middle_angle()}°"
+        if is_made_good {
+          ", " <small>"making good {(best.made_good().abs() / 100.0).to_fixed(1)} kn"</small>
+        }
+      </dd>
     } else {
       <dd class="muted">"untested"</dd>
     }

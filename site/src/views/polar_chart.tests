@@ -2,11 +2,20 @@ import test_tabs { BrowserTab, css, open_tab }
 
 with test_tabs
 
+// The cosines of 45, 135 and 115 degrees are 0.707, -0.707 and -0.423.
 test "the targets are the best of the tested angles, in the chosen wind and conditions" {
   tab = open_tab("/?log=example")
-  expect tab.texts(css(".targets dd")) == ["7.4 kn at 45°", "10.5 kn at 135°", "10.5 kn at 135°"]
+  expect tab.texts(css(".targets dd")) == [
+    "7.4 kn at 45°, making good 5.2 kn",
+    "10.5 kn at 135°",
+    "10.5 kn at 135°, making good 7.5 kn",
+  ]
   tab.click("Night")
-  expect tab.texts(css(".targets dd")) == ["7.4 kn at 45°", "10.1 kn at 115°", "10.1 kn at 115°"]
+  expect tab.texts(css(".targets dd")) == [
+    "7.4 kn at 45°, making good 5.2 kn",
+    "10.1 kn at 115°",
+    "10.1 kn at 115°, making good 4.3 kn",
+  ]
   tab.type("True wind", "5")
   expect tab.is_visible("14–16 kn") and tab.count(css(".polar .dot")) == 0
   expect tab.texts(css(".targets dd")) == ["untested", "untested", "untested"]
