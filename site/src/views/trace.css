@@ -9,10 +9,11 @@
 .fate-steady::before { opacity: 0 }
 .fate-steady.current::before { opacity: 0.36 }
 
-.lane { position: relative; height: 64px; padding: 17px 0 4px; border-bottom: 1px solid var(--border) }
-.title { position: absolute; top: 1px; left: 4px; font-size: 11px; font-weight: 600 }
+/* A title has a row of its own above its lines, and hides the bands and the cursor that cross it. */
+.lane { position: relative; display: grid; grid-template: auto 48px / minmax(0, 1fr); gap: 5px; padding-bottom: 4px; border-bottom: 1px solid var(--border) }
+.title { z-index: 1; padding: 3px 0 1px; background: var(--card); font-size: 11px; font-weight: 600; line-height: 14px }
 .title i { color: var(--felt); font-style: normal }
-.limits { position: absolute; inset: 10px calc(100% + 5px) -2px auto; display: grid; align-content: space-between; color: var(--muted-foreground); font-size: 10px; text-align: right }
+.limits { position: absolute; inset: auto calc(100% + 5px) -2px auto; height: 60px; display: grid; align-content: space-between; color: var(--muted-foreground); font-size: 10px; text-align: right }
 
 svg { display: block; width: 100%; height: 100%; overflow: visible }
 polyline { fill: none; stroke-linejoin: round; vector-effect: non-scaling-stroke }

@@ -1,4 +1,4 @@
-import test_tabs { css, open_tab }
+import test_tabs { BoundingBox, css, open_tab }
 import ../logs/sources { Source }
 import ../rules/wind { Wind }
 
@@ -34,4 +34,17 @@ test "the line that's drawn doesn't leap where the boat heads through north" wit
   points = tab.attribute(css(".lane:nth-child(1 of .lane) .solid"), "points") else ""
   heights = points.words().list().filter_map(point => point.cut(',').1?.to_float())
   expect heights[before % 720].is_near(heights[before % 720 + 1], 15.0)
+}
+
+test "each label is clear of every line, on a phone too" with test_tabs {
+  tab = open_tab("/?log=biscay")
+  tab.resize(each(320, 390, 1280), 800)
+  labels = tab.bounding_boxes(css(".lane :is(.title, .limits span)"))
+  plots = tab.bounding_boxes(css(".lane svg"))
+  expect labels.size == 12 and plots.size == 4
+  for plot in plots {
+    // A line is over a pixel wide, and may run along its plot's edge.
+    inked = BoundingBox { ..plot, y: plot.y - 2.0, height: plot.height + 4.0 }
+    expect not labels.any(label => label.overlaps(inked))
+  }
 }
