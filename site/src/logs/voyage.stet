@@ -44,7 +44,10 @@ pub fn sail_for(days: Int, seed: Int) -> Voyage {
   }
 
   Yacht { readings, disturbed, .. } = take yacht
-  Voyage { logbook: Logbook { first_hour, readings: readings[..size] }, disturbed }
+  Voyage {
+    logbook: Logbook { start: first_hour * readings_per_hour, readings: readings[..size] },
+    disturbed,
+  }
 }
 
 fn Yacht.hours(self) -> F64 { F64(@readings.size) / F64(readings_per_hour) }

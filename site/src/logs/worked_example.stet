@@ -1,6 +1,6 @@
 // Four hours of sailing in round numbers, so that every figure on the page can be checked by hand.
 import ../rules/boat { Sail, Watch }
-import ../rules/logbook { Logbook, Reading, readings_per_minute }
+import ../rules/logbook { Logbook, Reading, readings_per_hour, readings_per_minute }
 import ../rules/wind { Wind, apparent_wind }
 
 // A spell in which nothing changes. The true wind is from the north throughout.
@@ -32,7 +32,10 @@ const night = [
 ]
 
 pub fn logbook() -> Logbook {
-  Logbook { first_hour: 18, readings: record(evening, :ines, 0.6) + record(night, :tomas, 2.1) }
+  Logbook {
+    start: 18 * readings_per_hour,
+    readings: record(evening, :ines, 0.6) + record(night, :tomas, 2.1),
+  }
 }
 
 fn record(legs: [Leg], watch: Watch, wave_meters: F64) -> List<Reading> {

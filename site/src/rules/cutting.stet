@@ -1,5 +1,5 @@
 // Cuts a log into steady stretches, and the pieces that are discarded between them.
-import ./logbook { Sample, angle_between, readings_per_hour, readings_per_minute }
+import ./logbook { Sample, Time, angle_between, readings_per_hour, readings_per_minute }
 import ./logbook { seconds_per_reading }
 import ./maneuvers { Maneuver, find_maneuvers, maneuver_at, turn_swing }
 import ./terms { is_calm, is_fair, is_steady }
@@ -34,10 +34,10 @@ pub spec fn covers(pieces: [Piece], size: Int) -> Bool {
     and (every i in 1..pieces.size { pieces[i - 1].to == pieces[i].from })
 }
 
-pub fn cut(log: [Sample]) -> List<Piece> {
+pub fn cut(log: [Sample], start: Time) -> List<Piece> {
   claim covers(result, log.size)
   claim result.sum(piece => piece.seconds()) == log.size * seconds_per_reading
-  claim every piece in result { is_fair(log, piece) }
+  claim every piece in result { is_fair(log, start, piece) }
 
   maneuvers = find_maneuvers(log)
   var pieces = List<Piece>(), at = 0
@@ -45,7 +45,7 @@ pub fn cut(log: [Sample]) -> List<Piece> {
     invariant 0 <= at <= log.size and covers(pieces, at)
     invariant pieces.sum(piece => piece.seconds()) == at * seconds_per_reading
 
-    next = piece_at(log, maneuvers, at)
+    next = piece_at(log, start, maneuvers, at)
     at = next.to
     if pieces.last() is some(last) and last.fate == next.fate and next.fate != :steady {
       pieces[pieces.size - 1].to = at
@@ -58,10 +58,10 @@ pub fn cut(log: [Sample]) -> List<Piece> {
 }
 
 // The longest steady stretch that begins at a reading, or else that one reading, discarded.
-fn piece_at(log: [Sample], maneuvers: [Maneuver?], from: Size) -> Piece {
+fn piece_at(log: [Sample], start: Time, maneuvers: [Maneuver?], from: Size) -> Piece {
   proved require from < log.size and maneuvers.size == log.size
   proved require every at in 0..log.size { maneuvers[at] == maneuver_at(log, at) }
-  claim result.from == from and result.to <= log.size and is_fair(log, result)
+  claim result.from == from and result.to <= log.size and is_fair(log, start, result)
 
   match maneuvers[from] {
     some(:turn) => return Piece { from, to: from + 1, fate: :turn }
@@ -70,11 +70,11 @@ fn piece_at(log: [Sample], maneuvers: [Maneuver?], from: Size) -> Piece {
   }
 
   // A stretch never runs past the hour, so that a brush on the clock takes all of it or none.
-  limit = min(log.size, (from / readings_per_hour + 1) * readings_per_hour)
+  limit = min(log.size, from + readings_per_hour - (start + from) % readings_per_hour)
   var to = from + 1
   while to < limit and maneuvers[to] is none and fits(log, from, to) {
     // The stretch is steady so far, and only grows by a reading that keeps it so.
-    invariant from < to and is_calm(log, from, to)
+    invariant from < to and is_calm(log, start, from, to)
 
     to += 1
   }
@@ -96,13 +96,22 @@ fn fits(log: [Sample], from: Size, next: Size) -> Bool {
 }
 
 // The harm that a navigator fears, in her words: a stretch that mixes two sails or two courses.
-pub proof fn steady_has_one_sail_and_one_course(log: [Sample], from: Int, to: Int, a: Int, b: Int) {
-  require is_steady(log, from, to) and from <= a <= b < to
+pub proof fn steady_has_one_sail_and_one_course(
+  log: [Sample],
+  start: Time,
+  from: Int,
+  to: Int,
+  a: Int,
+  b: Int,
+) {
+  require is_steady(log, start, from, to) and from <= a <= b < to
   claim log[a].sail == log[b].sail and log[a].tack == log[b].tack
   claim terms.is_one_course(log[a], log[b])
   claim not terms.is_turn(log, b) and not terms.is_sail_change(log, b)
 
   prove maneuver_at(log, b) is none
 
-  if a < b { steady_has_one_sail_and_one_course(log, from, to, a, b - 1) }
+  if a < b {
+    steady_has_one_sail_and_one_course(log, start, from, to, a, b - 1)
+  }
 }

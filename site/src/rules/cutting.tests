@@ -1,7 +1,7 @@
 import ./samples { held, reaching, steered }
 
-fn outline(log: [Sample]) -> List<(Int, Int, Fate)> {
-  cut(log).map(piece => (Int(piece.from), Int(piece.to), piece.fate))
+fn outline(log: [Sample], start: Time = 0) -> List<(Int, Int, Fate)> {
+  cut(log, start).map(piece => (Int(piece.from), Int(piece.to), piece.fate))
 }
 
 test "a sail change is cut from between two stretches" {
@@ -32,6 +32,11 @@ test "a turn that's too slow to notice still isn't steady" {
 test "a stretch ends on the hour, and when the watch changes" {
   log = held(70, reaching) + held(5, Sample { ..reaching, watch: :mere })
   expect outline(log) == [(0, 360, :steady), (360, 420, :steady), (420, 450, :steady)]
+}
+
+test "it's the clock's hour that ends a stretch, whenever the log began" {
+  expect outline(held(80, reaching), start: 9 * 360 + 301)
+    == [(0, 59, :steady), (59, 419, :steady), (419, 480, :steady)]
 }
 
 test "three minutes make a stretch, and ten seconds less don't" {

@@ -7,6 +7,7 @@ import ./wind { Wind, true_wind }
 pub const seconds_per_reading = 10
 pub const readings_per_minute = 60 / seconds_per_reading
 pub const readings_per_hour = 60 * readings_per_minute
+pub const readings_per_day = 24 * readings_per_hour
 
 // One line of the log. It has nothing about the true wind, which no instrument can measure.
 pub data Reading {
@@ -20,8 +21,11 @@ pub data Reading {
 
 pub type Hour = Int where 0 <= it < 24
 
-// A log begins on the hour, by the ship's clock.
-pub data Logbook { first_hour: Hour, readings: List<Reading> }
+// The ship's clock, counted in readings from a midnight.
+pub type Time = Size
+
+// The log of one passage.
+pub data Logbook { start: Time, readings: List<Reading> }
 
 // The rules count in whole hundredths of a knot, a meter or a degree, so that their sums and
 // comparisons are exact.

@@ -29,6 +29,7 @@ pub const beam_cell = Cell { row: 4, column: 5 }
 
 pub fn flown(sail: Sail, minutes: Int, speed: Int, cell: Cell = beam_cell) -> Stretch {
   Stretch {
+    began: 12 * 360,
     from: 0,
     to: minutes * readings_per_minute,
     sail,

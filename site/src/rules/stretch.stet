@@ -3,13 +3,15 @@ import ./boat { Sail, Watch }
 import ./cutting { Piece, steady_has_one_sail_and_one_course }
 import ./design { design_speed }
 import ./grid { Cell, cell_for }
-import ./logbook { Centiknots, Centimeters, Hour, Sample, Tack, WindAngle, hundredths }
-import ./logbook { readings_per_hour, seconds_per_reading }
+import ./logbook { Centiknots, Centimeters, Hour, Sample, Tack, Time, WindAngle }
+import ./logbook { hundredths, readings_per_hour, seconds_per_reading }
 import ./terms
 
-// The wind, the waves and the speed are means over the stretch.
+// `from` and `to` are places in its passage's log. The wind, the waves and the speed are means over
+// the stretch.
 pub data Stretch {
-  key from: Size,
+  key began: Time,
+  from: Size,
   to: Size,
   sail: Sail,
   watch: Watch,
@@ -27,22 +29,22 @@ pub fn Stretch.seconds(self) -> Int { (@to - @from) * seconds_per_reading }
 
 pub fn Stretch.middle(self) -> Int { (@from + @to) / 2 }
 
-pub fn summarize(log: [Sample], first_hour: Hour, piece: Piece) -> Stretch {
+pub fn summarize(log: [Sample], start: Time, piece: Piece) -> Stretch {
   require piece.to <= log.size
   claim result.from == piece.from and result.to == piece.to
   claim result.sail == log[piece.from].sail and result.watch == log[piece.from].watch
   claim terms.has_true_means(log, result) and terms.has_true_cell(result)
-  claim if terms.is_steady(log, piece.from, piece.to) {
-    terms.has_true_labels(log, first_hour, result)
+  claim if terms.is_steady(log, start, piece.from, piece.to) {
+    terms.has_true_labels(log, start, result)
   }
 
   // The first reading can speak for all of them, since nothing changes in a steady piece.
   prove every at in piece.from..piece.to {
-    if terms.is_steady(log, piece.from, piece.to) {
+    if terms.is_steady(log, start, piece.from, piece.to) {
       log[at].sail == log[piece.from].sail and log[at].tack == log[piece.from].tack
     }
   } by {
-    steady_has_one_sail_and_one_course(log, piece.from, piece.to, piece.from, at)
+    steady_has_one_sail_and_one_course(log, start, piece.from, piece.to, piece.from, at)
   }
 
   samples = log[piece.from..piece.to]
@@ -50,12 +52,13 @@ pub fn summarize(log: [Sample], first_hour: Hour, piece: Piece) -> Stretch {
   wind_angle = mean(samples, sample => sample.wind_angle)
   boat_speed = mean(samples, sample => sample.boat_speed)
   Stretch {
+    began: start + piece.from,
     from: piece.from,
     to: piece.to,
     sail: samples[0].sail,
     watch: samples[0].watch,
     tack: samples[0].tack,
-    hour: (first_hour + piece.from / readings_per_hour) % 24,
+    hour: (start + piece.from) / readings_per_hour % 24,
     waves: mean(samples, sample => sample.waves),
     wind_speed,
     wind_angle,

@@ -1,16 +1,21 @@
 import ./samples { held, reaching }
 
 fn whole(log: [Sample]) -> Stretch {
-  summarize(log, 6, Piece { from: 0, to: log.size, fate: :steady })
+  summarize(log, 6 * 360, Piece { from: 0, to: log.size, fate: :steady })
 }
 
 test "a stretch has the means of its own readings" {
   later = Sample { ..reaching, boat_speed: 900, wind_speed: 1200, wind_angle: 9900, waves: 140 }
   log = held(60, Sample { ..reaching, sail: :a2 }) + held(3, reaching) + held(1, later)
-  stretch = summarize(log, 23, Piece { from: 360, to: 384, fate: :steady })
+  stretch = summarize(log, 23 * 360, Piece { from: 360, to: 384, fate: :steady })
   expect (stretch.boat_speed, stretch.wind_speed, stretch.wind_angle) == (825, 1275, 9600)
   expect (stretch.waves, stretch.seconds(), stretch.hour) == (110, 240, 0)
   expect stretch.sail == :j1 and stretch.cell == Cell { row: 4, column: 5 }
+}
+
+test "a stretch has the clock's time and hour, in a log that began at ten to ten" {
+  stretch = summarize(held(20, reaching), 9 * 360 + 300, Piece { from: 60, to: 120, fate: :steady })
+  expect (stretch.began, stretch.hour) == (10 * 360, 10)
 }
 
 test "a speed is leveled to the middle of its cell" {

@@ -1,6 +1,6 @@
 // A log that has been cut up. Everything that the page shows is worked out from one of these.
 import ./cutting { Piece, covers, cut }
-import ./logbook { Hour, Logbook, Sample, seconds_per_reading }
+import ./logbook { Logbook, Sample, Time, seconds_per_reading }
 import ./stretch { Stretch, summarize }
 import ./terms { is_fair, is_steady }
 
@@ -12,15 +12,15 @@ pub type Survey {
 }
   claim @samples.size == @logbook.readings.size and covers(@pieces, @samples.size)
   claim @pieces.sum(piece => piece.seconds()) == @samples.size * seconds_per_reading
-  claim every piece in @pieces { is_fair(@samples, piece) }
+  claim every piece in @pieces { is_fair(@samples, @logbook.start, piece) }
   claim @stretches.sum(stretch => stretch.seconds()) == @pieces.sum(steady_seconds)
   claim every at in 0..@samples.size { @samples[at] == @logbook.readings[at].sample() }
-  claim every stretch in @stretches { is_true_to(@samples, @logbook.first_hour, stretch) }
+  claim every stretch in @stretches { is_true_to(@samples, @logbook.start, stretch) }
   claim are_the_steady_pieces(@stretches, @pieces) and are_apart(@stretches)
 
-spec fn is_true_to(log: [Sample], first_hour: Int, stretch: Stretch) -> Bool {
-  is_steady(log, stretch.from, stretch.to)
-    and terms.has_true_labels(log, first_hour, stretch)
+spec fn is_true_to(log: [Sample], start: Int, stretch: Stretch) -> Bool {
+  is_steady(log, start, stretch.from, stretch.to)
+    and terms.has_true_labels(log, start, stretch)
     and terms.has_true_means(log, stretch)
     and terms.has_true_cell(stretch)
 }
@@ -44,21 +44,21 @@ pub fn Survey.new(take logbook: Logbook) -> Survey {
   claim identical(result.logbook, logbook)
 
   samples = logbook.readings.map(reading => reading.sample())
-  pieces = cut(samples)
-  stretches = summarize_steady(samples, logbook.first_hour, pieces)
+  pieces = cut(samples, logbook.start)
+  stretches = summarize_steady(samples, logbook.start, pieces)
   Survey { logbook, samples, pieces, stretches }
 }
 
-fn summarize_steady(log: [Sample], first_hour: Hour, pieces: [Piece]) -> List<Stretch> {
+fn summarize_steady(log: [Sample], start: Time, pieces: [Piece]) -> List<Stretch> {
   proved require covers(pieces, log.size)
-  proved require every piece in pieces { is_fair(log, piece) }
+  proved require every piece in pieces { is_fair(log, start, piece) }
   claim result.sum(stretch => stretch.seconds()) == pieces.sum(steady_seconds)
-  claim every stretch in result { is_true_to(log, first_hour, stretch) }
+  claim every stretch in result { is_true_to(log, start, stretch) }
   claim are_the_steady_pieces(result, pieces) and are_apart(result)
 
   var stretches = List<Stretch>()
   for piece in pieces {
-    if piece.fate == :steady { stretches.push(summarize(log, first_hour, piece)) }
+    if piece.fate == :steady { stretches.push(summarize(log, start, piece)) }
   }
 
   stretches

@@ -14,7 +14,7 @@ fn leg(knots: F64, angle: F64, heading: F64 = 0.0, sail: Sail = :j1) -> List<Rea
   List.filled(120, Reading { heading, boat_knots, apparent, wave_meters: 1.0, sail, watch: :ines })
 }
 
-fn surveyed(readings: [Reading]) -> Survey { Survey(Logbook { first_hour: 6, readings }) }
+fn surveyed(readings: [Reading]) -> Survey { Survey(Logbook { start: 6 * 360, readings }) }
 
 fn fates(readings: [Reading]) -> List<Fate> { surveyed(readings).pieces.map(piece => piece.fate) }
 

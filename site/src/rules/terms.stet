@@ -59,10 +59,13 @@ spec fn are_alike(a: Sample, b: Sample) -> Bool {
     and a.watch == b.watch
 }
 
+// The whole hours on the clock at a reading, in a log whose first reading is at `start`.
+spec fn hours_at(start: Int, at: Int) -> Int { elapsed(0, start + at) / 3600 }
+
 // The readings are within one hour of the clock, clear of every maneuver, and all alike.
-pub spec fn is_calm(log: [Sample], from: Int, to: Int) -> Bool {
+pub spec fn is_calm(log: [Sample], start: Int, from: Int, to: Int) -> Bool {
   0 <= from < to <= log.size
-    and elapsed(0, from) / 3600 == elapsed(0, to - 1) / 3600
+    and hours_at(start, from) == hours_at(start, to - 1)
     and (every at in from..to {
       not is_near_turn(log, at) and not is_near_sail_change(log, at)
     })
@@ -71,24 +74,25 @@ pub spec fn is_calm(log: [Sample], from: Int, to: Int) -> Bool {
     })
 }
 
-pub spec fn is_steady(log: [Sample], from: Int, to: Int) -> Bool {
-  elapsed(from, to) >= 180 and is_calm(log, from, to)
+pub spec fn is_steady(log: [Sample], start: Int, from: Int, to: Int) -> Bool {
+  elapsed(from, to) >= 180 and is_calm(log, start, from, to)
 }
 
 // Why a reading is discarded. An unsettled one is where no steady three minutes begin.
-pub spec fn is_reason(log: [Sample], at: Int, fate: Fate) -> Bool {
+pub spec fn is_reason(log: [Sample], start: Int, at: Int, fate: Fate) -> Bool {
   if is_near_sail_change(log, at) { return fate == :sail_change }
   if is_near_turn(log, at) { return fate == :turn }
-  fate == :unsettled and not is_steady(log, at, at + 18)
+  fate == :unsettled and not is_steady(log, start, at, at + 18)
 }
 
 // A stretch goes on for as long as it can, and a discarded piece has its reason throughout.
-pub spec fn is_fair(log: [Sample], piece: Piece) -> Bool {
+pub spec fn is_fair(log: [Sample], start: Int, piece: Piece) -> Bool {
   if piece.fate == :steady {
-    return is_steady(log, piece.from, piece.to) and not is_steady(log, piece.from, piece.to + 1)
+    return is_steady(log, start, piece.from, piece.to)
+      and not is_steady(log, start, piece.from, piece.to + 1)
   }
 
-  every at in piece.from..piece.to { is_reason(log, at, piece.fate) }
+  every at in piece.from..piece.to { is_reason(log, start, at, piece.fate) }
 }
 
 // A cell is 2 knots by 10 degrees, from 4 knots and 40 degrees. The last column takes in a dead
@@ -118,13 +122,15 @@ pub spec fn has_true_means(log: [Sample], stretch: Stretch) -> Bool {
 }
 
 // Every one of a stretch's readings has its sail, its tack, its watch and its hour of the clock.
-pub spec fn has_true_labels(log: [Sample], first_hour: Int, stretch: Stretch) -> Bool {
-  stretch.to <= log.size and every at in stretch.from..stretch.to {
-    log[at].sail == stretch.sail
-      and log[at].tack == stretch.tack
-      and log[at].watch == stretch.watch
-      and (first_hour + elapsed(0, at) / 3600) % 24 == stretch.hour
-  }
+pub spec fn has_true_labels(log: [Sample], start: Int, stretch: Stretch) -> Bool {
+  stretch.to <= log.size
+    and stretch.began == start + stretch.from
+    and every at in stretch.from..stretch.to {
+      log[at].sail == stretch.sail
+        and log[at].tack == stretch.tack
+        and log[at].watch == stretch.watch
+        and hours_at(start, at) % 24 == stretch.hour
+    }
 }
 
 // A stretch is filed in the cell that holds its wind, or in none if that's off the map.

@@ -6,10 +6,10 @@ import ./triangle { Triangle }
 import ./words { clock, time_of_day }
 
 pub view LogCard() {
-  live first_hour = state.survey.logbook.first_hour
+  live start = state.survey.logbook.start
   live page = state.page_start / readings_per_page
   live last_page = (state.survey.samples.size - 1) / readings_per_page
-  live period = "{clock(@first_hour, state.page_start)}–{time_of_day(@first_hour, state.page_end)}"
+  live period = "{clock(@start + state.page_start)}–{time_of_day(@start + state.page_end)}"
 
   fn turn_to(page: Int) { state.read_at(page * readings_per_page) }
 

@@ -90,6 +90,6 @@ view Opener(line: Line) {
       Window.scroll_into_view("log")
     }
   >
-    {clock(state.survey.logbook.first_hour, line.from)}
+    {clock(state.survey.logbook.start + line.from)}
   </button>
 }

@@ -35,7 +35,7 @@ fn point_at(event: PointerEvent) {
 
 pub view Trace() {
   var is_dragging = false
-  live first_hour = state.survey.logbook.first_hour
+  live start = state.survey.logbook.start
 
   <div
     class="trace"
@@ -45,7 +45,7 @@ pub view Trace() {
     aria-valuemin="0"
     aria-valuemax={state.survey.samples.size - 1}
     aria-valuenow={state.moment}
-    aria-valuetext={exact_clock(@first_hour, state.moment)}
+    aria-valuetext={exact_clock(@start + state.moment)}
     on.pointerdown={
       @is_dragging = event.button == 0
       if @is_dragging { point_at(event) }
@@ -77,7 +77,7 @@ pub view Trace() {
   </div>
   <div class="times" aria-hidden="true">
     for at in state.page_start..=state.page_end by readings_per_tick {
-      <span>{time_of_day(@first_hour, at)}</span>
+      <span>{time_of_day(@start + at)}</span>
     }
   </div>
 }

@@ -33,7 +33,7 @@ pub view Triangle() {
 
   <div class="reading">
     <h3>
-      {exact_clock(state.survey.logbook.first_hour, state.moment)}
+      {exact_clock(state.survey.logbook.start + state.moment)}
       <small>{fate_text(@piece.fate, @usage)}</small>
     </h3>
     <Arrows felt={@reading.apparent} wind={@wind} boat_knots={@reading.boat_knots}/>

@@ -2,7 +2,7 @@
 import ../rules/brush { Span, all_hours, all_waves, centimeters_per_bar, dawn }
 import ../rules/contest { Verdict }
 import ../rules/grid { Cell, angle_at, knots_at }
-import ../rules/logbook { readings_per_minute, seconds_per_reading }
+import ../rules/logbook { Time, readings_per_day, readings_per_minute, seconds_per_reading }
 import ../rules/sail_map { Edge, SailMap }
 
 // A speed, an angle or a height that's kept in hundredths.
@@ -61,22 +61,20 @@ pub fn hours_text(span: Span) -> Text {
   "{((dawn + span.from) % 24).zero_pad(2)}:00–{((dawn + span.to) % 24).zero_pad(2)}:00"
 }
 
-// The ship's time at a reading, as in "Day 2, 04:35".
-pub fn clock(first_hour: Int, at: Int) -> Text {
-  "Day {(first_hour * 60 + at / readings_per_minute) / (24 * 60) + 1}, {time_of_day(first_hour, at)}"
-}
+// The ship's time, as in "Day 2, 04:35".
+pub fn clock(at: Time) -> Text { "Day {at / readings_per_day + 1}, {time_of_day(at)}" }
 
 // The same to the second, as in "Day 2, 04:35:20".
-pub fn exact_clock(first_hour: Int, at: Int) -> Text {
-  "{clock(first_hour, at)}:{(at % readings_per_minute * seconds_per_reading).zero_pad(2)}"
+pub fn exact_clock(at: Time) -> Text {
+  "{clock(at)}:{(at % readings_per_minute * seconds_per_reading).zero_pad(2)}"
 }
 
-pub fn time_of_day(first_hour: Int, at: Int) -> Text {
-  minutes = first_hour * 60 + at / readings_per_minute
+pub fn time_of_day(at: Time) -> Text {
+  minutes = at / readings_per_minute
   "{(minutes / 60 % 24).zero_pad(2)}:{(minutes % 60).zero_pad(2)}"
 }
 
-expect clock(6, 0) == "Day 1, 06:00"
-expect clock(6, 18 * 360 - 1) == "Day 1, 23:59"
-expect exact_clock(6, 18 * 360 - 1) == "Day 1, 23:59:50"
-expect clock(6, 18 * 360) == "Day 2, 00:00"
+expect clock(6 * 360) == "Day 1, 06:00"
+expect clock(24 * 360 - 1) == "Day 1, 23:59"
+expect exact_clock(24 * 360 - 1) == "Day 1, 23:59:50"
+expect clock(24 * 360) == "Day 2, 00:00"
