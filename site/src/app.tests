@@ -44,3 +44,8 @@ test "no run of clicks and keys breaks the page" {
   set_time_limit(120s)
   open_tab("/?log=example").run_random_steps(60)
 }
+
+test "without their ends, Biscay has 111 cells won and the Atlantic 160" {
+  expect open_tab("/?log=biscay").is_visible("111 of 168 cells won")
+  expect open_tab("/").is_visible("160 of 168 cells won")
+}

@@ -5,19 +5,27 @@ import ../rules/ledger { Ledger }
 import ../rules/sail_map { SailMap }
 import ../rules/survey { Survey }
 
-// There are six turns of 200 seconds, four sail changes of 420, a gust and a calm.
+// There are six turns of 200 seconds, four sail changes of 420, a gust, a calm and two ends.
 test "the four hours are all accounted for" {
   survey = Survey(logbook())
-  whole = Ledger { charted: 10_380, off_map: 1020, sail_changes: 1680, turns: 1200, unsettled: 120 }
+  whole = Ledger {
+    charted: 9960,
+    off_map: 1020,
+    sail_changes: 1680,
+    turns: 1200,
+    unsettled: 120,
+    near_gaps: 420,
+  }
+
   expect Ledger(survey, Brush {}) == whole
   expect Ledger(survey, Brush { hours: night_hours })
-    == Ledger { ..whole, charted: 5400, brushed_out: 4980 }
+    == Ledger { ..whole, charted: 5220, brushed_out: 4740 }
 }
 
 test "bearing away from one cell to the next parts two stretches" {
   stretches = Survey(logbook()).stretches[..2]
   expect stretches.map(stretch => (stretch.wind_angle, stretch.seconds()))
-    == [(10_500, 1140), (11_500, 880)]
+    == [(10_500, 900), (11_500, 880)]
 }
 
 test "the kite wins at 115 degrees, but not at night" {

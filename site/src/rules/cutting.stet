@@ -1,7 +1,7 @@
 // Cuts a log into steady stretches, and the pieces that are discarded between them.
 import ./logbook { Sample, Time, angle_between, readings_per_hour, readings_per_minute }
 import ./logbook { seconds_per_reading }
-import ./maneuvers { Maneuver, find_maneuvers, maneuver_at, turn_swing }
+import ./maneuvers { Maneuver, find_maneuvers, find_near_gaps, maneuver_at, turn_swing }
 import ./terms { is_calm, is_fair, is_steady }
 
 pub const shortest_stretch = 3 * readings_per_minute
@@ -11,7 +11,7 @@ pub const wind_speed_spread = 200
 pub const wind_angle_spread = 800
 pub const boat_speed_spread = 150
 
-pub type Fate = steady | turn | sail_change | unsettled
+pub type Fate = steady | turn | sail_change | unsettled | near_gap
 
 // The readings from `from` up to `to`, which is left out.
 pub data Piece { from: Size, to: Size, fate: Fate } where from < to
@@ -39,13 +39,13 @@ pub fn cut(log: [Sample], start: Time) -> List<Piece> {
   claim result.sum(piece => piece.seconds()) == log.size * seconds_per_reading
   claim every piece in result { is_fair(log, start, piece) }
 
-  maneuvers = find_maneuvers(log)
+  (near_gaps, maneuvers) = (find_near_gaps(log), find_maneuvers(log))
   var pieces = List<Piece>(), at = 0
   while at < log.size {
     invariant 0 <= at <= log.size and covers(pieces, at)
     invariant pieces.sum(piece => piece.seconds()) == at * seconds_per_reading
 
-    next = piece_at(log, start, maneuvers, at)
+    next = piece_at(log, start, near_gaps, maneuvers, at)
     at = next.to
     if pieces.last() is some(last) and last.fate == next.fate and next.fate != :steady {
       pieces[pieces.size - 1].to = at
@@ -58,11 +58,19 @@ pub fn cut(log: [Sample], start: Time) -> List<Piece> {
 }
 
 // The longest steady stretch that begins at a reading, or else that one reading, discarded.
-fn piece_at(log: [Sample], start: Time, maneuvers: [Maneuver?], from: Size) -> Piece {
-  proved require from < log.size and maneuvers.size == log.size
+fn piece_at(
+  log: [Sample],
+  start: Time,
+  near_gaps: [Bool],
+  maneuvers: [Maneuver?],
+  from: Size,
+) -> Piece {
+  proved require from < log.size and near_gaps.size == log.size and maneuvers.size == log.size
+  proved require every at in 0..log.size { near_gaps[at] == terms.is_near_gap(log, at) }
   proved require every at in 0..log.size { maneuvers[at] == maneuver_at(log, at) }
   claim result.from == from and result.to <= log.size and is_fair(log, start, result)
 
+  if near_gaps[from] { return Piece { from, to: from + 1, fate: :near_gap } }
   match maneuvers[from] {
     some(:turn) => return Piece { from, to: from + 1, fate: :turn }
     some(:sail_change) => return Piece { from, to: from + 1, fate: :sail_change }
@@ -72,7 +80,7 @@ fn piece_at(log: [Sample], start: Time, maneuvers: [Maneuver?], from: Size) -> P
   // A stretch never runs past the hour, so that a brush on the clock takes all of it or none.
   limit = min(log.size, from + readings_per_hour - (start + from) % readings_per_hour)
   var to = from + 1
-  while to < limit and maneuvers[to] is none and fits(log, from, to) {
+  while to < limit and not near_gaps[to] and maneuvers[to] is none and fits(log, from, to) {
     // The stretch is steady so far, and only grows by a reading that keeps it so.
     invariant from < to and is_calm(log, start, from, to)
 

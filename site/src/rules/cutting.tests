@@ -1,7 +1,30 @@
 import ./samples { held, reaching, steered }
 
-fn outline(log: [Sample], start: Time = 0) -> List<(Int, Int, Fate)> {
+fn whole_outline(log: [Sample], start: Time = 0) -> List<(Int, Int, Fate)> {
   cut(log, start).map(piece => (Int(piece.from), Int(piece.to), piece.fate))
+}
+
+// How some readings are cut when they're all that's left of a passage without its ends.
+fn outline(log: [Sample], start: Time = 360) -> List<(Int, Int, Fate)> {
+  whole = whole_outline(held(4, log[0]) + log + held(3, log[log.size - 1]), start: start - 24)
+  whole[1..whole.size - 1].map(((from, to, fate)) => (from - 24, to - 24, fate))
+}
+
+test "a passage's first four minutes and its last three are cut" {
+  expect whole_outline(held(10, reaching))
+    == [(0, 24, :near_gap), (24, 42, :steady), (42, 60, :near_gap)]
+  expect whole_outline(held(5, reaching)) == [(0, 30, :near_gap)]
+  expect whole_outline([]).is_empty()
+}
+
+test "an end outranks a turn and a sail change, which have what's left of their margins" {
+  log = held(3, Sample { ..reaching, tack: :port })
+    + held(12, reaching)
+    + held(5, Sample { ..reaching, sail: :c0 })
+  expect whole_outline(log) == [
+    (0, 24, :near_gap), (24, 30, :turn), (30, 72, :steady), (72, 102, :sail_change),
+    (102, 120, :near_gap),
+  ]
 }
 
 test "a sail change is cut from between two stretches" {
@@ -42,7 +65,6 @@ test "it's the clock's hour that ends a stretch, whenever the log began" {
 test "three minutes make a stretch, and ten seconds less don't" {
   expect outline(held(3, reaching)) == [(0, 18, :steady)]
   expect outline(held(3, reaching)[1..]) == [(0, 17, :unsettled)]
-  expect outline([]).is_empty()
 }
 
 test "each instrument may wander up to its limit, and no further" {

@@ -5,7 +5,7 @@ import ./stretch { Stretch }
 import ./survey { Survey, steady_seconds }
 import ./terms { passes, time_cut_as, time_in }
 
-// The first three are kept as steady sailing, and the last three are discarded.
+// The first three are kept as steady sailing, and the rest are discarded.
 pub data Ledger {
   charted: Int = 0,
   brushed_out: Int = 0,
@@ -13,10 +13,11 @@ pub data Ledger {
   sail_changes: Int = 0,
   turns: Int = 0,
   unsettled: Int = 0,
+  near_gaps: Int = 0,
 }
 
 pub fn Ledger.kept(self) -> Int { @charted + @brushed_out + @off_map }
-pub fn Ledger.discarded(self) -> Int { @sail_changes + @turns + @unsettled }
+pub fn Ledger.discarded(self) -> Int { @sail_changes + @turns + @unsettled + @near_gaps }
 
 spec fn Ledger.sorts_kept(self, stretches: [Stretch], brush: Brush) -> Bool {
   @charted == time_in(stretches.filter(it => it.cell is not none and passes(brush, it)))
@@ -29,13 +30,14 @@ spec fn Ledger.sorts_discarded(self, pieces: [Piece]) -> Bool {
   @sail_changes == time_cut_as(pieces, :sail_change)
     and @turns == time_cut_as(pieces, :turn)
     and @unsettled == time_cut_as(pieces, :unsettled)
+    and @near_gaps == time_cut_as(pieces, :near_gap)
 }
 
 // Every second is on the right line, and the lines add up to the length of the log.
 pub spec fn Ledger.accounts_for(self, survey: Survey, brush: Brush) -> Bool {
   @sorts_kept(survey.stretches, brush)
     and @sorts_discarded(survey.pieces)
-    and @charted + @brushed_out + @off_map + @sail_changes + @turns + @unsettled
+    and @charted + @brushed_out + @off_map + @sail_changes + @turns + @unsettled + @near_gaps
       == terms.elapsed(0, survey.logbook.readings.size)
 }
 
@@ -69,6 +71,7 @@ pub fn Ledger.new(survey: Survey, brush: Brush) -> Ledger {
       :sail_change => ledger.sail_changes += piece.seconds()
       :turn => ledger.turns += piece.seconds()
       :unsettled => ledger.unsettled += piece.seconds()
+      :near_gap => ledger.near_gaps += piece.seconds()
       :steady => {}
     }
   }

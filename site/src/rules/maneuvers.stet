@@ -17,6 +17,9 @@ pub const sail_change_margin = Margin {
   after: 4 * readings_per_minute,
 }
 
+// A turn or a sail change can hide where nothing was recorded.
+pub const gap_margin = Margin { before: 3 * readings_per_minute, after: 4 * readings_per_minute }
+
 fn is_turn(log: [Sample], at: Size) -> Bool {
   require at < log.size
   claim result == terms.is_turn(log, at)
@@ -62,6 +65,14 @@ pub fn find_maneuvers(log: [Sample]) -> List<Maneuver?> {
 
 fn blame(is_turning: Bool, is_changing_sail: Bool) -> Maneuver? {
   if is_changing_sail { :sail_change } else if is_turning { :turn } else { none }
+}
+
+// Marks the readings that a maneuver could have spoiled without being seen.
+pub fn find_near_gaps(log: [Sample]) -> List<Bool> {
+  claim result.size == log.size
+  claim every at in 0..log.size { result[at] == terms.is_near_gap(log, at) }
+
+  List.filled_by(log.size, at => at < gap_margin.after or at >= log.size - gap_margin.before)
 }
 
 // Marks every reading that's within the margin of an event.

@@ -16,7 +16,11 @@ fn leg(knots: F64, angle: F64, heading: F64 = 0.0, sail: Sail = :j1) -> List<Rea
 
 fn surveyed(readings: [Reading]) -> Survey { Survey(Logbook { start: 6 * 360, readings }) }
 
-fn fates(readings: [Reading]) -> List<Fate> { surveyed(readings).pieces.map(piece => piece.fate) }
+// What becomes of the readings between the log's two ends.
+fn fates(readings: [Reading]) -> List<Fate> {
+  pieces = surveyed(readings).pieces
+  pieces[1..pieces.size - 1].map(piece => piece.fate)
+}
 
 test "a swing of just under nine degrees is a turn" {
   expect fates(leg(13.0, 95.0, heading: 99.5) + leg(13.0, 95.0, heading: 108.4))

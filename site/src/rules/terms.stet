@@ -51,6 +51,11 @@ pub spec fn is_near_sail_change(log: [Sample], at: Int) -> Bool {
   }
 }
 
+// A reading is in the 4 minutes after its passage's start, or in the 3 before its end.
+pub spec fn is_near_gap(log: [Sample], at: Int) -> Bool {
+  elapsed(0, at) < 240 or elapsed(at, log.size) <= 180
+}
+
 spec fn are_alike(a: Sample, b: Sample) -> Bool {
   -200 <= a.wind_speed - b.wind_speed <= 200
     and -150 <= a.boat_speed - b.boat_speed <= 150
@@ -62,12 +67,12 @@ spec fn are_alike(a: Sample, b: Sample) -> Bool {
 // The whole hours on the clock at a reading, in a log whose first reading is at `start`.
 spec fn hours_at(start: Int, at: Int) -> Int { elapsed(0, start + at) / 3600 }
 
-// The readings are within one hour of the clock, clear of every maneuver, and all alike.
+// The readings are within one hour of the clock, clear of every gap and maneuver, and all alike.
 pub spec fn is_calm(log: [Sample], start: Int, from: Int, to: Int) -> Bool {
   0 <= from < to <= log.size
     and hours_at(start, from) == hours_at(start, to - 1)
     and (every at in from..to {
-      not is_near_turn(log, at) and not is_near_sail_change(log, at)
+      not is_near_gap(log, at) and not is_near_turn(log, at) and not is_near_sail_change(log, at)
     })
     and (every later in from..to {
       every at in from..later { are_alike(log[at], log[later]) }
@@ -80,6 +85,7 @@ pub spec fn is_steady(log: [Sample], start: Int, from: Int, to: Int) -> Bool {
 
 // Why a reading is discarded. An unsettled one is where no steady three minutes begin.
 pub spec fn is_reason(log: [Sample], start: Int, at: Int, fate: Fate) -> Bool {
+  if is_near_gap(log, at) { return fate == :near_gap }
   if is_near_sail_change(log, at) { return fate == :sail_change }
   if is_near_turn(log, at) { return fate == :turn }
   fate == :unsettled and not is_steady(log, start, at, at + 18)

@@ -16,6 +16,7 @@ live discarded: List<Entry> = [
   Entry { name: "sail_change", label: "Sail changes", seconds: @ledger.sail_changes },
   Entry { name: "turn", label: "Turns", seconds: @ledger.turns },
   Entry { name: "unsettled", label: "Unsettled", seconds: @ledger.unsettled },
+  Entry { name: "near_gap", label: "Near a gap or an end", seconds: @ledger.near_gaps },
 ]
 
 pub view LedgerCard() {

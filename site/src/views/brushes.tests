@@ -28,11 +28,11 @@ test "at night the code zero takes a cell from the kite, until the brush is clea
 
 test "a watch can be left out, and its bar follows the other brushes" {
   tab = open_tab("/?log=example")
-  expect tab.texts(css(".watch .number")) == ["1 h 23 min", "1 h 30 min", "0 min"]
+  expect tab.texts(css(".watch .number")) == ["1 h 19 min", "1 h 27 min", "0 min"]
   tab.click("Ines")
   expect contested(tab) == "C0 +0.30"
   tab.click("Flat")
-  expect tab.texts(css(".watch .number")) == ["1 h 23 min", "0 min", "0 min"]
+  expect tab.texts(css(".watch .number")) == ["1 h 19 min", "0 min", "0 min"]
   expect tab.is_visible("No steady sailing matches these conditions.")
   tab.click("Ines")
   expect contested(tab) == "A3 +0.60"

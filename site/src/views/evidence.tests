@@ -14,9 +14,9 @@ test "clicking a boundary shows the stretches on both sides of it, and no others
   expect heading(tab) == "Sailing in 12–14 kn at 40–50°"
   tab.click(css(".boundary"))
   expect heading(tab) == "The C0 gives way to the A3 at 110°"
-  expect tab.is_visible("6 steady stretches, 1 h 35 min in all")
+  expect tab.is_visible("6 steady stretches, 1 h 31 min in all")
   expect listed(tab, 1)
-    == ["18:00", "18:22", "18:44", "19:02", "20:02", "20:24"].map(it => "Day 1, {it}")
+    == ["18:04", "18:22", "18:44", "19:02", "20:02", "20:24"].map(it => "Day 1, {it}")
   expect listed(tab, 2) == ["C0", "C0", "A3", "A3", "A3", "C0"]
   expect tab.texts(css(".stretches tbody td"))[36..45] == [
     "Day 1, 20:02", "A3", "9.80 kn", "9.80 kn", "14 min 40 s", "13.00 kn", "115.00°", "2.10 m",
@@ -30,7 +30,7 @@ test "each side ranks its sails, on one scale from 9 to 11 knots" {
     == ["The C0 beats the A3 by 0.40 kn", "The A3 beats the C0 by 0.16 kn"]
   expect tab.texts(css(".standing b")) == ["10.40 kn", "10.00 kn", "10.31 kn", "10.15 kn"]
   expect tab.texts(css(".standing small"))
-    == ["19 min", "16 min 40 s", "29 min 40 s", "29 min 40 s"]
+    == ["15 min", "16 min 40 s", "29 min 40 s", "29 min 40 s"]
   expect tab.texts(css(".cell-side:first-child .scale span")) == ["9", "10", "11"]
   expect (tab.attribute(css(".cell-side:first-child .sail-c0 .dot"), "style") else "").contains(
     "left: 70%"

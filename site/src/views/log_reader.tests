@@ -10,8 +10,9 @@ test "the log is read two hours at a time, with each piece marked" {
   tab = open_tab("/?log=example")
   expect period(tab) == "Day 1, 18:00–20:00" and tab.is_disabled("Earlier")
   expect tab.texts(css(".piece.fate-steady")) == ["C0", "C0", "A3", "A3", "A3", "A3"]
-  expect ["turn", "sail_change", "unsettled"].map(fate => tab.count(css(".piece.fate-{fate}")))
-    == [4, 1, 1]
+  expect ["turn", "sail_change", "unsettled", "near_gap"].map(
+    fate => tab.count(css(".piece.fate-{fate}"))
+  ) == [4, 1, 1, 1]
   tab.click("Later")
   expect period(tab) == "Day 1, 20:00–22:00" and tab.is_disabled("Later")
   expect tab.texts(css(".piece.fate-steady")) == ["A3", "C0", "C0", "J1", "J1", "J2"]
@@ -59,7 +60,7 @@ test "a drag moves the moment, as far as the end of the page, and passing over d
   trace = css(".trace")
   width = tab.bounding_box(trace).width
   tab.point_at(trace, width * 0.504, 50.0)
-  expect moment(tab) == "Day 1, 18:09:30"
+  expect moment(tab) == "Day 1, 18:11:30"
   tab.pointer_down()
   expect moment(tab) == "Day 1, 19:00:20"
   tab.point_at(trace, width + 10.0, 50.0)

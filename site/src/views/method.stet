@@ -3,7 +3,7 @@ import ../rules/cutting {
   boat_speed_spread, shortest_stretch, wind_angle_spread, wind_speed_spread,
 }
 import ../rules/logbook { readings_per_minute, seconds_per_reading }
-import ../rules/maneuvers { Margin, sail_change_margin, turn_margin, turn_swing }
+import ../rules/maneuvers { Margin, gap_margin, sail_change_margin, turn_margin, turn_swing }
 import ./words { decimal }
 
 fn margin_text(margin: Margin) -> Text {
@@ -20,7 +20,9 @@ pub view Method() {
     <p>
       <b>"Cut. "</b>
       "A tack, a gybe or a swing of over {decimal(turn_swing, 0)}° is cut with "
-      "{margin_text(turn_margin)}, and a sail change with {margin_text(sail_change_margin)}."
+      "{margin_text(turn_margin)}, and a sail change with {margin_text(sail_change_margin)}. "
+      "Either could hide in a gap or beyond a passage's ends, so those are cut with "
+      "{margin_text(gap_margin)}."
     </p>
     <p>
       <b>"Keep. "</b>

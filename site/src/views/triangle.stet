@@ -16,6 +16,7 @@ table fate_text(fate: Fate, usage: Usage?) -> Str {
   :turn        | _                  => "Cut for a turn"
   :sail_change | _                  => "Cut for a sail change"
   :unsettled   | _                  => "Cut as unsettled"
+  :near_gap    | _                  => "Cut near a gap or an end"
 }
 
 fn wind_text(wind: Wind) -> Text {
