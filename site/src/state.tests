@@ -102,15 +102,15 @@ fn expect_map(tab: BrowserTab, squares: [Square], unbrushed: [Square]) {
 }
 
 fn expect_ledger(tab: BrowserTab, all: [Stretch], squares: [Square], unbrushed: [Square]) {
-  [steady, charted, brushed_out, off_map, discarded, changes, turns, unsettled, ends, whole] =
+  [steady, charted, brushed_out, off_map, discarded, changes, turns, unsettled, ends, gaps, whole] =
     tab.texts(css(".ledger dd")).filter_map(it => it.replace(",", "").replace(" s", "").to_int())
-      else panic("the ledger has ten figures")
+      else panic("the ledger has eleven figures")
   on_map = unbrushed.sum(it => seconds_in(it.sailed))
   expect charted == squares.sum(it => seconds_in(it.sailed))
   expect brushed_out == on_map - charted and off_map == steady - on_map
   expect steady == seconds_in(all)
     and discarded == changes + turns + unsettled + ends
-    and ends == 420
+    and (ends, gaps) == (420, 0)
   expect steady + discarded == whole and whole == 7 * 86_400
 }
 

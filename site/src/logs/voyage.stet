@@ -27,7 +27,7 @@ type Yacht {
   knots: F64 = 6.0,
   yaw: Flutter = Flutter {},
   surge: Flutter = Flutter {},
-  readings: List<Reading> = [],
+  readings: List<Reading?> = [],
   disturbed: List<Int> = [],
 }
 

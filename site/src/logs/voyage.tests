@@ -15,8 +15,8 @@ test "no stretch includes a moment when the crew were really maneuvering" {
 
 test "the Biscay log's quick swing at reading 4535 is cut from a full minute before" {
   survey = Survey(sail_for(7, 4).logbook)
-  expect survey.logbook.readings[4535].heading.round() == 287.0
-  expect survey.logbook.readings[4533..4535].any(reading => reading.heading.round() == 278.0)
+  expect survey.logbook.readings[4535]?.heading.round() == 287.0
+  expect survey.logbook.readings[4533..4535].any(reading => reading?.heading.round() == 278.0)
   expect not survey.stretches.any(stretch => stretch.from < 4547 and stretch.to > 4529)
 }
 

@@ -38,7 +38,7 @@ pub fn logbook() -> Logbook {
   }
 }
 
-fn record(legs: [Leg], watch: Watch, wave_meters: F64) -> List<Reading> {
+fn record(legs: [Leg], watch: Watch, wave_meters: F64) -> List<Reading?> {
   legs.flat_map(leg => {
     reading = Reading {
       heading: (-leg.wind.angle).floor_mod(360.0),
@@ -49,6 +49,6 @@ fn record(legs: [Leg], watch: Watch, wave_meters: F64) -> List<Reading> {
       watch,
     }
 
-    List.filled(leg.minutes * readings_per_minute, reading)
+    List.filled(leg.minutes * readings_per_minute, some(reading))
   })
 }

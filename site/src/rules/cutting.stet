@@ -11,14 +11,15 @@ pub const wind_speed_spread = 200
 pub const wind_angle_spread = 800
 pub const boat_speed_spread = 150
 
-pub type Fate = steady | turn | sail_change | unsettled | near_gap
+pub type Fate = steady | turn | sail_change | unsettled | near_gap | no_readings
 
 // The readings from `from` up to `to`, which is left out.
 pub data Piece { from: Size, to: Size, fate: Fate } where from < to
 
 pub fn Piece.seconds(self) -> Int { (@to - @from) * seconds_per_reading }
 
-fn are_alike(a: Sample, b: Sample) -> Bool {
+fn are_alike(one: Sample?, another: Sample?) -> Bool {
+  (some(a), some(b)) = (one, another) else return false
   (a.wind_speed - b.wind_speed).abs() <= wind_speed_spread
     and (a.boat_speed - b.boat_speed).abs() <= boat_speed_spread
     and (a.wind_angle - b.wind_angle).abs() <= wind_angle_spread
@@ -34,7 +35,7 @@ pub spec fn covers(pieces: [Piece], size: Int) -> Bool {
     and (every i in 1..pieces.size { pieces[i - 1].to == pieces[i].from })
 }
 
-pub fn cut(log: [Sample], start: Time) -> List<Piece> {
+pub fn cut(log: [Sample?], start: Time) -> List<Piece> {
   claim covers(result, log.size)
   claim result.sum(piece => piece.seconds()) == log.size * seconds_per_reading
   claim every piece in result { is_fair(log, start, piece) }
@@ -59,7 +60,7 @@ pub fn cut(log: [Sample], start: Time) -> List<Piece> {
 
 // The longest steady stretch that begins at a reading, or else that one reading, discarded.
 fn piece_at(
-  log: [Sample],
+  log: [Sample?],
   start: Time,
   near_gaps: [Bool],
   maneuvers: [Maneuver?],
@@ -70,6 +71,7 @@ fn piece_at(
   proved require every at in 0..log.size { maneuvers[at] == maneuver_at(log, at) }
   claim result.from == from and result.to <= log.size and is_fair(log, start, result)
 
+  if log[from] is none { return Piece { from, to: from + 1, fate: :no_readings } }
   if near_gaps[from] { return Piece { from, to: from + 1, fate: :near_gap } }
   match maneuvers[from] {
     some(:turn) => return Piece { from, to: from + 1, fate: :turn }
@@ -92,7 +94,7 @@ fn piece_at(
 }
 
 // Whether the next reading is like all of those before it in the stretch.
-fn fits(log: [Sample], from: Size, next: Size) -> Bool {
+fn fits(log: [Sample?], from: Size, next: Size) -> Bool {
   require from <= next < log.size
   claim result == (every at in from..next { are_alike(log[at], log[next]) })
 
@@ -103,9 +105,10 @@ fn fits(log: [Sample], from: Size, next: Size) -> Bool {
   true
 }
 
-// The harm that a navigator fears, in her words: a stretch that mixes two sails or two courses.
+// The harm that a navigator fears, in her words: a stretch that mixes two sails or two courses,
+// or that has a gap in which she can't tell.
 pub proof fn steady_has_one_sail_and_one_course(
-  log: [Sample],
+  log: [Sample?],
   start: Time,
   from: Int,
   to: Int,
@@ -113,8 +116,11 @@ pub proof fn steady_has_one_sail_and_one_course(
   b: Int,
 ) {
   require is_steady(log, start, from, to) and from <= a <= b < to
-  claim log[a].sail == log[b].sail and log[a].tack == log[b].tack
-  claim terms.is_one_course(log[a], log[b])
+  claim log[a] is some(one)
+    and log[b] is some(another)
+    and one.sail == another.sail
+    and one.tack == another.tack
+    and terms.is_one_course(one, another)
   claim not terms.is_turn(log, b) and not terms.is_sail_change(log, b)
 
   prove maneuver_at(log, b) is none

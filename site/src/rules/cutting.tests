@@ -1,11 +1,11 @@
 import ./samples { held, reaching, steered }
 
-fn whole_outline(log: [Sample], start: Time = 0) -> List<(Int, Int, Fate)> {
+fn whole_outline(log: [Sample?], start: Time = 0) -> List<(Int, Int, Fate)> {
   cut(log, start).map(piece => (Int(piece.from), Int(piece.to), piece.fate))
 }
 
 // How some readings are cut when they're all that's left of a passage without its ends.
-fn outline(log: [Sample], start: Time = 360) -> List<(Int, Int, Fate)> {
+fn outline(log: [Sample?], start: Time = 360) -> List<(Int, Int, Fate)> {
   whole = whole_outline(held(4, log[0]) + log + held(3, log[log.size - 1]), start: start - 24)
   whole[1..whole.size - 1].map(((from, to, fate)) => (from - 24, to - 24, fate))
 }
@@ -25,6 +25,25 @@ test "an end outranks a turn and a sail change, which have what's left of their 
     (0, 24, :near_gap), (24, 30, :turn), (30, 72, :steady), (72, 102, :sail_change),
     (102, 120, :near_gap),
   ]
+}
+
+test "one missing reading is cut with three minutes before it and four after" {
+  expect outline(held(10, reaching) + [none] + held(10, reaching)) == [
+    (0, 42, :steady), (42, 60, :near_gap), (60, 61, :no_readings), (61, 85, :near_gap),
+    (85, 121, :steady),
+  ]
+}
+
+test "a tack and a sail change that a gap hides cost no more than the gap" {
+  after = Sample { ..reaching, sail: :c0, heading: 17_000, tack: :port }
+  expect outline(held(10, reaching) + [none] + held(10, after))
+    == outline(held(10, reaching) + [none] + held(10, reaching))
+}
+
+test "a passage may begin in a gap, or be all gap" {
+  expect whole_outline(held(1, none) + held(10, reaching))
+    == [(0, 6, :no_readings), (6, 30, :near_gap), (30, 48, :steady), (48, 66, :near_gap)]
+  expect whole_outline(held(10, none)) == [(0, 60, :no_readings)]
 }
 
 test "a sail change is cut from between two stretches" {
@@ -48,7 +67,7 @@ test "a gust is unsettled" {
 }
 
 test "a turn that's too slow to notice still isn't steady" {
-  log = List.filled_by(60, at => Sample { ..reaching, heading: at * 100 })
+  log = List.filled_by(60, at => some(Sample { ..reaching, heading: at * 100 }))
   expect outline(log) == [(0, 60, :unsettled)]
 }
 

@@ -14,10 +14,14 @@ pub data Ledger {
   turns: Int = 0,
   unsettled: Int = 0,
   near_gaps: Int = 0,
+  no_readings: Int = 0,
 }
 
 pub fn Ledger.kept(self) -> Int { @charted + @brushed_out + @off_map }
-pub fn Ledger.discarded(self) -> Int { @sail_changes + @turns + @unsettled + @near_gaps }
+
+pub fn Ledger.discarded(self) -> Int {
+  @sail_changes + @turns + @unsettled + @near_gaps + @no_readings
+}
 
 spec fn Ledger.sorts_kept(self, stretches: [Stretch], brush: Brush) -> Bool {
   @charted == time_in(stretches.filter(it => it.cell is not none and passes(brush, it)))
@@ -31,13 +35,21 @@ spec fn Ledger.sorts_discarded(self, pieces: [Piece]) -> Bool {
     and @turns == time_cut_as(pieces, :turn)
     and @unsettled == time_cut_as(pieces, :unsettled)
     and @near_gaps == time_cut_as(pieces, :near_gap)
+    and @no_readings == time_cut_as(pieces, :no_readings)
 }
 
 // Every second is on the right line, and the lines add up to the length of the log.
 pub spec fn Ledger.accounts_for(self, survey: Survey, brush: Brush) -> Bool {
   @sorts_kept(survey.stretches, brush)
     and @sorts_discarded(survey.pieces)
-    and @charted + @brushed_out + @off_map + @sail_changes + @turns + @unsettled + @near_gaps
+    and @charted
+        + @brushed_out
+        + @off_map
+        + @sail_changes
+        + @turns
+        + @unsettled
+        + @near_gaps
+        + @no_readings
       == terms.elapsed(0, survey.logbook.readings.size)
 }
 
@@ -72,6 +84,7 @@ pub fn Ledger.new(survey: Survey, brush: Brush) -> Ledger {
       :turn => ledger.turns += piece.seconds()
       :unsettled => ledger.unsettled += piece.seconds()
       :near_gap => ledger.near_gaps += piece.seconds()
+      :no_readings => ledger.no_readings += piece.seconds()
       :steady => {}
     }
   }

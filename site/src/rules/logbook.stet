@@ -24,8 +24,8 @@ pub type Hour = Int where 0 <= it < 24
 // The ship's clock, counted in readings from a midnight.
 pub type Time = Size
 
-// The log of one passage.
-pub data Logbook { start: Time, readings: List<Reading> }
+// The log of one passage. It has a place for every ten seconds, which is none in a gap.
+pub data Logbook { start: Time, readings: List<Reading?> }
 
 // The rules count in whole hundredths of a knot, a meter or a degree, so that their sums and
 // comparisons are exact.

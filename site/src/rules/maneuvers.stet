@@ -20,26 +20,28 @@ pub const sail_change_margin = Margin {
 // A turn or a sail change can hide where nothing was recorded.
 pub const gap_margin = Margin { before: 3 * readings_per_minute, after: 4 * readings_per_minute }
 
-fn is_turn(log: [Sample], at: Size) -> Bool {
+fn is_turn(log: [Sample?], at: Size) -> Bool {
   require at < log.size
   claim result == terms.is_turn(log, at)
 
   if at == 0 { return false }
-  if log[at].tack != log[at - 1].tack { return true }
+  now = log[at] else return false
+  if log[at - 1] is some(last) and last.tack != now.tack { return true }
 
   // A swing may be over in less than half a minute, so every reading in that time is compared.
   for earlier in max(0, at - turn_readings)..at {
-    if angle_between(log[earlier].heading, log[at].heading) > turn_swing { return true }
+    then = log[earlier] else continue
+    if angle_between(then.heading, now.heading) > turn_swing { return true }
   }
 
   false
 }
 
-fn is_sail_change(log: [Sample], at: Size) -> Bool {
+fn is_sail_change(log: [Sample?], at: Size) -> Bool {
   require at < log.size
   claim result == terms.is_sail_change(log, at)
 
-  at > 0 and log[at].sail != log[at - 1].sail
+  at > 0 and log[at] is some(now) and log[at - 1] is some(last) and now.sail != last.sail
 }
 
 spec fn Margin.covers(self, event: Int, at: Int) -> Bool { event - @before <= at < event + @after }
@@ -47,14 +49,14 @@ spec fn Margin.covers(self, event: Int, at: Int) -> Bool { event - @before <= at
 pub type Maneuver = turn | sail_change
 
 // A sail change often comes with a turn, and then it takes the blame.
-pub spec fn maneuver_at(log: [Sample], at: Int) -> Maneuver? {
+pub spec fn maneuver_at(log: [Sample?], at: Int) -> Maneuver? {
   if terms.is_near_sail_change(log, at) { return :sail_change }
   if terms.is_near_turn(log, at) { return :turn }
   none
 }
 
 // The maneuver that spoils each reading, if there is one.
-pub fn find_maneuvers(log: [Sample]) -> List<Maneuver?> {
+pub fn find_maneuvers(log: [Sample?]) -> List<Maneuver?> {
   claim result.size == log.size
   claim every at in 0..log.size { result[at] == maneuver_at(log, at) }
 
@@ -67,12 +69,18 @@ fn blame(is_turning: Bool, is_changing_sail: Bool) -> Maneuver? {
   if is_changing_sail { :sail_change } else if is_turning { :turn } else { none }
 }
 
-// Marks the readings that a maneuver could have spoiled without being seen.
-pub fn find_near_gaps(log: [Sample]) -> List<Bool> {
+// Marks the gaps, and the readings that a maneuver could have spoiled without being seen.
+pub fn find_near_gaps(log: [Sample?]) -> List<Bool> {
   claim result.size == log.size
   claim every at in 0..log.size { result[at] == terms.is_near_gap(log, at) }
 
-  List.filled_by(log.size, at => at < gap_margin.after or at >= log.size - gap_margin.before)
+  // The margin after a missing reading begins once its own ten seconds are over.
+  gaps =
+    widen(log.map(sample => sample is none), Margin { ..gap_margin, after: gap_margin.after + 1 })
+  List.filled_by(
+    log.size,
+    at => gaps[at] or at < gap_margin.after or at >= log.size - gap_margin.before,
+  )
 }
 
 // Marks every reading that's within the margin of an event.

@@ -1,7 +1,7 @@
 import ./samples { held, reaching, steered }
 
 // The first and the last reading that are blamed on a maneuver.
-fn spoiled(log: [Sample], maneuver: Maneuver) -> (Int?, Int?) {
+fn spoiled(log: [Sample?], maneuver: Maneuver) -> (Int?, Int?) {
   found = find_maneuvers(log)
   (found.find_where(it => it == maneuver), found.find_last_where(it => it == maneuver))
 }

@@ -16,13 +16,13 @@ pub const reaching = Sample {
   watch: :ines,
 }
 
-pub fn held(minutes: Int, sample: Sample) -> List<Sample> {
+pub fn held(minutes: Int, sample: Sample?) -> List<Sample?> {
   List.filled(minutes * readings_per_minute, sample)
 }
 
 // One reading on each heading, which is given in whole degrees.
-pub fn steered(headings: [Int]) -> List<Sample> {
-  headings.map(degrees => Sample { ..reaching, heading: degrees * 100 })
+pub fn steered(headings: [Int]) -> List<Sample?> {
+  headings.map(degrees => some(Sample { ..reaching, heading: degrees * 100 }))
 }
 
 pub const beam_cell = Cell { row: 4, column: 5 }

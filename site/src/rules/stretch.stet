@@ -29,10 +29,10 @@ pub fn Stretch.seconds(self) -> Int { (@to - @from) * seconds_per_reading }
 
 pub fn Stretch.middle(self) -> Int { (@from + @to) / 2 }
 
-pub fn summarize(log: [Sample], start: Time, piece: Piece) -> Stretch {
-  require piece.to <= log.size
+pub fn summarize(log: [Sample?], start: Time, piece: Piece) -> Stretch {
+  require piece.to <= log.size and log[piece.from] is not none
   claim result.from == piece.from and result.to == piece.to
-  claim result.sail == log[piece.from].sail and result.watch == log[piece.from].watch
+  claim result.sail == log[piece.from]?.sail and result.watch == log[piece.from]?.watch
   claim terms.has_true_means(log, result) and terms.has_true_cell(result)
   claim if terms.is_steady(log, start, piece.from, piece.to) {
     terms.has_true_labels(log, start, result)
@@ -41,13 +41,13 @@ pub fn summarize(log: [Sample], start: Time, piece: Piece) -> Stretch {
   // The first reading can speak for all of them, since nothing changes in a steady piece.
   prove every at in piece.from..piece.to {
     if terms.is_steady(log, start, piece.from, piece.to) {
-      log[at].sail == log[piece.from].sail and log[at].tack == log[piece.from].tack
+      log[at]?.sail == log[piece.from]?.sail and log[at]?.tack == log[piece.from]?.tack
     }
   } by {
     steady_has_one_sail_and_one_course(log, start, piece.from, piece.to, piece.from, at)
   }
 
-  samples = log[piece.from..piece.to]
+  samples = log[piece.from..piece.to].filter_map(sample => sample)
   wind_speed = mean(samples, sample => sample.wind_speed)
   wind_angle = mean(samples, sample => sample.wind_angle)
   boat_speed = mean(samples, sample => sample.boat_speed)

@@ -1,6 +1,6 @@
 import ./samples { held, reaching }
 
-fn whole(log: [Sample]) -> Stretch {
+fn whole(log: [Sample?]) -> Stretch {
   summarize(log, 6 * 360, Piece { from: 0, to: log.size, fate: :steady })
 }
 

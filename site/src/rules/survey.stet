@@ -6,7 +6,7 @@ import ./terms { is_fair, is_steady }
 
 pub type Survey {
   pub readonly logbook: Logbook,
-  pub readonly samples: List<Sample>,
+  pub readonly samples: List<Sample?>,
   pub readonly pieces: List<Piece>,
   pub readonly stretches: List<Stretch>,
 }
@@ -14,11 +14,11 @@ pub type Survey {
   claim @pieces.sum(piece => piece.seconds()) == @samples.size * seconds_per_reading
   claim every piece in @pieces { is_fair(@samples, @logbook.start, piece) }
   claim @stretches.sum(stretch => stretch.seconds()) == @pieces.sum(steady_seconds)
-  claim every at in 0..@samples.size { @samples[at] == @logbook.readings[at].sample() }
+  claim every at in 0..@samples.size { @samples[at] == @logbook.readings[at]?.sample() }
   claim every stretch in @stretches { is_true_to(@samples, @logbook.start, stretch) }
   claim are_the_steady_pieces(@stretches, @pieces) and are_apart(@stretches)
 
-spec fn is_true_to(log: [Sample], start: Int, stretch: Stretch) -> Bool {
+spec fn is_true_to(log: [Sample?], start: Int, stretch: Stretch) -> Bool {
   is_steady(log, start, stretch.from, stretch.to)
     and terms.has_true_labels(log, start, stretch)
     and terms.has_true_means(log, stretch)
@@ -43,13 +43,13 @@ pub spec fn steady_seconds(piece: Piece) -> Int {
 pub fn Survey.new(take logbook: Logbook) -> Survey {
   claim identical(result.logbook, logbook)
 
-  samples = logbook.readings.map(reading => reading.sample())
+  samples = logbook.readings.map(reading => reading?.sample())
   pieces = cut(samples, logbook.start)
   stretches = summarize_steady(samples, logbook.start, pieces)
   Survey { logbook, samples, pieces, stretches }
 }
 
-fn summarize_steady(log: [Sample], start: Time, pieces: [Piece]) -> List<Stretch> {
+fn summarize_steady(log: [Sample?], start: Time, pieces: [Piece]) -> List<Stretch> {
   proved require covers(pieces, log.size)
   proved require every piece in pieces { is_fair(log, start, piece) }
   claim result.sum(stretch => stretch.seconds()) == pieces.sum(steady_seconds)
@@ -66,10 +66,12 @@ fn summarize_steady(log: [Sample], start: Time, pieces: [Piece]) -> List<Stretch
 
 pub fn Survey.seconds(self) -> Int { @logbook.readings.size * seconds_per_reading }
 
-// No second is credited to a sail that wasn't up, and no stretch has two courses in it.
+// No second is credited to a sail that wasn't up, and no stretch has a gap or two courses in it.
 pub proof fn each_stretch_is_as_labeled(survey: Survey, stretch: Stretch, a: Int, b: Int) {
   require survey.stretches.has(stretch) and stretch.from <= a <= b < stretch.to
-  claim survey.logbook.readings[b].sail == stretch.sail
-  claim survey.samples[a].tack == survey.samples[b].tack
-  claim terms.is_one_course(survey.samples[a], survey.samples[b])
+  claim survey.logbook.readings[b]?.sail == stretch.sail
+  claim survey.samples[a] is some(one)
+    and survey.samples[b] is some(another)
+    and one.tack == another.tack
+    and terms.is_one_course(one, another)
 }

@@ -8,16 +8,23 @@ import ./logbook { Reading }
 import ./wind { Wind, apparent_wind }
 
 // Twenty minutes in an unchanging true wind, at just the speed that the designer predicts.
-fn leg(knots: F64, angle: F64, heading: F64 = 0.0, sail: Sail = :j1) -> List<Reading> {
+fn leg(knots: F64, angle: F64, heading: F64 = 0.0, sail: Sail = :j1) -> List<Reading?> {
   boat_knots = design_speed(knots, angle.abs())
   apparent = apparent_wind(Wind { knots, angle }, boat_knots)
-  List.filled(120, Reading { heading, boat_knots, apparent, wave_meters: 1.0, sail, watch: :ines })
+  List.filled(120, some(Reading {
+    heading,
+    boat_knots,
+    apparent,
+    wave_meters: 1.0,
+    sail,
+    watch: :ines,
+  }))
 }
 
-fn surveyed(readings: [Reading]) -> Survey { Survey(Logbook { start: 6 * 360, readings }) }
+fn surveyed(readings: [Reading?]) -> Survey { Survey(Logbook { start: 6 * 360, readings }) }
 
 // What becomes of the readings between the log's two ends.
-fn fates(readings: [Reading]) -> List<Fate> {
+fn fates(readings: [Reading?]) -> List<Fate> {
   pieces = surveyed(readings).pieces
   pieces[1..pieces.size - 1].map(piece => piece.fate)
 }

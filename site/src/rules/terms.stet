@@ -30,34 +30,40 @@ pub spec fn is_one_course(a: Sample, b: Sample) -> Bool {
 }
 
 // A turn is timed at the reading that shows the new tack, or at the later reading of a swing.
-pub spec fn is_turn(log: [Sample], at: Int) -> Bool {
+pub spec fn is_turn(log: [Sample?], at: Int) -> Bool {
   0 < at < log.size
-    and (log[at].tack != log[at - 1].tack or any earlier in 0..at {
-      elapsed(earlier, at) <= 30 and not is_one_course(log[earlier], log[at])
+    and log[at] is some(now)
+    and ((log[at - 1] is some(last) and last.tack != now.tack) or any earlier in 0..at {
+      elapsed(earlier, at) <= 30 and log[earlier] is some(then) and not is_one_course(then, now)
     })
 }
 
-pub spec fn is_sail_change(log: [Sample], at: Int) -> Bool {
-  0 < at < log.size and log[at].sail != log[at - 1].sail
+pub spec fn is_sail_change(log: [Sample?], at: Int) -> Bool {
+  0 < at < log.size and log[at] is some(now) and log[at - 1] is some(last) and now.sail != last.sail
 }
 
-pub spec fn is_near_turn(log: [Sample], at: Int) -> Bool {
+pub spec fn is_near_turn(log: [Sample?], at: Int) -> Bool {
   any turn in 0..log.size { is_turn(log, turn) and -60 <= elapsed(turn, at) < 120 }
 }
 
-pub spec fn is_near_sail_change(log: [Sample], at: Int) -> Bool {
+pub spec fn is_near_sail_change(log: [Sample?], at: Int) -> Bool {
   any change in 0..log.size {
     is_sail_change(log, change) and -180 <= elapsed(change, at) < 240
   }
 }
 
-// A reading is in the 4 minutes after its passage's start, or in the 3 before its end.
-pub spec fn is_near_gap(log: [Sample], at: Int) -> Bool {
-  elapsed(0, at) < 240 or elapsed(at, log.size) <= 180
+// A reading is in the 4 minutes after a gap or its passage's start, or in the 3 before a gap or its
+// end. A gap is near itself.
+pub spec fn is_near_gap(log: [Sample?], at: Int) -> Bool {
+  elapsed(0, at) < 240 or elapsed(at, log.size) <= 180 or any gap in 0..log.size {
+    log[gap] is none and elapsed(gap + 1, at) < 240 and elapsed(at, gap) <= 180
+  }
 }
 
-spec fn are_alike(a: Sample, b: Sample) -> Bool {
-  -200 <= a.wind_speed - b.wind_speed <= 200
+spec fn are_alike(one: Sample?, another: Sample?) -> Bool {
+  one is some(a)
+    and another is some(b)
+    and -200 <= a.wind_speed - b.wind_speed <= 200
     and -150 <= a.boat_speed - b.boat_speed <= 150
     and -800 <= a.wind_angle - b.wind_angle <= 800
     and is_one_course(a, b)
@@ -68,7 +74,7 @@ spec fn are_alike(a: Sample, b: Sample) -> Bool {
 spec fn hours_at(start: Int, at: Int) -> Int { elapsed(0, start + at) / 3600 }
 
 // The readings are within one hour of the clock, clear of every gap and maneuver, and all alike.
-pub spec fn is_calm(log: [Sample], start: Int, from: Int, to: Int) -> Bool {
+pub spec fn is_calm(log: [Sample?], start: Int, from: Int, to: Int) -> Bool {
   0 <= from < to <= log.size
     and hours_at(start, from) == hours_at(start, to - 1)
     and (every at in from..to {
@@ -79,12 +85,13 @@ pub spec fn is_calm(log: [Sample], start: Int, from: Int, to: Int) -> Bool {
     })
 }
 
-pub spec fn is_steady(log: [Sample], start: Int, from: Int, to: Int) -> Bool {
+pub spec fn is_steady(log: [Sample?], start: Int, from: Int, to: Int) -> Bool {
   elapsed(from, to) >= 180 and is_calm(log, start, from, to)
 }
 
 // Why a reading is discarded. An unsettled one is where no steady three minutes begin.
-pub spec fn is_reason(log: [Sample], start: Int, at: Int, fate: Fate) -> Bool {
+pub spec fn is_reason(log: [Sample?], start: Int, at: Int, fate: Fate) -> Bool {
+  if log.get(at) is some(none) { return fate == :no_readings }
   if is_near_gap(log, at) { return fate == :near_gap }
   if is_near_sail_change(log, at) { return fate == :sail_change }
   if is_near_turn(log, at) { return fate == :turn }
@@ -92,7 +99,7 @@ pub spec fn is_reason(log: [Sample], start: Int, at: Int, fate: Fate) -> Bool {
 }
 
 // A stretch goes on for as long as it can, and a discarded piece has its reason throughout.
-pub spec fn is_fair(log: [Sample], start: Int, piece: Piece) -> Bool {
+pub spec fn is_fair(log: [Sample?], start: Int, piece: Piece) -> Bool {
   if piece.fate == :steady {
     return is_steady(log, start, piece.from, piece.to)
       and not is_steady(log, start, piece.from, piece.to + 1)
@@ -118,9 +125,9 @@ spec fn mean(total: Int, count: Int) -> Int {
 }
 
 // A stretch's figures are the means of its own readings.
-pub spec fn has_true_means(log: [Sample], stretch: Stretch) -> Bool {
+pub spec fn has_true_means(log: [Sample?], stretch: Stretch) -> Bool {
   if stretch.to > log.size { return false }
-  own = log[stretch.from..stretch.to]
+  own = log[stretch.from..stretch.to].filter_map(sample => sample)
   stretch.wind_speed == mean(own.sum(sample => sample.wind_speed), own.size)
     and stretch.wind_angle == mean(own.sum(sample => sample.wind_angle), own.size)
     and stretch.boat_speed == mean(own.sum(sample => sample.boat_speed), own.size)
@@ -128,13 +135,14 @@ pub spec fn has_true_means(log: [Sample], stretch: Stretch) -> Bool {
 }
 
 // Every one of a stretch's readings has its sail, its tack, its watch and its hour of the clock.
-pub spec fn has_true_labels(log: [Sample], start: Int, stretch: Stretch) -> Bool {
+pub spec fn has_true_labels(log: [Sample?], start: Int, stretch: Stretch) -> Bool {
   stretch.to <= log.size
     and stretch.began == start + stretch.from
     and every at in stretch.from..stretch.to {
-      log[at].sail == stretch.sail
-        and log[at].tack == stretch.tack
-        and log[at].watch == stretch.watch
+      log[at] is some(sample)
+        and sample.sail == stretch.sail
+        and sample.tack == stretch.tack
+        and sample.watch == stretch.watch
         and hours_at(start, at) % 24 == stretch.hour
     }
 }

@@ -17,6 +17,7 @@ live discarded: List<Entry> = [
   Entry { name: "turn", label: "Turns", seconds: @ledger.turns },
   Entry { name: "unsettled", label: "Unsettled", seconds: @ledger.unsettled },
   Entry { name: "near_gap", label: "Near a gap or an end", seconds: @ledger.near_gaps },
+  Entry { name: "no_readings", label: "No readings", seconds: @ledger.no_readings },
 ]
 
 pub view LedgerCard() {

@@ -12,21 +12,21 @@ fn figures(tab: BrowserTab) -> List<Int> {
 test "the ledger has the worked example's seconds, and a brush only moves those that are kept" {
   tab = open_tab("/?log=example")
   expect tab.texts(css(".ledger dt")).join(", ")
-    == "Kept, In the charts, Brushed out, Wind off the map, Discarded, Sail changes, Turns, Unsettled, Near a gap or an end, Whole log"
-  expect figures(tab) == [10_980, 9960, 0, 1020, 3420, 1680, 1200, 120, 420, 14_400]
+    == "Kept, In the charts, Brushed out, Wind off the map, Discarded, Sail changes, Turns, Unsettled, Near a gap or an end, No readings, Whole log"
+  expect figures(tab) == [10_980, 9960, 0, 1020, 3420, 1680, 1200, 120, 420, 0, 14_400]
   expect tab.is_visible("3 h 03 min of steady sailing, in a log of 4 h")
   tab.click("Night")
-  expect figures(tab) == [10_980, 5220, 4740, 1020, 3420, 1680, 1200, 120, 420, 14_400]
+  expect figures(tab) == [10_980, 5220, 4740, 1020, 3420, 1680, 1200, 120, 420, 0, 14_400]
 }
 
 test "three weeks add up too" {
   tab = open_tab("/")
   tab.click("Rough")
-  [saved, charted, brushed, off_map, cut, changes, turns, unsettled, ends, whole] =
-    figures(tab) else panic("the ledger has ten lines")
+  [saved, charted, brushed, off_map, cut, changes, turns, unsettled, ends, gaps, whole] =
+    figures(tab) else panic("the ledger has eleven lines")
   expect saved == charted + brushed + off_map
     and cut == changes + turns + unsettled + ends
-    and ends == 420
+    and (ends, gaps) == (420, 0)
   expect saved + cut == whole and whole == 21 * 86_400
 }
 

@@ -16,7 +16,7 @@
 .limits { position: absolute; inset: auto calc(100% + 5px) -2px auto; height: 60px; display: grid; align-content: space-between; color: var(--muted-foreground); font-size: 10px; text-align: right }
 
 svg { display: block; width: 100%; height: 100%; overflow: visible }
-polyline { fill: none; stroke-linejoin: round; vector-effect: non-scaling-stroke }
+polyline { fill: none; stroke-linecap: round; stroke-linejoin: round; vector-effect: non-scaling-stroke }
 .solid { stroke: var(--ink); stroke-width: 1.2 }
 .felt { stroke: var(--felt); stroke-width: 1.1 }
 

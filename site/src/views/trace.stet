@@ -18,11 +18,16 @@ fn percent_across(at: Int) -> F64 {
 }
 
 // Follows the heading past north, so that its line doesn't leap across the lane.
-fn unwound(readings: [Reading]) -> List<F64> {
-  var headings = List<F64>()
+fn unwound(readings: [Reading?]) -> List<F64?> {
+  var headings = List<F64?>(), latest: F64? = none
   for reading in readings {
-    last = headings.last() else reading.heading
-    headings.push(last + (reading.heading - last + 180.0).floor_mod(360.0) - 180.0)
+    heading = reading.map(it => {
+      last = latest else it.heading
+      last + (it.heading - last + 180.0).floor_mod(360.0) - 180.0
+    })
+
+    if heading is not none { latest = heading }
+    headings.push(heading)
   }
 
   headings
@@ -63,16 +68,16 @@ pub view Trace() {
     <Lane
       title="Wind angle, degrees"
       least_span={40.0}
-      solid={@samples.map(sample => F64(sample.wind_angle) / 100.0)}
-      felt={@readings.map(reading => reading.apparent.angle.abs())}
+      solid={@samples.map(sample => sample.map(it => F64(it.wind_angle) / 100.0))}
+      felt={@readings.map(reading => reading?.apparent.angle.abs())}
     />
     <Lane
       title="Wind speed, knots"
       least_span={6.0}
-      solid={@samples.map(sample => F64(sample.wind_speed) / 100.0)}
-      felt={@readings.map(reading => reading.apparent.knots)}
+      solid={@samples.map(sample => sample.map(it => F64(it.wind_speed) / 100.0))}
+      felt={@readings.map(reading => reading?.apparent.knots)}
     />
-    <Lane title="Boat speed, knots" least_span={3.0} solid={@readings.map(it => it.boat_knots)}/>
+    <Lane title="Boat speed, knots" least_span={3.0} solid={@readings.map(it => it?.boat_knots)}/>
     <div class="cursor" style.left="{percent_across(state.moment)}%"></div>
   </div>
   <div class="times" aria-hidden="true">
@@ -83,23 +88,23 @@ pub view Trace() {
 }
 
 view Band(piece: Piece) {
-  live sail = state.survey.samples[piece.from].sail
+  live sail = state.survey.samples[piece.from]?.sail
 
   <div
-    class="piece fate-{piece.fate.name} sail-{@sail.name}"
+    class="piece fate-{piece.fate.name} sail-{@sail?.name else "none"}"
     class.current={piece.from <= state.moment < piece.to}
     style.left="{percent_across(piece.from)}%"
     style.right="{100.0 - percent_across(piece.to)}%"
   >
     <span>
-      if piece.fate == :steady { "{@sail.code}" }
+      if piece.fate == :steady and @sail is some(sail) { "{sail.code}" }
     </span>
   </div>
 }
 
 // A lane spans at least `least_span`, so that a steady instrument looks steady.
-view Lane(title: Str, least_span: F64, solid: [F64], felt: [F64] = [], is_compass: Bool = false) {
-  live range = range_for(solid + felt, least_span)
+view Lane(title: Str, least_span: F64, solid: [F64?], felt: [F64?] = [], is_compass: Bool = false) {
+  live range = range_for((solid + felt).filter_map(value => value), least_span)
 
   fn label(value: F64) -> Text {
     if is_compass { "{value.floor_mod(360.0).to_fixed(0)}°" } else { value.to_fixed(0) }
@@ -109,23 +114,34 @@ view Lane(title: Str, least_span: F64, solid: [F64], felt: [F64] = [], is_compas
     <span class="title">
       {title} if not felt.is_empty() { ": true and " <i>"felt"</i> }
     </span>
-    <div class="limits"><span>{label(@range.1)}</span><span>{label(@range.0)}</span></div>
-    <svg viewBox="0 0 {solid.size} 100" preserveAspectRatio="none" aria-hidden="true">
-      <polyline class="felt" points={points(felt, @range)}/>
-      <polyline class="solid" points={points(solid, @range)}/>
-    </svg>
+    if @range is some(range) {
+      <div class="limits"><span>{label(range.1)}</span><span>{label(range.0)}</span></div>
+      <svg viewBox="0 0 {solid.size} 100" preserveAspectRatio="none" aria-hidden="true">
+        for i, line in lines(felt, range) key i { <polyline class="felt" points={line}/> }
+        for i, line in lines(solid, range) key i { <polyline class="solid" points={line}/> }
+      </svg>
+    }
   </div>
 }
 
-fn range_for(values: [F64], least_span: F64) -> (F64, F64) {
+// Returns none for a page that's all gap.
+fn range_for(values: [F64], least_span: F64) -> (F64, F64)? {
+  if values.is_empty() { return none }
   var low = F64.infinity(), high = -F64.infinity()
   for value in values { (low, high) = (min(low, value), max(high, value)) }
   (low.floor(), max(high.ceil(), low.floor() + least_span))
 }
 
-fn points(values: [F64], range: (F64, F64)) -> Text {
+// The points of a line for each run of values between gaps.
+fn lines(values: [F64?], range: (F64, F64)) -> List<Text> {
   (low, high) = range
-  List
-    .filled_by(values.size, i => "{i},{(100.0 * (high - values[i]) / (high - low)).round_to(1)}")
-    .join(" ")
+  var runs = List<List<Text>>()
+  for i, found in values {
+    value = found else continue
+    if i == 0 or values[i - 1] is none { runs.push([]) }
+    runs[runs.size - 1].push("{i},{(100.0 * (high - value) / (high - low)).round_to(1)}")
+  }
+
+  // A lone point is given twice, which draws a dot.
+  runs.map(run => if run is [only] { "{only} {only}" } else { run.join(" ") })
 }

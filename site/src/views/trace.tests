@@ -3,16 +3,21 @@ import ../logs/sources { Source }
 import ../rules/wind { Wind }
 
 test "the heading's line carries on through north" {
-  course = [350.0, 5.0, 340.0].map(heading => Reading {
+  course = [350.0, 5.0, 340.0].map(heading => some(Reading {
     heading,
     boat_knots: 8.0,
     apparent: Wind { knots: 10.0, angle: 40.0 },
     wave_meters: 1.0,
     sail: :j1,
     watch: :ines,
-  })
+  }))
 
   expect unwound(course) == [350.0, 365.0, 340.0]
+  expect unwound([course[0], none, course[1]]) == [350.0, none, 365.0]
+}
+
+test "a line breaks at a gap" {
+  expect lines([none, 1.0, 2.0, none, none, 4.0, none], (0.0, 4.0)) == ["1,75 2,50", "5,0 5,0"]
 }
 
 test "the sail change is shaded from the 37th minute to the 44th" with test_tabs {
@@ -24,7 +29,7 @@ test "the sail change is shaded from the 37th minute to the 44th" with test_tabs
 }
 
 test "the line that's drawn doesn't leap where the boat heads through north" with test_tabs {
-  headings = Source.biscay.logbook().readings.map(reading => reading.heading)
+  headings = Source.biscay.logbook().readings.filter_map(reading => reading?.heading)
   before = List
       .filled_by(headings.size - 1, at => (headings[at + 1] - headings[at]).abs())
       .find_where(step => step > 355.0)

@@ -1,6 +1,7 @@
 // One reading of the log, and the triangle by which its true wind is derived.
 import ../rules/brush { Usage }
 import ../rules/cutting { Fate }
+import ../rules/logbook { Reading }
 import ../rules/wind { Wind, true_wind }
 import ../state
 import ./brushes
@@ -17,6 +18,7 @@ table fate_text(fate: Fate, usage: Usage?) -> Str {
   :sail_change | _                  => "Cut for a sail change"
   :unsettled   | _                  => "Cut as unsettled"
   :near_gap    | _                  => "Cut near a gap or an end"
+  :no_readings | _                  => "There's no reading here"
 }
 
 fn wind_text(wind: Wind) -> Text {
@@ -24,8 +26,6 @@ fn wind_text(wind: Wind) -> Text {
 }
 
 pub view Triangle() {
-  live reading = state.survey.logbook.readings[state.moment]
-  live wind = true_wind(@reading.apparent, @reading.boat_knots)
   live piece = state.survey.pieces.first_where(piece => state.moment < piece.to)
     else panic("the pieces cover the log")
   live usage = state.survey.stretches
@@ -37,15 +37,21 @@ pub view Triangle() {
       {exact_clock(state.survey.logbook.start + state.moment)}
       <small>{fate_text(@piece.fate, @usage)}</small>
     </h3>
-    <Arrows felt={@reading.apparent} wind={@wind} boat_knots={@reading.boat_knots}/>
-    <dl>
-      <div class="felt"><dt>"Felt aboard"</dt><dd>{wind_text(@reading.apparent)}</dd></div>
-      <div class="headway">
-        <dt>"Boat speed"</dt><dd>"{@reading.boat_knots.to_fixed(1)} kn"</dd>
-      </div>
-      <div class="derived"><dt>"True wind"</dt><dd>{wind_text(@wind)}</dd></div>
-    </dl>
+    if state.survey.logbook.readings[state.moment] is some(reading) { <Winds reading={reading}/> }
   </div>
+}
+
+view Winds(reading: Reading) {
+  live wind = true_wind(reading.apparent, reading.boat_knots)
+
+  <Arrows felt={reading.apparent} wind={@wind} boat_knots={reading.boat_knots}/>
+  <dl>
+    <div class="felt"><dt>"Felt aboard"</dt><dd>{wind_text(reading.apparent)}</dd></div>
+    <div class="headway">
+      <dt>"Boat speed"</dt><dd>"{reading.boat_knots.to_fixed(1)} kn"</dd>
+    </div>
+    <div class="derived"><dt>"True wind"</dt><dd>{wind_text(@wind)}</dd></div>
+  </dl>
 }
 
 // The boat is at the origin, heading up. The headwind of her own speed and then the true wind,
