@@ -7,28 +7,28 @@ import ./rules/focus { Focus, first_focus }
 import ./rules/grid { Row }
 import ./rules/logbook { readings_per_hour }
 import ./rules/sail_map { SailMap }
-import ./rules/survey { Survey }
+import ./rules/season { Season }
 import ./views/brushes
 
 pub const readings_per_page = 2 * readings_per_hour
 
 // The log is named in the address, so that a link or a reload opens the same one.
 pub live source = Source.from_name(router.query("log") else "") else Source.atlantic
-pub live survey = Survey(@source.logbook())
+pub live season = Season([@source.logbook()])
 
 pub var enough: Enough = 600
 
 var chosen_focus: Focus? = none
 var chosen_row: Row? = none
-var chosen_moment: Int? = none
+var chosen_time: Int? = none
 
-live findings = Findings(@survey, brushes.chosen, @enough)
+live findings = Findings(@season, brushes.chosen, @enough)
 pub live stretches = @findings.stretches
 pub live map = @findings.map
 pub live ledger = @findings.ledger
 
 // The map with nothing brushed out, against which a brush's effect is shown.
-pub live whole_map = SailMap(@survey.stretches, @enough)
+pub live whole_map = SailMap(@season.stretches, @enough)
 
 pub live focus = @chosen_focus else first_focus(@whole_map)
 pub live evidence = @focus.evidence(@map)
@@ -36,18 +36,21 @@ pub live evidence = @focus.evidence(@map)
 // The band of wind that the circular chart shows. It follows the focus until its slider is moved.
 pub live row: Row = @chosen_row else @focus.cells()[0].row
 
-// The reading that's being looked at. Until one is chosen, it's in the focus's first stretch.
-pub live moment = {
-  wanted = @chosen_moment else @focus.evidence(@whole_map).first()?.middle() else 0
-  wanted.clamp(0, @survey.samples.size - 1)
-}
+// The time that's being looked at. Until one is chosen, it's in the focus's first stretch.
+live wanted_time = @chosen_time else @focus.evidence(@whole_map).first()?.middle() else 0
+
+// The passage that has that time, and the time's place in its log.
+live passage = @season.passage_at(@wanted_time)
+pub live survey = @season.surveys[@passage]
+pub live moment = (@wanted_time - @survey.logbook.start).clamp(0, @survey.samples.size - 1)
+pub live time = @survey.logbook.start + @moment
 
 pub live page_start = @moment / readings_per_page * readings_per_page
 pub live page_end = min(@page_start + readings_per_page, @survey.samples.size)
 
 pub fn open_log(source: Source) {
   router.replace("?log={source.name}")
-  @chosen_moment = none
+  @chosen_time = none
 }
 
 pub fn set_enough(seconds: Enough) { @enough = seconds }
@@ -57,7 +60,9 @@ pub fn show_row(row: Row) { @chosen_row = row }
 pub fn examine(focus: Focus) {
   @chosen_focus = focus
   @chosen_row = none
-  @chosen_moment = none
+  @chosen_time = none
 }
 
-pub fn read_at(moment: Int) { @chosen_moment = moment }
+pub fn read_at(time: Int) { @chosen_time = time }
+
+pub fn step(readings: Int) { @chosen_time = @season.step(@time, readings) }

@@ -5,6 +5,7 @@ import random
 import test_tabs { BrowserTab, css, open_tab }
 import ./rules/boat { Sail, Watch }
 import ./rules/stretch { Stretch }
+import ./rules/survey { Survey }
 
 // The sliders' positions, in quarters of a meter and in hours from 06:00.
 data Choices {

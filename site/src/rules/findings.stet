@@ -1,4 +1,4 @@
-// What a log comes to under one brush. The page takes its map, its stretches and its ledger from
+// What a season comes to under one brush. The page takes its map, its stretches and its ledger from
 // one of these, so that they can't disagree.
 import ./boat { Sail }
 import ./brush { Brush }
@@ -7,8 +7,8 @@ import ./focus { Focus }
 import ./grid { Cell }
 import ./ledger { Ledger }
 import ./sail_map { Edge, SailMap }
+import ./season { Season }
 import ./stretch { Stretch }
-import ./survey { Survey }
 import ./terms { passes, time_in }
 
 pub type Findings {
@@ -26,12 +26,12 @@ spec fn within(stretches: [Stretch], cell: Cell) -> [Stretch] {
   stretches.filter(stretch => stretch.cell == cell)
 }
 
-pub fn Findings.new(survey: Survey, brush: Brush, enough: Enough) -> Findings {
-  claim result.stretches == survey.stretches.filter(it => it.cell is not none and passes(brush, it))
-  claim result.enough == enough and result.ledger.accounts_for(survey, brush)
+pub fn Findings.new(season: Season, brush: Brush, enough: Enough) -> Findings {
+  claim result.stretches == season.stretches.filter(it => it.cell is not none and passes(brush, it))
+  claim result.enough == enough and result.ledger.accounts_for(season, brush)
 
-  stretches = brush.select(survey.stretches)
-  Findings { map: SailMap(stretches, enough), ledger: Ledger(survey, brush), stretches, enough }
+  stretches = brush.select(season.stretches)
+  Findings { map: SailMap(stretches, enough), ledger: Ledger(season, brush), stretches, enough }
 }
 
 // A click lists just the charted stretches of its cells, and no more time than the ledger charts.

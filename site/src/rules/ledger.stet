@@ -1,8 +1,9 @@
-// Accounts for every second of a log.
+// Accounts for every second of a season's passages.
 import ./brush { Brush }
 import ./cutting { Piece }
+import ./season { Season }
 import ./stretch { Stretch }
-import ./survey { Survey, steady_seconds }
+import ./survey { steady_seconds }
 import ./terms { passes, time_cut_as, time_in }
 
 // The first three are kept as steady sailing, and the rest are discarded.
@@ -38,10 +39,10 @@ spec fn Ledger.sorts_discarded(self, pieces: [Piece]) -> Bool {
     and @no_readings == time_cut_as(pieces, :no_readings)
 }
 
-// Every second is on the right line, and the lines add up to the length of the log.
-pub spec fn Ledger.accounts_for(self, survey: Survey, brush: Brush) -> Bool {
-  @sorts_kept(survey.stretches, brush)
-    and @sorts_discarded(survey.pieces)
+// Every second is on the right line, and the lines add up to the passages' lengths.
+pub spec fn Ledger.accounts_for(self, season: Season, brush: Brush) -> Bool {
+  @sorts_kept(season.stretches, brush)
+    and @sorts_discarded(season.pieces)
     and @charted
         + @brushed_out
         + @off_map
@@ -50,22 +51,22 @@ pub spec fn Ledger.accounts_for(self, survey: Survey, brush: Brush) -> Bool {
         + @unsettled
         + @near_gaps
         + @no_readings
-      == terms.elapsed(0, survey.logbook.readings.size)
+      == season.surveys.sum(survey => terms.length(survey.logbook))
 }
 
 // Each line is added up by itself. None is just what the others leave over.
-pub fn Ledger.new(survey: Survey, brush: Brush) -> Ledger {
-  claim result.accounts_for(survey, brush)
-  claim result.kept() + result.discarded() == survey.seconds()
-  claim result.kept() == survey.stretches.sum(stretch => stretch.seconds())
-  claim result.charted == brush.select(survey.stretches).sum(stretch => stretch.seconds())
+pub fn Ledger.new(season: Season, brush: Brush) -> Ledger {
+  claim result.accounts_for(season, brush)
+  claim result.kept() + result.discarded() == season.seconds()
+  claim result.kept() == season.stretches.sum(stretch => stretch.seconds())
+  claim result.charted == brush.select(season.stretches).sum(stretch => stretch.seconds())
 
   var ledger = Ledger {}
-  for done, stretch in survey.stretches {
-    invariant ledger.kept() == survey.stretches[..done].sum(it => it.seconds())
+  for done, stretch in season.stretches {
+    invariant ledger.kept() == season.stretches[..done].sum(it => it.seconds())
       and ledger.discarded() == 0
-    invariant ledger.charted == brush.select(survey.stretches[..done]).sum(it => it.seconds())
-    invariant ledger.sorts_kept(survey.stretches[..done], brush)
+    invariant ledger.charted == brush.select(season.stretches[..done]).sum(it => it.seconds())
+    invariant ledger.sorts_kept(season.stretches[..done], brush)
 
     match brush.usage(stretch) {
       :charted => ledger.charted += stretch.seconds()
@@ -74,10 +75,10 @@ pub fn Ledger.new(survey: Survey, brush: Brush) -> Ledger {
     }
   }
 
-  for done, piece in survey.pieces {
-    invariant ledger.discarded() + survey.pieces[..done].sum(steady_seconds)
-      == survey.pieces[..done].sum(it => it.seconds())
-    invariant ledger.sorts_discarded(survey.pieces[..done])
+  for done, piece in season.pieces {
+    invariant ledger.discarded() + season.pieces[..done].sum(steady_seconds)
+      == season.pieces[..done].sum(it => it.seconds())
+    invariant ledger.sorts_discarded(season.pieces[..done])
 
     match piece.fate {
       :sail_change => ledger.sail_changes += piece.seconds()

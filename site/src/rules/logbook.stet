@@ -27,6 +27,8 @@ pub type Time = Size
 // The log of one passage. It has a place for every ten seconds, which is none in a gap.
 pub data Logbook { start: Time, readings: List<Reading?> }
 
+pub fn Logbook.end(self) -> Int { @start + @readings.size }
+
 // The rules count in whole hundredths of a knot, a meter or a degree, so that their sums and
 // comparisons are exact.
 pub type Centiknots = Int where 0 <= it <= 100_000

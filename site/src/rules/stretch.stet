@@ -27,7 +27,10 @@ pub data Stretch {
 
 pub fn Stretch.seconds(self) -> Int { (@to - @from) * seconds_per_reading }
 
-pub fn Stretch.middle(self) -> Int { (@from + @to) / 2 }
+pub fn Stretch.ended(self) -> Int { @began + (@to - @from) }
+
+// The time that's halfway through it.
+pub fn Stretch.middle(self) -> Int { @began + (@to - @from) / 2 }
 
 pub fn summarize(log: [Sample?], start: Time, piece: Piece) -> Stretch {
   require piece.to <= log.size and log[piece.from] is not none

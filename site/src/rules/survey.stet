@@ -1,4 +1,4 @@
-// A log that has been cut up. Everything that the page shows is worked out from one of these.
+// One passage's log, cut up.
 import ./cutting { Piece, covers, cut }
 import ./logbook { Logbook, Sample, Time, seconds_per_reading }
 import ./stretch { Stretch, summarize }
@@ -63,8 +63,6 @@ fn summarize_steady(log: [Sample?], start: Time, pieces: [Piece]) -> List<Stretc
 
   stretches
 }
-
-pub fn Survey.seconds(self) -> Int { @logbook.readings.size * seconds_per_reading }
 
 // No second is credited to a sail that wasn't up, and no stretch has a gap or two courses in it.
 pub proof fn each_stretch_is_as_labeled(survey: Survey, stretch: Stretch, a: Int, b: Int) {

@@ -8,11 +8,18 @@ import ./brush { Brush }
 import ./cutting { Fate, Piece }
 import ./focus { Focus }
 import ./grid { Cell }
-import ./logbook { Sample }
+import ./logbook { Logbook, Sample }
 import ./stretch { Stretch }
 
 // The seconds from one reading to another.
 pub spec fn elapsed(from: Int, to: Int) -> Int { (to - from) * 10 }
+
+// A passage lasts from its first reading until ten seconds after its last.
+pub spec fn length(passage: Logbook) -> Int { elapsed(0, passage.readings.size) }
+
+pub spec fn ends_before(earlier: Logbook, later: Logbook) -> Bool {
+  length(earlier) <= elapsed(earlier.start, later.start)
+}
 
 // A figure is an instrument's reading to the nearest hundredth, give or take a float's error.
 pub spec fn is_rounded(hundredths: Int, reading: F64) -> Bool {

@@ -26,7 +26,7 @@ pub view LedgerCard() {
       <hgroup>
         <h2 id="ledger-title">"Every second"</h2>
         <p>
-          "{duration(@ledger.kept())} of steady sailing, in a log of {duration(state.survey.seconds())}"
+          "{duration(@ledger.kept())} of steady sailing, in a log of {duration(state.season.seconds())}"
         </p>
       </hgroup>
     </header>
@@ -37,7 +37,7 @@ pub view LedgerCard() {
     </div>
     <Account title="Kept" seconds={@ledger.kept()} entries={@kept}/>
     <Account title="Discarded" seconds={@ledger.discarded()} entries={@discarded}/>
-    <Account title="Whole log" seconds={state.survey.seconds()} entries={[]}/>
+    <Account title="Whole log" seconds={state.season.seconds()} entries={[]}/>
   </section>
 }
 

@@ -50,7 +50,7 @@ view Waves() {
     <h3><Icon name={icons.waves}/>"Waves" <output>{waves_text(@chosen.waves)}</output></h3>
     <Histogram
       name="Wave height"
-      bars={@chosen.wave_bars(state.survey.stretches)}
+      bars={@chosen.wave_bars(state.season.stretches)}
       ticks={["0", "1 m", "2 m", "3 m", "4+"]}
       range={edit @waves}
     />
@@ -67,7 +67,7 @@ view Hours() {
     <h3><Icon name={icons.sun_moon}/>"Hours" <output>{hours_text(@chosen.hours)}</output></h3>
     <Histogram
       name="Hours"
-      bars={@chosen.hour_bars(state.survey.stretches)}
+      bars={@chosen.hour_bars(state.season.stretches)}
       ticks={["06:00", "12:00", "18:00", "00:00", "06:00"]}
       range={edit @hours}
     />
@@ -86,7 +86,7 @@ view Preset(label: Str, span: Span, edit range: Range) {
 }
 
 view Watches() {
-  live bars = @chosen.watch_bars(state.survey.stretches)
+  live bars = @chosen.watch_bars(state.season.stretches)
   live longest = max(1, @bars.max() else 0)
 
   <div class="brush" id="watches" role="group" aria-labelledby="watches-title">

@@ -5,13 +5,21 @@ import ./trace { Trace }
 import ./triangle { Triangle }
 import ./words { clock, time_of_day }
 
+// The time at which each page begins. A passage's last page may be short.
+live pages = state.season.surveys.flat_map(
+  survey => List.filled_by(
+    survey.samples.size.ceil_div(readings_per_page),
+    page => survey.logbook.start + page * readings_per_page,
+  )
+)
+
 pub view LogCard() {
   live start = state.survey.logbook.start
-  live page = state.page_start / readings_per_page
-  live last_page = (state.survey.samples.size - 1) / readings_per_page
+  live page = @pages.partition_point(first => first <= state.time) - 1
+  live last_page = @pages.size - 1
   live period = "{clock(@start + state.page_start)}–{time_of_day(@start + state.page_end)}"
 
-  fn turn_to(page: Int) { state.read_at(page * readings_per_page) }
+  fn turn_to(page: Int) { state.read_at(@pages[page]) }
 
   <section class="panel log-card" id="log" aria-labelledby="log-title">
     <header>

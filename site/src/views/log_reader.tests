@@ -13,6 +13,7 @@ test "the log is read two hours at a time, with each piece marked" {
   expect ["turn", "sail_change", "unsettled", "near_gap"].map(
     fate => tab.count(css(".piece.fate-{fate}"))
   ) == [4, 1, 1, 1]
+  expect tab.texts(css(".times span")).join(" ") == "18:00 18:20 18:40 19:00 19:20 19:40 20:00"
   tab.click("Later")
   expect period(tab) == "Day 1, 20:00–22:00" and tab.is_disabled("Later")
   expect tab.texts(css(".piece.fate-steady")) == ["A3", "C0", "C0", "J1", "J1", "J2"]

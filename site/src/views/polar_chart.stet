@@ -15,7 +15,7 @@ live stretches = state.stretches.filter(stretch => stretch.cell?.row == state.ro
 // The scale has room for the lighter winds' lines too. It ignores the brushes, so that a slower
 // boat draws a smaller figure.
 live rim_knots = {
-  shown = state.survey.stretches.filter(it => it.cell is some(cell) and cell.row <= state.row)
+  shown = state.season.stretches.filter(it => it.cell is some(cell) and cell.row <= state.row)
   fastest = shown.map(stretch => max(stretch.boat_speed, stretch.level_speed)).max() else 800
   (fastest / 100 / knots_per_ring + 1) * knots_per_ring
 }

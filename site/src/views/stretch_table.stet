@@ -8,8 +8,9 @@ import ../state
 import ./words { clock, decimal, duration }
 
 data Line {
-  from: Int,
-  to: Int,
+  began: Int,
+  middle: Int,
+  ended: Int,
   sail: Sail,
   seconds: Int,
   wind_speed: Int,
@@ -24,8 +25,9 @@ Line is fields.Fields
 
 fn line_for(stretch: Stretch) -> Line {
   Line {
-    from: stretch.from,
-    to: stretch.to,
+    began: stretch.began,
+    middle: stretch.middle(),
+    ended: stretch.ended(),
     sail: stretch.sail,
     seconds: stretch.seconds(),
     wind_speed: stretch.wind_speed,
@@ -39,7 +41,7 @@ fn line_for(stretch: Stretch) -> Line {
 
 pub view StretchTable(stretches: [Stretch]) {
   live columns = [
-    column("from", "Began", width: 112),
+    column("began", "Began", width: 112),
     column("sail", "Sail", width: 64),
     column("level_speed", "Leveled", width: 86, numeric: true),
     column("boat_speed", "Logged", width: 84, numeric: true),
@@ -51,9 +53,9 @@ pub view StretchTable(stretches: [Stretch]) {
   ]
   live table = data_table.table(
     stretches.map(line_for),
-    line => "{line.from}",
+    line => "{line.began}",
     @columns,
-    default_sort: "from",
+    default_sort: "began",
     is_paged: false,
   )
 
@@ -66,7 +68,7 @@ pub view StretchTable(stretches: [Stretch]) {
   >
     view cell(line, field) {
       match field {
-        "from" => <Opener line={line}/>
+        "began" => <Opener line={line}/>
         "sail" => <span class="sail-tag sail-{line.sail.name}">{line.sail.code}</span>
         "watch" => "{line.watch}"
         "seconds" => "{duration(line.seconds)}"
@@ -84,12 +86,12 @@ pub view StretchTable(stretches: [Stretch]) {
 view Opener(line: Line) {
   <button
     class="link row-link"
-    aria-current={if line.from <= state.moment < line.to { "true" }}
+    aria-current={if line.began <= state.time < line.ended { "true" }}
     on.click={
-      state.read_at((line.from + line.to) / 2)
+      state.read_at(line.middle)
       Window.scroll_into_view("log")
     }
   >
-    {clock(state.survey.logbook.start + line.from)}
+    {clock(line.began)}
   </button>
 }

@@ -22,5 +22,5 @@ polyline { fill: none; stroke-linecap: round; stroke-linejoin: round; vector-eff
 
 .cursor { position: absolute; top: 20px; bottom: 0; width: 1.5px; background: var(--pick) }
 
-.times { display: flex; justify-content: space-between; margin-top: 3px; color: var(--muted-foreground); font-size: 11px }
-.times span { display: flex; justify-content: center; width: 0 }
+.times { position: relative; height: 1lh; margin-top: 3px; color: var(--muted-foreground); font-size: 11px }
+.times span { position: absolute; display: flex; justify-content: center; width: 0 }

@@ -1,16 +1,29 @@
 // The instruments over two hours of the log, with what was kept and what was cut.
 import ../rules/cutting { Piece }
-import ../rules/logbook { Reading, readings_per_minute }
+import ../rules/logbook { Reading, readings_per_minute, seconds_per_reading }
 import ../state
 import ./words { exact_clock, time_of_day }
 
-const readings_per_tick = 20 * readings_per_minute
+const minutes_per_tick = [1, 2, 5, 10, 20]
+const most_steps = 6
 
 live readings = state.survey.logbook.readings[state.page_start..state.page_end]
 live samples = state.survey.samples[state.page_start..state.page_end]
 
 live pieces =
   state.survey.pieces.filter(piece => piece.from < state.page_end and piece.to > state.page_start)
+
+live start = state.survey.logbook.start
+
+// The readings whose times are marked. They're round minutes, and closer on a short page.
+live ticks = {
+  minutes = minutes_per_tick.first_where(
+    it => it * most_steps * readings_per_minute >= @readings.size
+  ) else panic("a page is two hours at most")
+  List
+    .filled_by(@readings.size + 1, offset => state.page_start + offset)
+    .filter(at => (@start + at) % (minutes * readings_per_minute) == 0)
+}
 
 // How far across the page a reading begins.
 fn percent_across(at: Int) -> F64 {
@@ -35,12 +48,13 @@ fn unwound(readings: [Reading?]) -> List<F64?> {
 
 fn point_at(event: PointerEvent) {
   offset = (event.x / event.width * F64(@readings.size)).to_int_clamped(0, @readings.size - 1)
-  state.read_at(state.page_start + offset)
+  state.read_at(@start + state.page_start + offset)
 }
 
 pub view Trace() {
   var is_dragging = false
-  live start = state.survey.logbook.start
+  live readings_before =
+    state.season.surveys.sum(it => if it.logbook.start < @start { it.samples.size } else { 0 })
 
   <div
     class="trace"
@@ -48,9 +62,9 @@ pub view Trace() {
     tabindex="0"
     aria-label="Moment in the log"
     aria-valuemin="0"
-    aria-valuemax={state.survey.samples.size - 1}
-    aria-valuenow={state.moment}
-    aria-valuetext={exact_clock(@start + state.moment)}
+    aria-valuemax={state.season.seconds() / seconds_per_reading - 1}
+    aria-valuenow={@readings_before + state.moment}
+    aria-valuetext={exact_clock(state.time)}
     on.pointerdown={
       @is_dragging = event.button == 0
       if @is_dragging { point_at(event) }
@@ -58,10 +72,10 @@ pub view Trace() {
     on.pointermove={if @is_dragging { point_at(event) }}
     on.pointerup={@is_dragging = false}
     on.pointercancel={@is_dragging = false}
-    on.keydown.left.prevent={state.read_at(state.moment - readings_per_minute)}
-    on.keydown.right.prevent={state.read_at(state.moment + readings_per_minute)}
-    on.keydown.down.prevent={state.read_at(state.moment - 1)}
-    on.keydown.up.prevent={state.read_at(state.moment + 1)}
+    on.keydown.left.prevent={state.step(-readings_per_minute)}
+    on.keydown.right.prevent={state.step(readings_per_minute)}
+    on.keydown.down.prevent={state.step(-1)}
+    on.keydown.up.prevent={state.step(1)}
   >
     for piece in @pieces key piece.from { <Band piece={piece}/> }
     <Lane title="Heading" least_span={40.0} solid={unwound(@readings)} is_compass/>
@@ -81,8 +95,8 @@ pub view Trace() {
     <div class="cursor" style.left="{percent_across(state.moment)}%"></div>
   </div>
   <div class="times" aria-hidden="true">
-    for at in state.page_start..=state.page_end by readings_per_tick {
-      <span>{time_of_day(@start + at)}</span>
+    for at in @ticks {
+      <span style.left="{percent_across(at)}%">{time_of_day(@start + at)}</span>
     }
   </div>
 }

@@ -34,7 +34,7 @@ pub view Triangle() {
 
   <div class="reading">
     <h3>
-      {exact_clock(state.survey.logbook.start + state.moment)}
+      {exact_clock(state.time)}
       <small>{fate_text(@piece.fate, @usage)}</small>
     </h3>
     if state.survey.logbook.readings[state.moment] is some(reading) { <Winds reading={reading}/> }

@@ -1,0 +1,36 @@
+import ./brush { Brush }
+import ./ledger { Ledger }
+import ./logbook { Reading, Time }
+import ./wind { Wind }
+
+fn passage(start: Time, minutes: Int) -> Logbook {
+  reading = Reading {
+    heading: 90.0,
+    boat_knots: 5.0,
+    apparent: Wind { knots: 12.0, angle: 90.0 },
+    wave_meters: 1.0,
+    sail: :j1,
+    watch: :ines,
+  }
+
+  Logbook { start, readings: List.filled(minutes * 6, some(reading)) }
+}
+
+test "two passages that touch still have an end each, and no stretch joins them" {
+  season = Season([passage(0, 20), passage(120, 20)])
+  expect season.stretches.map(it => (Int(it.began), it.ended())) == [(24, 102), (144, 222)]
+  expect Ledger(season, Brush {}) == Ledger { charted: 1560, near_gaps: 840 }
+}
+
+test "the time between passages isn't counted" {
+  season = Season([passage(0, 20), passage(900_000, 5)])
+  expect season.seconds() == 1500
+  expect Ledger(season, Brush {}) == Ledger { charted: 780, near_gaps: 720 }
+}
+
+test "a step goes from one passage to the next, and stops at the season's ends" {
+  season = Season([passage(100, 10), passage(1000, 10)])
+  expect [season.step(158, 1), season.step(159, 1), season.step(157, 6)] == [159, 1000, 1000]
+  expect [season.step(1001, -1), season.step(1000, -1), season.step(1002, -6)] == [1000, 159, 159]
+  expect [season.step(102, -6), season.step(1057, 6)] == [100, 1059]
+}
