@@ -1,5 +1,6 @@
 // What the navigator has chosen, and all that follows from it.
 import router
+import ./logs/petrel
 import ./logs/sources { Source }
 import ./rules/contest { Enough }
 import ./rules/findings { Findings }
@@ -14,6 +15,7 @@ pub const readings_per_page = 2 * readings_per_hour
 
 // The log is named in the address, so that a link or a reload opens the same one.
 pub live source = Source.from_name(router.query("log") else "") else Source.atlantic
+pub live boat = petrel.names
 pub live season = Season([@source.logbook()])
 
 pub var enough: Enough = 600

@@ -3,7 +3,7 @@
 // nothing else in rules/ or views/.
 import random
 import test_tabs { BrowserTab, css, open_tab }
-import ./rules/boat { Sail, Watch }
+import ./logs/petrel { Sail, Watch }
 import ./rules/stretch { Stretch }
 import ./rules/survey { Survey }
 
@@ -23,7 +23,7 @@ fn seconds_in(sailed: [Stretch]) -> Int { sailed.sum(it => (it.to - it.from) * 1
 fn is_chosen(choices: Choices, stretch: Stretch) -> Bool {
   choices.waves.0 <= min(stretch.waves / 25, 15) < choices.waves.1
     and choices.hours.0 <= (stretch.hour + 18) % 24 < choices.hours.1
-    and not choices.left_out.has(stretch.watch)
+    and not choices.left_out.has(Watch.all[Int(stretch.watch)])
 }
 
 fn model_square(all: [Stretch], choices: Choices, knots: Int, angle: Int) -> Square {
@@ -35,7 +35,7 @@ fn model_square(all: [Stretch], choices: Choices, knots: Int, angle: Int) -> Squ
   var speeds = List<(Int, Sail)>()
   for sail in Sail.all {
     each_reading = sailed
-      .filter(it => it.sail == sail)
+      .filter(it => it.sail == sail.number())
       .flat_map(it => List.filled(it.to - it.from, Int(it.level_speed)))
     if each_reading.size < choices.minutes * 6 { continue }
     mean = F64(each_reading.sum()) / F64(each_reading.size)
@@ -145,14 +145,14 @@ fn expect_evidence(tab: BrowserTab, a: Square, b: Square) {
   sailed = (a.sailed + b.sailed).sorted_by(it => it.from)
   column = ".stretches tbody td:nth-child"
   expect tab.texts(css("{column}(1)")) == sailed.map(began)
-  expect tab.texts(css("{column}(2)")) == sailed.map(it => "{it.sail.code}")
+  expect tab.texts(css("{column}(2)")) == sailed.map(it => "{Sail.all[Int(it.sail)].code}")
   expect tab.texts(css("{column}(3)")) == sailed.map(it => "{in_full(it.level_speed)} kn")
   expect tab.texts(css("{column}(4)")) == sailed.map(it => "{in_full(it.boat_speed)} kn")
   expect tab.texts(css("{column}(5)")) == sailed.map(lasted)
   expect tab.texts(css("{column}(6)")) == sailed.map(it => "{in_full(it.wind_speed)} kn")
   expect tab.texts(css("{column}(7)")) == sailed.map(it => "{in_full(it.wind_angle)}°")
   expect tab.texts(css("{column}(8)")) == sailed.map(it => "{in_full(it.waves)} m")
-  expect tab.texts(css("{column}(9)")) == sailed.map(it => "{it.watch.leader}")
+  expect tab.texts(css("{column}(9)")) == sailed.map(it => "{Watch.all[Int(it.watch)].leader}")
   expect tab.texts(css("#evidence-total"))[0].starts_with("{sailed.size} steady stretches,")
   expect tab.count(css(".standing .dot")) == sailed.size
 }
@@ -161,7 +161,7 @@ fn expect_polar(tab: BrowserTab, band: [Square]) {
   for sail in Sail.all {
     expect tab.count(css(".wedge.sail-{sail.name}")) == band.count(it => it.winner == sail)
     expect tab.count(css(".polar .dot.sail-{sail.name}"))
-      == band.sum(square => square.sailed.count(it => it.sail == sail))
+      == band.sum(square => square.sailed.count(it => it.sail == sail.number()))
   }
 }
 

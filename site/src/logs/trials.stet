@@ -1,7 +1,7 @@
 // The made-up crew's program. They sail a few angles with one sail, and then again with a rival.
 import random { Rng }
-import ../rules/boat { Sail }
 import ../rules/grid { angle_at, column_count, knots_per_row, least_knots, row_count }
+import ./petrel { Sail }
 import ./truth { mismatch }
 
 // An order to hold a sail and a wind angle, which is positive on starboard tack.

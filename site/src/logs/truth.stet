@@ -1,6 +1,6 @@
 // How fast the made-up boat really is. The rules never see this, and have to find it in the log.
-import ../rules/boat { Sail, Watch }
 import ../rules/design { design_speed }
+import ./petrel { Sail, Watch }
 
 // The wind that a sail likes best, and how far from it the sail loses a tenth of its speed.
 data SweetSpot { knots: F64, knots_range: F64, angle: F64, angle_range: F64 }

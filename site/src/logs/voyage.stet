@@ -1,9 +1,9 @@
 // Sails the made-up boat through made-up weather, and logs only what her instruments would show.
 import random { Rng }
-import ../rules/boat { Sail, Watch }
 import ../rules/brush { is_night }
 import ../rules/logbook { Logbook, Reading, readings_per_hour, readings_per_minute }
 import ../rules/wind { Wind, apparent_wind }
+import ./petrel { Sail, Watch }
 import ./trials { Order, Program }
 import ./truth { Conditions, true_speed }
 import ./weather { Flutter, Sky }
@@ -102,7 +102,7 @@ fn Yacht.advance(edit self, drive: F64) {
     boat_knots,
     apparent: apparent_wind(wind, boat_knots),
     wave_meters: weather.wave_meters,
-    sail: @sail,
-    watch,
+    sail: @sail.number(),
+    watch: watch.number(),
   })
 }

@@ -39,7 +39,8 @@ test "the map finds the sails that really are fastest" {
   map = SailMap(Survey(sail_for(21, 1).logbook).stretches, 600)
   right = map.contests.count(
     contest => contest.winner() is some(sail)
-      and knots_lost(sail, contest.cell.middle_knots(), contest.cell.middle_angle()) < 0.1
+      and knots_lost(Sail.all[Int(sail)], contest.cell.middle_knots(), contest.cell.middle_angle())
+        < 0.1
   )
   expect map.cells_won() > 140 and right * 100 >= map.cells_won() * 85
 }

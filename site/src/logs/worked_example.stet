@@ -1,7 +1,7 @@
 // Four hours of sailing in round numbers, so that every figure on the page can be checked by hand.
-import ../rules/boat { Sail, Watch }
 import ../rules/logbook { Logbook, Reading, readings_per_hour, readings_per_minute }
 import ../rules/wind { Wind, apparent_wind }
+import ./petrel { Sail, Watch }
 
 // A spell in which nothing changes. The true wind is from the north throughout.
 data Leg { minutes: Int, sail: Sail, wind: Wind, boat_knots: F64 }
@@ -45,8 +45,8 @@ fn record(legs: [Leg], watch: Watch, wave_meters: F64) -> List<Reading?> {
       boat_knots: leg.boat_knots,
       apparent: apparent_wind(leg.wind, leg.boat_knots),
       wave_meters,
-      sail: leg.sail,
-      watch,
+      sail: leg.sail.number(),
+      watch: watch.number(),
     }
 
     List.filled(leg.minutes * readings_per_minute, some(reading))

@@ -3,6 +3,7 @@ import ../rules/contest { Win }
 import ../rules/grid { Cell }
 import ../rules/ledger { Ledger }
 import ../rules/sail_map { SailMap }
+import ../rules/samples { a3, c0 }
 import ../rules/season { Season }
 
 // There are six turns of 200 seconds, four sail changes of 420, a gust, a calm and two ends.
@@ -31,7 +32,7 @@ test "bearing away from one cell to the next parts two stretches" {
 test "the kite wins at 115 degrees, but not at night" {
   stretches = Season([logbook()]).stretches
   cell = Cell { row: 4, column: 7 }
-  expect SailMap(stretches, 600).at(cell).verdict == :won(Win { sail: :a3, rival: :c0, margin: 16 })
+  expect SailMap(stretches, 600).at(cell).verdict == :won(Win { sail: a3, rival: c0, margin: 16 })
   expect SailMap(Brush { hours: night_hours }.select(stretches), 600).at(cell).verdict
-    == :won(Win { sail: :c0, rival: :a3, margin: 30 })
+    == :won(Win { sail: c0, rival: a3, margin: 30 })
 }

@@ -1,5 +1,5 @@
 // The conditions that the navigator wants to look at: waves, hours and watches.
-import ./boat { Watch }
+import ./boat { Watch, most_watches }
 import ./stretch { Stretch }
 import ./terms
 
@@ -82,12 +82,12 @@ pub fn Brush.hour_bars(self, stretches: [Stretch]) -> List<Int> {
 }
 
 pub fn Brush.watch_bars(self, stretches: [Stretch]) -> List<Int> {
-  claim result.size == 3 and every watch: Watch {
+  claim result.size == 6 and every watch: Watch {
     result[Int(watch)]
       == Brush { ..self, skipped: [] }.charted(stretches.filter(it => it.watch == watch))
   }
 
-  Brush { ..self, skipped: [] }.bars(stretches, Watch.all.size, stretch => Int(stretch.watch))
+  Brush { ..self, skipped: [] }.bars(stretches, most_watches, stretch => Int(stretch.watch))
 }
 
 fn Brush.bars(self, stretches: [Stretch], count: Size, bar: fn(Stretch) -> Int) -> List<Int> {

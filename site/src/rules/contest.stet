@@ -1,5 +1,5 @@
 // Decides which sail, if any, wins a cell.
-import ./boat { Sail }
+import ./boat { Sail, all_sails }
 import ./grid { Cell }
 import ./logbook { Centiknots }
 import ./stretch { Stretch }
@@ -66,7 +66,7 @@ fn fastest(stretches: [Stretch], enough: Enough, apart_from: Sail?) -> Sail? {
     }
   }
 
-  Sail.all
+  all_sails
     .filter(sail => sail != apart_from and time_under(stretches, sail) >= enough)
     .max_by(sail => speed_under(stretches, sail))
 }
@@ -122,7 +122,7 @@ pub fn Contest.standings(self) -> List<Tally> {
 
   claim if @winner() is some(winner) { result.first()?.sail == winner }
 
-  Sail.all
+  all_sails
     .map(sail => @tally(sail))
     .filter(tally => tally.seconds > 0)
     .sorted_by(tally => (not tally.has_enough, -tally.speed))

@@ -1,4 +1,4 @@
-import ./samples { held, reaching, steered }
+import ./samples { c0, held, mere, reaching, steered }
 
 fn whole_outline(log: [Sample?], start: Time = 0) -> List<(Int, Int, Fate)> {
   cut(log, start).map(piece => (Int(piece.from), Int(piece.to), piece.fate))
@@ -20,7 +20,7 @@ test "a passage's first four minutes and its last three are cut" {
 test "an end outranks a turn and a sail change, which have what's left of their margins" {
   log = held(3, Sample { ..reaching, tack: :port })
     + held(12, reaching)
-    + held(5, Sample { ..reaching, sail: :c0 })
+    + held(5, Sample { ..reaching, sail: c0 })
   expect whole_outline(log) == [
     (0, 24, :near_gap), (24, 30, :turn), (30, 72, :steady), (72, 102, :sail_change),
     (102, 120, :near_gap),
@@ -35,7 +35,7 @@ test "one missing reading is cut with three minutes before it and four after" {
 }
 
 test "a tack and a sail change that a gap hides cost no more than the gap" {
-  after = Sample { ..reaching, sail: :c0, heading: 17_000, tack: :port }
+  after = Sample { ..reaching, sail: c0, heading: 17_000, tack: :port }
   expect outline(held(10, reaching) + [none] + held(10, after))
     == outline(held(10, reaching) + [none] + held(10, reaching))
 }
@@ -47,7 +47,7 @@ test "a passage may begin in a gap, or be all gap" {
 }
 
 test "a sail change is cut from between two stretches" {
-  log = held(10, reaching) + held(10, Sample { ..reaching, sail: :c0 })
+  log = held(10, reaching) + held(10, Sample { ..reaching, sail: c0 })
   expect outline(log) == [(0, 42, :steady), (42, 84, :sail_change), (84, 120, :steady)]
 }
 
@@ -72,7 +72,7 @@ test "a turn that's too slow to notice still isn't steady" {
 }
 
 test "a stretch ends on the hour, and when the watch changes" {
-  log = held(70, reaching) + held(5, Sample { ..reaching, watch: :mere })
+  log = held(70, reaching) + held(5, Sample { ..reaching, watch: mere })
   expect outline(log) == [(0, 360, :steady), (360, 420, :steady), (420, 450, :steady)]
 }
 

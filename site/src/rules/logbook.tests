@@ -1,10 +1,12 @@
+import ./samples { c0, mere }
+
 const reading = Reading {
   heading: 359.997,
   boat_knots: 6.0,
   apparent: Wind { knots: 10.0, angle: -53.13 },
   wave_meters: 1.25,
-  sail: :c0,
-  watch: :mere,
+  sail: c0,
+  watch: mere,
 }
 
 test "a sample has the true wind, in whole hundredths" {
@@ -15,8 +17,8 @@ test "a sample has the true wind, in whole hundredths" {
     wind_angle: 9000,
     tack: :port,
     waves: 125,
-    sail: :c0,
-    watch: :mere,
+    sail: c0,
+    watch: mere,
   }
 }
 

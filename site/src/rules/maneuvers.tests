@@ -1,4 +1,4 @@
-import ./samples { held, reaching, steered }
+import ./samples { c0, held, reaching, steered }
 
 // The first and the last reading that are blamed on a maneuver.
 fn spoiled(log: [Sample?], maneuver: Maneuver) -> (Int?, Int?) {
@@ -7,7 +7,7 @@ fn spoiled(log: [Sample?], maneuver: Maneuver) -> (Int?, Int?) {
 }
 
 test "a sail change spoils three minutes before it and four after" {
-  log = held(10, reaching) + held(10, Sample { ..reaching, sail: :c0 })
+  log = held(10, reaching) + held(10, Sample { ..reaching, sail: c0 })
   expect spoiled(log, :sail_change) == (some(42), some(83))
   expect spoiled(log, :turn) == (none, none)
 }
@@ -25,12 +25,12 @@ test "a swing of just over eight degrees is a turn, and one of eight across nort
 }
 
 test "a turn during a sail change counts as the sail change" {
-  log = held(10, reaching) + held(10, Sample { ..reaching, sail: :c0, heading: 4000 })
+  log = held(10, reaching) + held(10, Sample { ..reaching, sail: c0, heading: 4000 })
   expect spoiled(log, :turn) == (none, none)
 }
 
 test "the margins stop at the ends of the log" {
-  log = held(1, reaching) + held(1, Sample { ..reaching, sail: :c0 })
+  log = held(1, reaching) + held(1, Sample { ..reaching, sail: c0 })
   expect spoiled(log, :sail_change) == (some(0), some(11))
   expect find_maneuvers([]).is_empty()
 }

@@ -1,5 +1,5 @@
 // The boat's speed at each angle in one band of wind, as a circular chart draws it.
-import ./boat { Sail }
+import ./boat { Sail, all_sails }
 import ./grid { Cell, Column, Row, column_count }
 import ./sail_map { SailMap }
 import ./terms
@@ -76,7 +76,7 @@ fn best_point(map: SailMap, cell: Cell) -> Point? {
   claim (result is not none) == any sail: Sail { is_tested(map, cell, sail) }
   claim if result is some(found) { found.cell == cell and found.is_best(map) }
 
-  Sail.all.filter_map(sail => point(map, cell, sail)).max_by(it => it.speed)
+  all_sails.filter_map(sail => point(map, cell, sail)).max_by(it => it.speed)
 }
 
 fn join_neighbors(points: [Point?]) -> List<Curve> {

@@ -1,8 +1,20 @@
 // Builds small logs and stretches for the rules' tests.
-import ./boat { Sail }
+import ./boat { Sail, Watch }
 import ./grid { Cell }
 import ./logbook { Sample, readings_per_minute }
 import ./stretch { Stretch }
+
+// Our own boat's sails and watches.
+pub const j1 = Sail(0)
+pub const j2 = Sail(1)
+pub const j3 = Sail(2)
+pub const c0 = Sail(3)
+pub const a3 = Sail(4)
+pub const a2 = Sail(5)
+pub const a5 = Sail(6)
+pub const ines = Watch(0)
+pub const tomas = Watch(1)
+pub const mere = Watch(2)
 
 // A beam reach at 8 knots, in 13 knots of wind.
 pub const reaching = Sample {
@@ -12,8 +24,8 @@ pub const reaching = Sample {
   wind_angle: 9500,
   tack: :starboard,
   waves: 100,
-  sail: :j1,
-  watch: :ines,
+  sail: j1,
+  watch: ines,
 }
 
 pub fn held(minutes: Int, sample: Sample?) -> List<Sample?> {
@@ -33,7 +45,7 @@ pub fn flown(sail: Sail, minutes: Int, speed: Int, cell: Cell = beam_cell) -> St
     from: 0,
     to: minutes * readings_per_minute,
     sail,
-    watch: :ines,
+    watch: ines,
     tack: :starboard,
     hour: 12,
     waves: 100,

@@ -1,6 +1,7 @@
 import ./brush { Brush }
 import ./ledger { Ledger }
 import ./logbook { Reading, Time }
+import ./samples { ines, j1 }
 import ./wind { Wind }
 
 fn passage(start: Time, minutes: Int) -> Logbook {
@@ -9,8 +10,8 @@ fn passage(start: Time, minutes: Int) -> Logbook {
     boat_knots: 5.0,
     apparent: Wind { knots: 12.0, angle: 90.0 },
     wave_meters: 1.0,
-    sail: :j1,
-    watch: :ines,
+    sail: j1,
+    watch: ines,
   }
 
   Logbook { start, readings: List.filled(minutes * 6, some(reading)) }

@@ -1,4 +1,4 @@
-import ./samples { held, reaching }
+import ./samples { a2, held, j1, reaching }
 
 fn whole(log: [Sample?]) -> Stretch {
   summarize(log, 6 * 360, Piece { from: 0, to: log.size, fate: :steady })
@@ -6,11 +6,11 @@ fn whole(log: [Sample?]) -> Stretch {
 
 test "a stretch has the means of its own readings" {
   later = Sample { ..reaching, boat_speed: 900, wind_speed: 1200, wind_angle: 9900, waves: 140 }
-  log = held(60, Sample { ..reaching, sail: :a2 }) + held(3, reaching) + held(1, later)
+  log = held(60, Sample { ..reaching, sail: a2 }) + held(3, reaching) + held(1, later)
   stretch = summarize(log, 23 * 360, Piece { from: 360, to: 384, fate: :steady })
   expect (stretch.boat_speed, stretch.wind_speed, stretch.wind_angle) == (825, 1275, 9600)
   expect (stretch.waves, stretch.seconds(), stretch.hour) == (110, 240, 0)
-  expect stretch.sail == :j1 and stretch.cell == Cell { row: 4, column: 5 }
+  expect stretch.sail == j1 and stretch.cell == Cell { row: 4, column: 5 }
 }
 
 test "a stretch has the clock's time and hour, in a log that began at ten to ten" {

@@ -5,10 +5,11 @@ import ./cutting { Fate }
 import ./design { design_speed }
 import ./grid { Cell }
 import ./logbook { Reading }
+import ./samples { ines, j1, j2 }
 import ./wind { Wind, apparent_wind }
 
 // Twenty minutes in an unchanging true wind, at just the speed that the designer predicts.
-fn leg(knots: F64, angle: F64, heading: F64 = 0.0, sail: Sail = :j1) -> List<Reading?> {
+fn leg(knots: F64, angle: F64, heading: F64 = 0.0, sail: Sail = j1) -> List<Reading?> {
   boat_knots = design_speed(knots, angle.abs())
   apparent = apparent_wind(Wind { knots, angle }, boat_knots)
   List.filled(120, some(Reading {
@@ -17,7 +18,7 @@ fn leg(knots: F64, angle: F64, heading: F64 = 0.0, sail: Sail = :j1) -> List<Rea
     apparent,
     wave_meters: 1.0,
     sail,
-    watch: :ines,
+    watch: ines,
   }))
 }
 
@@ -39,7 +40,7 @@ test "half a degree short of a cell's edge is still in that cell" {
 }
 
 test "of two equal sails, the one that was sailed a degree lower doesn't win" {
-  stretches = surveyed(leg(13.0, 44.55) + leg(13.0, 45.45, sail: :j2)).stretches
+  stretches = surveyed(leg(13.0, 44.55) + leg(13.0, 45.45, sail: j2)).stretches
   expect Contest(stretches, Cell { row: 4, column: 0 }, 600).verdict is :dead_heat(_, _)
 }
 

@@ -1,7 +1,6 @@
 // The three brushes: wave height, time of day and crew watch.
 import icons { Icon }
 import widgets/range_slider { Range }
-import ../rules/boat { Watch }
 import ../rules/brush { Brush, Span, all_hours, all_waves, day_hours, night_hours }
 import ../state
 import ./histogram { Histogram }
@@ -12,21 +11,24 @@ const rough_water = Span { from: 8, to: all_waves.to }
 
 var waves = range_of(all_waves)
 var hours = range_of(all_hours)
-var skipped: List<Watch> = []
+
+// The watches that are unticked are kept by name, since another log numbers them differently.
+var unticked: List<Text> = []
+live skipped = state.boat.watches().filter(watch => @unticked.has(state.boat.watch(watch)))
 
 pub live chosen = Brush { waves: span_of(@waves), hours: span_of(@hours), skipped: @skipped }
 
 fn range_of(span: Span) -> Range { Range { low: span.from, high: span.to } }
 fn span_of(range: Range) -> Span { Span { from: range.low, to: range.high } }
 
-fn toggle(watch: Watch) {
-  if @skipped.has(watch) { @skipped.retain(other => other != watch) } else { @skipped.push(watch) }
+fn toggle(name: Str) {
+  if @unticked.has(name) { @unticked.retain(other => other != name) } else { @unticked.push(name) }
 }
 
 pub fn clear() {
   @waves = range_of(all_waves)
   @hours = range_of(all_hours)
-  @skipped = []
+  @unticked = []
 }
 
 pub view Brushes() {
@@ -91,12 +93,13 @@ view Watches() {
 
   <div class="brush" id="watches" role="group" aria-labelledby="watches-title">
     <h3 id="watches-title"><Icon name={icons.users}/>"Watch on deck"</h3>
-    for watch in Watch.all {
+    for watch in state.boat.watches() {
+      name = state.boat.watch(watch)
       seconds = @bars[Int(watch)]
       <div class="watch">
         <label>
-          <input type="checkbox" checked={not @skipped.has(watch)} on.change={toggle(watch)}/>
-          {watch.leader}
+          <input type="checkbox" checked={not @skipped.has(watch)} on.change={toggle(name)}/>
+          {name}
         </label>
         <div><div class="bar" style.width="{seconds * 100 / @longest}%"></div></div>
         <span class="number">{duration(seconds)}</span>

@@ -2,6 +2,7 @@
 import ../rules/contest { Contest, Tally }
 import ../rules/focus { Focus }
 import ../state
+import ./sail_tag { SailTag, color }
 import ./stretch_table { StretchTable }
 import ./words { cell_name, decimal, duration, edge_text, verdict_text }
 
@@ -16,7 +17,7 @@ fn percent_along(speed: Int) -> F64 {
 fn title(focus: Focus) -> Text {
   match focus {
     :cell(cell) => "Sailing in {cell_name(cell)}"
-    :edge(edge) => edge_text(state.map, edge)
+    :edge(edge) => edge_text(state.boat, state.map, edge)
   }
 }
 
@@ -51,7 +52,11 @@ pub view EvidenceCard() {
 
 view Side(contest: Contest) {
   <div class="cell-side">
-    <h3>{cell_name(contest.cell)} <span class="verdict">{verdict_text(contest.verdict)}</span></h3>
+    <h3>
+      {cell_name(contest.cell)} <span class="verdict">
+        {verdict_text(state.boat, contest.verdict)}
+      </span>
+    </h3>
     for tally in contest.standings() { <Standing contest={contest} tally={tally}/> }
     if not contest.stretches.is_empty() {
       <div class="scale" aria-hidden="true">
@@ -62,8 +67,8 @@ view Side(contest: Contest) {
 }
 
 view Standing(contest: Contest, tally: Tally) {
-  <div class="standing sail-{tally.sail.name}" class.short={not tally.has_enough}>
-    <span class="sail-tag">{tally.sail.code}</span>
+  <div class="standing sail-{color(tally.sail)}" class.short={not tally.has_enough}>
+    <SailTag sail={tally.sail}/>
     <div class="strip" aria-hidden="true">
       for stretch in contest.stretches if stretch.sail == tally.sail {
         <span

@@ -98,6 +98,12 @@ test "the stretches sort by speed as numbers" {
     == ["9.80", "10.00", "10.10", "10.20", "10.40", "10.80"].map(it => "{it} kn")
 }
 
+test "the sails sort in the order of the map's legend" {
+  tab = open_tab("/?log=example")
+  tab.click("Sail")
+  expect listed(tab, 2) == ["C0", "C0", "C0", "A3", "A3", "A3"]
+}
+
 test "the arrow keys walk the map, and Tab goes on to the boundaries of the cell they reach" {
   tab = open_tab("/?log=example")
   tab.click(css("#cell-3-0"))

@@ -1,10 +1,10 @@
 // The map of which sail wins at each true wind speed and angle.
-import ../rules/boat { Sail }
 import ../rules/contest { Contest }
 import ../rules/focus { Focus }
 import ../rules/grid { Cell, angle_at, column_count, knots_at, row_count }
 import ../rules/sail_map { Edge, neighbor }
 import ../state
+import ./sail_tag { SailTag, code, color }
 import ./words { cell_name, decimal, edge_text, verdict_text }
 
 // The winning margins, in hundredths of a knot, at which a cell's color deepens.
@@ -90,9 +90,9 @@ fn depth(margin: Int) -> Literal {
 }
 
 fn describe(contest: Contest) -> Text {
-  verdict = "{cell_name(contest.cell)}: {verdict_text(contest.verdict)}."
+  verdict = "{cell_name(contest.cell)}: {verdict_text(state.boat, contest.verdict)}."
   usual = state.map.displaced(state.whole_map, contest.cell) else return verdict
-  "{verdict} Over the whole log, the {usual.code} wins."
+  "{verdict} Over the whole log, the {code(usual)} wins."
 }
 
 view Square(contest: Contest) {
@@ -115,20 +115,20 @@ view Square(contest: Contest) {
     }
   >
     if contest.verdict is :won(win) {
-      <span class="win {depth(win.margin)} sail-{win.sail.name}">
-        <b>{win.sail.code}</b>
+      <span class="win {depth(win.margin)} sail-{color(win.sail)}">
+        <b>{code(win.sail)}</b>
         <small>"+{decimal(win.margin)}"</small>
       </span>
     }
     if state.map.displaced(state.whole_map, @cell) is some(usual) {
-      <span class="usual sail-{usual.name}"></span>
+      <span class="usual sail-{color(usual)}"></span>
     }
   </button>
 }
 
 // A boundary is drawn along the bottom or the left of the second of its cells.
 view Boundary(edge: Edge) {
-  live description = "{edge_text(state.map, edge)}. Show the sailing behind this."
+  live description = "{edge_text(state.boat, state.map, edge)}. Show the sailing behind this."
 
   <button
     class="boundary {if edge.is_between_rows() { "level" } else { "upright" }}"
@@ -144,10 +144,10 @@ view Boundary(edge: Edge) {
 
 view Legend() {
   <ul class="legend" aria-label="Cells that each sail wins">
-    for sail in Sail.all {
+    for sail in state.boat.sails() {
       <li>
-        <span class="sail-tag sail-{sail.name}">{sail.code}</span>
-        " {sail.title} "
+        <SailTag sail={sail}/>
+        " {state.boat.sail(sail).title} "
         <span class="muted number">"{state.map.cells_won_by(sail)}"</span>
       </li>
     }

@@ -1,10 +1,10 @@
 // The circular speed chart. The wind blows from the top, and speed is the distance from the center.
-import ../rules/boat { Sail }
 import ../rules/grid { Cell, angle_at, column_count, row_count }
 import ../rules/logbook { Tack }
 import ../rules/polar { Curve, Point, best_curves, sail_curves, targets }
 import ../state
 import ./brushes
+import ./sail_tag { color }
 import ./words { decimal, wind_range }
 
 const radius = 180.0
@@ -115,7 +115,7 @@ view Speeds() {
     cell = Cell { row: state.row, column }
     winner = state.map.winner(cell) else continue
     <path
-      class="wedge sail-{winner.name}"
+      class="wedge sail-{color(winner)}"
       d={wedges(cell, state.map.at(cell).tally(winner).speed)}
     />
   }
@@ -127,10 +127,10 @@ view Speeds() {
   }
   for stretch in @stretches {
     (x, y) = place(stretch.boat_speed, F64(stretch.wind_angle) / 100.0, stretch.tack)
-    <circle class="dot sail-{stretch.sail.name}" cx={x} cy={y} r="2.4"/>
+    <circle class="dot sail-{color(stretch.sail)}" cx={x} cy={y} r="2.4"/>
   }
-  for sail in Sail.all {
-    <path class="curve sail-{sail.name}" d={outline(sail_curves(state.map, state.row, sail))}/>
+  for sail in state.boat.sails() {
+    <path class="curve sail-{color(sail)}" d={outline(sail_curves(state.map, state.row, sail))}/>
   }
 }
 

@@ -5,13 +5,14 @@ import extra/data_table { column }
 import ../rules/boat { Sail }
 import ../rules/stretch { Stretch }
 import ../state
+import ./sail_tag { SailTag }
 import ./words { clock, decimal, duration }
 
 data Line {
   began: Int,
   middle: Int,
   ended: Int,
-  sail: Sail,
+  sail: Int,
   seconds: Int,
   wind_speed: Int,
   wind_angle: Int,
@@ -28,12 +29,12 @@ fn line_for(stretch: Stretch) -> Line {
     began: stretch.began,
     middle: stretch.middle(),
     ended: stretch.ended(),
-    sail: stretch.sail,
+    sail: Int(stretch.sail),
     seconds: stretch.seconds(),
     wind_speed: stretch.wind_speed,
     wind_angle: stretch.wind_angle,
     waves: stretch.waves,
-    watch: stretch.watch.leader,
+    watch: state.boat.watch(stretch.watch),
     boat_speed: stretch.boat_speed,
     level_speed: stretch.level_speed,
   }
@@ -69,7 +70,7 @@ pub view StretchTable(stretches: [Stretch]) {
     view cell(line, field) {
       match field {
         "began" => <Opener line={line}/>
-        "sail" => <span class="sail-tag sail-{line.sail.name}">{line.sail.code}</span>
+        "sail" => <SailTag sail={Sail(line.sail)}/>
         "watch" => "{line.watch}"
         "seconds" => "{duration(line.seconds)}"
         "wind_speed" => "{decimal(line.wind_speed)} kn"

@@ -2,6 +2,7 @@
 import ../rules/cutting { Piece }
 import ../rules/logbook { Reading, readings_per_minute, seconds_per_reading }
 import ../state
+import ./sail_tag { code, color }
 import ./words { exact_clock, time_of_day }
 
 const minutes_per_tick = [1, 2, 5, 10, 20]
@@ -105,13 +106,13 @@ view Band(piece: Piece) {
   live sail = state.survey.samples[piece.from]?.sail
 
   <div
-    class="piece fate-{piece.fate.name} sail-{@sail?.name else "none"}"
+    class="piece fate-{piece.fate.name} sail-{@sail.map(color) else "none"}"
     class.current={piece.from <= state.moment < piece.to}
     style.left="{percent_across(piece.from)}%"
     style.right="{100.0 - percent_across(piece.to)}%"
   >
     <span>
-      if piece.fate == :steady and @sail is some(sail) { "{sail.code}" }
+      if piece.fate == :steady and @sail is some(sail) { "{code(sail)}" }
     </span>
   </div>
 }

@@ -1,5 +1,6 @@
 import test_tabs { BoundingBox, css, open_tab }
 import ../logs/sources { Source }
+import ../rules/samples { ines, j1 }
 import ../rules/wind { Wind }
 
 test "the heading's line carries on through north" {
@@ -8,8 +9,8 @@ test "the heading's line carries on through north" {
     boat_knots: 8.0,
     apparent: Wind { knots: 10.0, angle: 40.0 },
     wave_meters: 1.0,
-    sail: :j1,
-    watch: :ines,
+    sail: j1,
+    watch: ines,
   }))
 
   expect unwound(course) == [350.0, 365.0, 340.0]

@@ -1,4 +1,5 @@
 // How the page writes its numbers and verdicts.
+import ../rules/boat { Boat }
 import ../rules/brush { Span, all_hours, all_waves, centimeters_per_bar, dawn }
 import ../rules/contest { Verdict }
 import ../rules/grid { Cell, angle_at, knots_at }
@@ -16,16 +17,17 @@ pub fn cell_name(cell: Cell) -> Text {
   "{wind_range(cell.row)} at {angle_at(cell.column)}–{angle_at(cell.column + 1)}°"
 }
 
-pub fn verdict_text(verdict: Verdict) -> Text {
+pub fn verdict_text(boat: Boat, verdict: Verdict) -> Text {
   match verdict {
     :untested => "No sail has enough time here"
-    :unrivaled(sail) => "Only the {sail.code} has enough time here"
-    :dead_heat(first, second) => "The {first.code} and the {second.code} are level"
-    :won(win) => "The {win.sail.code} beats the {win.rival.code} by {decimal(win.margin)} kn"
+    :unrivaled(sail) => "Only the {boat.sail(sail).code} has enough time here"
+    :dead_heat(first, second) =>
+      "The {boat.sail(first).code} and the {boat.sail(second).code} are level"
+    :won(win) => "The {boat.sail(win.sail).code} beats the {boat.sail(win.rival).code} by {decimal(win.margin)} kn"
   }
 }
 
-pub fn edge_text(map: SailMap, edge: Edge) -> Text {
+pub fn edge_text(boat: Boat, map: SailMap, edge: Edge) -> Text {
   place = if edge.is_between_rows() {
     "{knots_at(edge.to.row)} kn"
   } else {
@@ -33,7 +35,7 @@ pub fn edge_text(map: SailMap, edge: Edge) -> Text {
   }
 
   if map.winner(edge.from) is some(from) and map.winner(edge.to) is some(to) and from != to {
-    return "The {from.code} gives way to the {to.code} at {place}"
+    return "The {boat.sail(from).code} gives way to the {boat.sail(to).code} at {place}"
   }
 
   "No boundary at {place} in these conditions"
