@@ -1,0 +1,178 @@
+// Reads one of her passages from a CSV file, or says why it's refused.
+import csv
+import unicode
+import ../rules/boat { Sail, Watch, most_sails, most_watches }
+import ../rules/logbook { Logbook, Reading, Time, readings_per_day, seconds_per_reading }
+import ../rules/wind { Wind }
+import ./dates { parse_seconds }
+
+pub const most_days = 60
+pub const longest_sail = 6
+pub const longest_watch = 20
+
+pub type Column = time | heading | boat_speed | aws | awa | waves | sail | watch
+
+// Its readings number the sails and the watches by their places in its own lists.
+pub data LogFile { name: Text, sails: List<Text>, watches: List<Text>, logbook: Logbook }
+
+pub data Refusal { file: Text, line: Int?, problem: Text }
+
+// What's wrong with the line that's being read.
+data BadLine { problem: Text }
+
+// The limits are checked row by row, with the files that are open, so that a refusal names the
+// first line that can't be taken.
+pub fn read_log(name: Str, text: Str, open: [LogFile]) -> LogFile fails Refusal {
+  repaired = csv.repair(text, ',')
+  var rows = csv.reader(repaired, ',')
+  found = read_rows(name, edit rows, open) catch error {
+    match error {
+      BadLine(bad) => fail Refusal { file: name, line: Int(rows.line), problem: bad.problem }
+      csv.ParseError(bad) => fail Refusal {
+        file: name,
+        line: Int(bad.line),
+        problem: "{bad.kind.message()}",
+      }
+    }
+  }
+
+  found else fail Refusal { file: name, line: none, problem: "it has no rows" }
+}
+
+// Returns none if there are no rows.
+fn read_rows(name: Str, edit rows: csv.Reader, open: [LogFile]) -> LogFile? {
+  if not rows.next() { return none }
+  header = Header(rows.row)
+  room = most_days * readings_per_day - open.sum(file => file.logbook.readings.size)
+  var sails = Names("sails", most_sails, open.flat_map(file => file.sails))
+  var watches = Names("watches", most_watches, open.flat_map(file => file.watches))
+  var logbook = Logbook { start: 0, readings: [] }
+  while rows.next() {
+    // A spreadsheet saves a row that has been cleared as a line of commas.
+    if rows.row.all(cell => cell.is_blank()) { continue }
+    if rows.row.size != header.width {
+      fail BadLine {
+        problem: "it has {rows.row.size.with_noun("cell", "cells")}, and the header has {header.width}",
+      }
+    }
+
+    extend_to(edit logbook, header.time(rows.row), room, open)
+    logbook.readings.push(header.reading(rows.row, edit sails, edit watches))
+  }
+
+  if logbook.readings.is_empty() { return none }
+  LogFile { name, sails: sails.in_file, watches: watches.in_file, logbook }
+}
+
+// Leaves a gap in a log up to the time of its next row, if a row may be at that time.
+fn extend_to(edit logbook: Logbook, time: Time, room: Int, open: [LogFile]) {
+  if logbook.readings.is_empty() { logbook.start = time }
+  if time < logbook.end() {
+    fail BadLine { problem: "its time isn't later than the row before" }
+  }
+
+  if time - logbook.start >= room {
+    fail BadLine { problem: "your passages would last over {most_days} days in all" }
+  }
+
+  for file in open {
+    if file.logbook.start <= time and logbook.start < file.logbook.end() {
+      fail BadLine { problem: "this passage overlaps {file.name} in time" }
+    }
+  }
+
+  logbook.readings.grow_by(time - logbook.end(), none)
+}
+
+// The names of one kind in this file, and in all of the files together.
+type Names { kind: Literal, most: Int, in_all: Set<Text>, in_file: List<Text> = [] }
+
+fn Names.new(kind: Literal, most: Int, open: [Text]) -> Names {
+  Names { kind, most, in_all: Set.of(open) }
+}
+
+fn Names.number(edit self, name: Str) -> Int {
+  if @in_file.find(name) is some(number) { return number }
+  @in_all.add(name)
+  if @in_all.size > @most {
+    fail BadLine { problem: "with {name}, your files would have more than {@most} {@kind}" }
+  }
+
+  @in_file.push(name)
+  @in_file.size - 1
+}
+
+// Where each Column is in a row.
+type Header { width: Int, places: List<Int> }
+
+fn Header.new(cells: [Text]) -> Header {
+  places = Column.all.map(column => {
+    if cells.count(cell => cell.trim() == column.name) > 1 {
+      fail BadLine { problem: "the header has more than one {column.name} column" }
+    }
+
+    Int(cells.find_where(cell => cell.trim() == column.name)
+      else fail BadLine { problem: "the header has no {column.name} column" })
+  })
+
+  Header { width: cells.size, places }
+}
+
+fn Header.cell(self, row: [Text], column: Column) -> Str { row[@places[Int(column)]].trim() }
+
+fn Header.time(self, row: [Text]) -> Time {
+  seconds = parse_seconds(@cell(row, :time))
+    else fail BadLine { problem: "time must be a date and a time, as in 2027-03-01 09:50:00" }
+  if seconds % seconds_per_reading != 0 {
+    fail BadLine { problem: "time must be on a multiple of ten seconds" }
+  }
+
+  seconds / seconds_per_reading
+}
+
+// Returns none for an empty cell, as `name` does.
+fn Header.number(self, row: [Text], column: Column, low: Int, high: Int) -> F64? {
+  cell = @cell(row, column)
+  if cell.is_empty() { return none }
+  if cell.to_float() is some(number) and F64(low) <= number <= F64(high) { return number }
+  fail BadLine { problem: "{column.name} must be a number from {low} to {high}" }
+}
+
+fn Header.name(self, row: [Text], column: Column, longest: Int) -> Str? {
+  cell = @cell(row, column)
+  if cell.size > longest and unicode.grapheme_count(cell) > longest {
+    fail BadLine { problem: "{column.name} must be a name of up to {longest} characters" }
+  }
+
+  if cell.is_empty() { none } else { cell }
+}
+
+// Returns none for a row with an empty value, once its other values have been checked.
+fn Header.reading(self, row: [Text], edit sails: Names, edit watches: Names) -> Reading? {
+  (
+    some(heading),
+    some(boat_knots),
+    some(knots),
+    some(angle),
+    some(wave_meters),
+    some(sail),
+    some(watch),
+  ) = (
+    @number(row, :heading, 0, 360),
+    @number(row, :boat_speed, 0, 100),
+    @number(row, :aws, 0, 100),
+    @number(row, :awa, -180, 180),
+    @number(row, :waves, 0, 30),
+    @name(row, :sail, longest_sail),
+    @name(row, :watch, longest_watch),
+  ) else return none
+
+  Reading {
+    heading,
+    boat_knots,
+    apparent: Wind { knots, angle },
+    wave_meters,
+    sail: Sail(sails.number(sail)),
+    watch: Watch(watches.number(watch)),
+  }
+}

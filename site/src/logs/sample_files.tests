@@ -1,0 +1,33 @@
+// The ticket's files, for the tests that open them.
+import time
+
+pub const header = "time,heading,boat_speed,aws,awa,waves,sail,watch"
+
+// A header and a row every ten seconds, in which only the time changes.
+pub fn lines_from(first: Str, rows: Int, values: Str = "90,5,12,90,1,FR0,Anna") -> List<Text> {
+  start = time.parse("{first.replace(" ", "T")}Z") else panic("{first} isn't a time")
+  var lines: List<Text> = [header]
+  for row in 0..rows {
+    lines.push("{time.format(start + 10s * row)[..19].replace("T", " ")},{values}")
+  }
+
+  lines
+}
+
+pub fn march() -> List<Text> { lines_from("2027-03-01 09:50:00", 240) }
+
+pub fn june() -> List<Text> { lines_from("2027-06-01 22:00:00", 180, values: "90,5.5,12,90,1,MH0,Ben") }
+
+// The header is line 1.
+pub fn with_line(take lines: List<Text>, number: Int, line: Str) -> List<Text> {
+  lines[number - 1] = line
+  lines
+}
+
+// Gives each of the first rows a sail of its own, from S1 up.
+pub fn with_sails(take lines: List<Text>, count: Int) -> List<Text> {
+  for row in 1..lines.size { lines[row] = lines[row].replace("FR0", "S{min(row, count)}") }
+  lines
+}
+
+pub fn as_text(lines: [Text]) -> Text { lines.join("\n") + "\n" }
