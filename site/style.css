@@ -27,6 +27,18 @@
 .sail-a2 { --sail: #f5762a }
 .sail-a5 { --sail: #e03a72 }
 
+/* Her own sails take these in alphabetical order. */
+.sail-sky { --sail: #45bde6 }
+.sail-orange { --sail: #f5762a }
+.sail-green { --sail: #1fb27e }
+.sail-violet { --sail: #8b5fe0 }
+.sail-yellow { --sail: light-dark(#edb800, #cfa312) }
+.sail-pink { --sail: #e03a72 }
+.sail-blue { --sail: #3377e6 }
+.sail-brown { --sail: #96643c }
+.sail-lime { --sail: light-dark(#93c91e, #7fae1a) }
+.sail-orchid { --sail: #e05ce0 }
+
 /* What's kept is solid blue, and what's discarded is gray, with a pattern for each reason. */
 .fate-charted { --fate: var(--brush) }
 .fate-brushed-out { --fate: color-mix(in oklab, var(--brush) 50%, var(--card)) }

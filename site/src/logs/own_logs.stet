@@ -1,0 +1,111 @@
+// The files that she has open. All that the page shows of them is worked out afresh from this list,
+// which is kept in the order that they were sailed, so how they were opened leaves no trace.
+import unicode
+import ../rules/boat { Boat, Sail, SailName, Watch, most_sails }
+import ../rules/logbook { Logbook, Reading, Time }
+import ../rules/season { Season }
+import ../rules/terms
+import ./log_file { LogFile, Refusal, read_log }
+
+const colors: [Literal; most_sails] = [
+  "sky", "orange", "green", "violet", "yellow", "pink", "blue", "brown", "lime", "orchid",
+]
+
+// A file that she has chosen. It has no text if that couldn't be read.
+pub data Chosen { name: Text, text: Text? }
+
+pub type OwnLogs { pub readonly files: List<LogFile> }
+  claim are_in_order(@files)
+
+// Each passage has some length, and is over before the next begins.
+spec fn are_in_order(files: [LogFile]) -> Bool {
+  every later in 0..files.size {
+    terms.length(files[later].logbook) > 0 and every earlier in 0..later {
+      terms.ends_before(files[earlier].logbook, files[later].logbook)
+    }
+  }
+}
+
+pub fn OwnLogs.new() -> OwnLogs { OwnLogs { files: [] } }
+
+// Opens all of the files, or none of them.
+pub fn OwnLogs.open(edit self, chosen: [Chosen]) {
+  claim if fails { identical(self, old self) } else { @files.size == old @files.size + chosen.size }
+  claim every file in old @files { @files.has(file) }
+
+  var files = copy @files
+  for next in chosen {
+    text = next.text else fail Refusal {
+      file: next.name,
+      line: none,
+      problem: "it can't be read as UTF-8 text. In a spreadsheet, save it as CSV UTF-8",
+    }
+
+    file = read_log(next.name, text, files)
+    files.insert(files.partition_point(other => other.logbook.start < file.logbook.start), file)
+  }
+
+  @files = files
+}
+
+// A passage is known by its start, since two files may have one name.
+pub fn OwnLogs.remove(edit self, start: Time) {
+  claim @files == (old @files).filter(file => file.logbook.start != start)
+
+  @files.retain(file => file.logbook.start != start)
+}
+
+pub fn OwnLogs.boat(self) -> Boat {
+  sails = @sails()
+  Boat {
+    sail_names: List.filled_by(sails.size, at => SailName { code: sails[at], color: colors[at] }),
+    watch_names: @watches(),
+  }
+}
+
+pub fn OwnLogs.season(self) -> Season {
+  require @files.size > 0
+  claim result.seconds() == @files.sum(file => terms.length(file.logbook))
+
+  (sails, watches) = (@sails(), @watches())
+  Season(@files.map(file => renumber(file, sails, watches)))
+}
+
+fn OwnLogs.sails(self) -> List<Text> { alphabetical(@files.flat_map(file => file.sails)) }
+fn OwnLogs.watches(self) -> List<Text> { alphabetical(@files.flat_map(file => file.watches)) }
+
+// Has each name once. Case and accents only settle a tie.
+fn alphabetical(names: [Text]) -> List<Text> {
+  var distinct_names = List<Text>()
+  for name in names {
+    if not distinct_names.has(name) { distinct_names.push(name) }
+  }
+
+  distinct_names.sorted_by(name => (plain_letters(name), copy name))
+}
+
+fn plain_letters(name: Str) -> Text {
+  var letters = ""
+  for letter in unicode.nfd(unicode.lower(name)).chars {
+    if unicode.mark_category(letter) is none { letters.push_char(letter) }
+  }
+
+  letters
+}
+
+// A file's log, with the numbers that its sails and watches have among all of the files.
+fn renumber(file: LogFile, all_sails: [Text], all_watches: [Text]) -> Logbook {
+  claim result.start == file.logbook.start and result.readings.size == file.logbook.readings.size
+
+  sails = file.sails.map(name => Sail(place_of(name, all_sails)))
+  watches = file.watches.map(name => Watch(place_of(name, all_watches)))
+  readings = file.logbook.readings.map(found => found.map(reading => Reading {
+    ..reading,
+    sail: sails[Int(reading.sail)],
+    watch: watches[Int(reading.watch)],
+  }))
+
+  Logbook { start: file.logbook.start, readings }
+}
+
+fn place_of(name: Str, names: [Text]) -> Int { names.find(name) else panic("every name is listed") }
