@@ -61,6 +61,10 @@
   text-align: center;
 }
 
+/* Files can be dropped anywhere. */
+.drop-zone.page { display: block; min-height: 100dvh; padding: 0; border: 0; border-radius: 0; background: none }
+.drop-zone.page.dropping::after { content: ""; position: fixed; inset: 0; z-index: 9; border: 4px dashed var(--brush); background: color-mix(in oklab, var(--brush) 12%, transparent); pointer-events: none }
+
 .masthead {
   display: flex;
   flex-wrap: wrap;
@@ -83,6 +87,7 @@ label.inline select { width: auto }
   display: grid;
   grid-template-columns: 268px minmax(0, 1.55fr) minmax(0, 1fr);
   grid-template-areas:
+    "files files files"
     "brushes map polar"
     "evidence evidence evidence"
     "ledger log log"
@@ -92,6 +97,7 @@ label.inline select { width: auto }
   margin: 0 auto;
   padding: 14px 20px 32px;
 }
+.own-files { grid-area: files }
 .brushes { grid-area: brushes }
 .map-card { grid-area: map }
 .polar-card { grid-area: polar }
@@ -136,6 +142,7 @@ label.inline select { width: auto }
   .dashboard {
     grid-template-columns: minmax(0, 1fr) 350px;
     grid-template-areas:
+      "files files"
       "brushes brushes"
       "map polar"
       "evidence evidence"
@@ -148,7 +155,7 @@ label.inline select { width: auto }
 @media (width < 940px) {
   .dashboard {
     grid-template-columns: minmax(0, 1fr);
-    grid-template-areas: "map" "brushes" "polar" "evidence" "log" "ledger" "method";
+    grid-template-areas: "files" "map" "brushes" "polar" "evidence" "log" "ledger" "method";
   }
 }
 

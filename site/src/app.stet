@@ -1,5 +1,6 @@
 // A dashboard that finds the steady sailing in a yacht's log, and maps which sail was fastest.
 import icons { Icon }
+import uploads
 import widgets/tooltips
 import ./logs/sources { Source }
 import ./state
@@ -9,12 +10,14 @@ import ./views/evidence { EvidenceCard }
 import ./views/log_reader { LogCard }
 import ./views/map { MapCard }
 import ./views/method { Method }
+import ./views/own_files { OwnFiles }
 import ./views/polar_chart { PolarCard }
 
 view Page() {
-  <div>
+  <uploads.DropZone class="page" on.files={own_files.open_files(value)}>
     <Masthead/>
     <main class="dashboard">
+      <OwnFiles/>
       <Brushes/>
       <MapCard/>
       <PolarCard/>
@@ -24,20 +27,29 @@ view Page() {
       <Method/>
     </main>
     <tooltips.Tooltips popup_class="map-tip"/>
-  </div>
+  </uploads.DropZone>
 }
 
 view Masthead() {
+  live shown: Text = if state.is_own { state.own_log_name } else { state.source.name }
+
   <header class="masthead dark">
     <Icon name={icons.sailboat}/>
     <hgroup>
       <h1>"Which sail was faster?"</h1>
-      <p>"What the yacht " <i>"Petrel"</i> " really did, from her made-up instrument logs"</p>
+      if state.is_own {
+        <p>"What your boat really did, from your instrument logs"</p>
+      } else {
+        <p>"What the yacht " <i>"Petrel"</i> " really did, from her made-up instrument logs"</p>
+      }
     </hgroup>
     <label class="inline">
       "Log"
-      <select value={state.source} on.change={state.open_log(value)}>
+      <select value={@shown} on.change={state.open_log(value)}>
         for source in Source.all { <option value={source.name}>{source.title}</option> }
+        if not state.own_logs.files.is_empty() {
+          <option value={state.own_log_name}>"Your logs"</option>
+        }
       </select>
     </label>
   </header>

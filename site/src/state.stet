@@ -1,22 +1,31 @@
 // What the navigator has chosen, and all that follows from it.
 import router
+import ./logs/own_logs { Chosen, OwnLogs }
 import ./logs/petrel
 import ./logs/sources { Source }
 import ./rules/contest { Enough }
 import ./rules/findings { Findings }
 import ./rules/focus { Focus, first_focus }
 import ./rules/grid { Row }
-import ./rules/logbook { readings_per_hour }
+import ./rules/logbook { Time, readings_per_hour }
 import ./rules/sail_map { SailMap }
 import ./rules/season { Season }
 import ./views/brushes
 
 pub const readings_per_page = 2 * readings_per_hour
 
-// The log is named in the address, so that a link or a reload opens the same one.
-pub live source = Source.from_name(router.query("log") else "") else Source.atlantic
-pub live boat = petrel.names
-pub live season = Season([@source.logbook()])
+pub const own_log_name = "yours"
+
+pub var own_logs = OwnLogs()
+
+// The log is named in the address, so that a link or a reload opens the same one. A reload forgets
+// her own, and then the Atlantic's is shown.
+live asked_for = router.query("log") else ""
+pub live is_own = @asked_for == own_log_name and not @own_logs.files.is_empty()
+pub live source = Source.from_name(@asked_for) else Source.atlantic
+
+pub live boat = if @is_own { @own_logs.boat() } else { petrel.names }
+pub live season = if @is_own { @own_logs.season() } else { Season([@source.logbook()]) }
 
 pub var enough: Enough = 600
 
@@ -50,9 +59,21 @@ pub live time = @survey.logbook.start + @moment
 pub live page_start = @moment / readings_per_page * readings_per_page
 pub live page_end = min(@page_start + readings_per_page, @survey.samples.size)
 
-pub fn open_log(source: Source) {
-  router.replace("?log={source.name}")
+pub fn open_log(name: Str) {
+  router.replace("?log={name}")
   @chosen_time = none
+}
+
+// Fails with a Refusal, and then nothing has changed.
+pub fn open_files(chosen: [Chosen]) {
+  @own_logs.open(chosen)
+  open_log(own_log_name)
+}
+
+pub fn remove_file(start: Time) {
+  @own_logs.remove(start)
+  if @is_own { @chosen_time = none }
+  if @own_logs.files.is_empty() { open_log(Source.atlantic.name) }
 }
 
 pub fn set_enough(seconds: Enough) { @enough = seconds }

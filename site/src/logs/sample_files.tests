@@ -16,7 +16,9 @@ pub fn lines_from(first: Str, rows: Int, values: Str = "90,5,12,90,1,FR0,Anna") 
 
 pub fn march() -> List<Text> { lines_from("2027-03-01 09:50:00", 240) }
 
-pub fn june() -> List<Text> { lines_from("2027-06-01 22:00:00", 180, values: "90,5.5,12,90,1,MH0,Ben") }
+pub fn june() -> List<Text> {
+  lines_from("2027-06-01 22:00:00", 180, values: "90,5.5,12,90,1,MH0,Ben")
+}
 
 // The header is line 1.
 pub fn with_line(take lines: List<Text>, number: Int, line: Str) -> List<Text> {

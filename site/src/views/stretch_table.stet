@@ -6,7 +6,7 @@ import ../rules/boat { Sail }
 import ../rules/stretch { Stretch }
 import ../state
 import ./sail_tag { SailTag }
-import ./words { clock, decimal, duration }
+import ./words { clock, decimal, duration, exact_clock }
 
 data Line {
   began: Int,
@@ -42,7 +42,7 @@ fn line_for(stretch: Stretch) -> Line {
 
 pub view StretchTable(stretches: [Stretch]) {
   live columns = [
-    column("began", "Began", width: 112),
+    column("began", "Began", width: if state.is_own { 148 } else { 112 }),
     column("sail", "Sail", width: 64),
     column("level_speed", "Leveled", width: 86, numeric: true),
     column("boat_speed", "Logged", width: 84, numeric: true),
@@ -93,6 +93,7 @@ view Opener(line: Line) {
       Window.scroll_into_view("log")
     }
   >
-    {clock(line.began)}
+    // Hers are given as they are in her file, so that she can find the row.
+    if state.is_own { {exact_clock(line.began, true)} } else { {clock(line.began, false)} }
   </button>
 }

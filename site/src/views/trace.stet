@@ -65,7 +65,7 @@ pub view Trace() {
     aria-valuemin="0"
     aria-valuemax={state.season.seconds() / seconds_per_reading - 1}
     aria-valuenow={@readings_before + state.moment}
-    aria-valuetext={exact_clock(state.time)}
+    aria-valuetext={exact_clock(state.time, state.is_own)}
     on.pointerdown={
       @is_dragging = event.button == 0
       if @is_dragging { point_at(event) }

@@ -34,7 +34,7 @@ pub view Triangle() {
 
   <div class="reading">
     <h3>
-      {exact_clock(state.time)}
+      {exact_clock(state.time, state.is_own)}
       <small>{fate_text(@piece.fate, @usage)}</small>
     </h3>
     if state.survey.logbook.readings[state.moment] is some(reading) { <Winds reading={reading}/> }

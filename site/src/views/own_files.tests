@@ -1,0 +1,225 @@
+// The cases of the ticket that asked for her own logs, through the page.
+import test_tabs { BrowserTab, becomes_true, css, open_tab, role }
+import ../logs/sample_files { as_text, june, lines_from, march, with_line, with_sails }
+
+with test_tabs
+
+fn settle(tab: BrowserTab) {
+  expect becomes_true(60s, () => not tab.is_visible("Opening…"))
+}
+
+fn choose(tab: BrowserTab, name: Str, text: Str) {
+  tab.add_file(name, "text/csv", text.bytes)
+  tab.type("Open logs", name)
+  settle(tab)
+}
+
+fn drop_together(tab: BrowserTab, files: [(Text, List<Text>)]) {
+  for (name, lines) in files { tab.add_file(name, "text/csv", as_text(lines).bytes) }
+  tab.drop_files(css(".masthead"), files.map(file => file.0[..]))
+  settle(tab)
+}
+
+fn opened(name: Str, lines: [Text]) -> BrowserTab {
+  tab = open_tab("/?log=example")
+  choose(tab, name, as_text(lines))
+  tab
+}
+
+// The ledger's lines that aren't 0, and its last total.
+fn ledger(tab: BrowserTab) -> Text {
+  tab.texts(css(".ledger dl > div:not(.total), .ledger dl:last-child > div"))
+    .filter(line => not line.ends_with(" 0 s"))
+    .join("; ")
+}
+
+fn listed(tab: BrowserTab, column: Int) -> List<Text> {
+  tab.texts(css(".stretches tbody td:nth-child({column})"))
+}
+
+fn passages(tab: BrowserTab) -> List<Text> { tab.texts(css(".passages li")) }
+
+fn expect_march_alone(tab: BrowserTab) {
+  tab.click(css("#cell-4-7"))
+  expect passages(tab) == ["march.csv 2027-03-01 09:50 to 10:29, 40 min"]
+  expect listed(tab, 1) == ["2027-03-01 09:54:00", "2027-03-01 10:00:00"]
+  expect listed(tab, 5) == ["6 min", "27 min"]
+  expect listed(tab, 6) == ["13.00 kn", "13.00 kn"] and listed(tab, 7) == ["112.62°", "112.62°"]
+  expect listed(tab, 2) == ["FR0", "FR0"] and listed(tab, 9) == ["Anna", "Anna"]
+  expect tab.is_visible("0 of 168 cells won") and tab.count(css(".win")) == 0
+  expect ledger(tab) == "In the charts 1,980 s; Near a gap or an end 420 s; Whole log 2,400 s"
+  expect tab.texts(css(".legend .sail-tag")) == ["FR0"]
+    and tab.texts(css(".watch label")) == ["Anna"]
+}
+
+test "a passage opens as her own log, with her names and dates" {
+  tab = opened("march.csv", march())
+  expect_march_alone(tab)
+  expect tab.value("Log") == "yours" and tab.texts(css(".masthead option"))[3] == "Your logs"
+  expect tab.texts(css(".pager output")) == ["2027-03-01 09:50–10:30"]
+  expect tab.texts(css(".times span")) == ["09:50", "10:00", "10:10", "10:20", "10:30"]
+  expect tab.has_text(css(".leveling"), "our designer's predictions")
+  expect not tab.screen().contains("Petrel")
+}
+
+test "so does the same passage, as another spreadsheet saves it" {
+  lines = march().map(line => line.split(',').list().reversed().join(",") + `,"reefed, wet"`)
+  tab = open_tab("/?log=example")
+  choose(tab, "march.csv", "\u{feff}{lines.join("\r\n")}\r\n")
+  expect_march_alone(tab)
+}
+
+test "two passages are pooled, in either order or together" {
+  files: List<(Text, List<Text>)> = [("june.csv", june()), ("march.csv", march())]
+  tab = open_tab("/?log=example")
+  match each("singly", "reversed", "together") {
+    "singly" => for (name, lines) in files { choose(tab, name, as_text(lines)) }
+    "reversed" => for (name, lines) in reverse files { choose(tab, name, as_text(lines)) }
+    else => drop_together(tab, files)
+  }
+
+  tab.click(css("#cell-4-7"))
+  expect tab.texts(css(".cell-side h3"))
+    == ["12–14 kn at 110–120° The MH0 beats the FR0 by 0.46 kn"]
+  expect tab.texts(css(".standing b")) == ["5.46 kn", "5.00 kn"]
+  expect listed(tab, 1) == ["2027-03-01 09:54:00", "2027-03-01 10:00:00", "2027-06-01 22:04:00"]
+  expect ledger(tab) == "In the charts 3,360 s; Near a gap or an end 840 s; Whole log 4,200 s"
+  expect tab.texts(css(".legend .sail-sky, .legend .sail-orange")) == ["FR0", "MH0"]
+  for brush in ["Night", "Ben"] {
+    expect tab.texts(css(".win.sail-orange b")) == ["MH0"]
+    tab.click(brush)
+    expect tab.count(css(".win")) == 0
+    tab.click("Clear")
+  }
+
+  tab.click("Remove june.csv")
+  expect_march_alone(tab)
+}
+
+test "an unticked watch stays unticked when another file's comes before it" {
+  tab = opened("june.csv", june())
+  tab.click("Ben")
+  choose(tab, "march.csv", as_text(march()))
+  expect tab.is_checked("Anna") and not tab.is_checked("Ben")
+  expect ledger(tab).starts_with("In the charts 1,980 s; Brushed out 1,380 s;")
+}
+
+test "the log leafs and steps from one passage to the next" {
+  tab = open_tab("/?log=example")
+  drop_together(tab, [("june.csv", june()), ("march.csv", march())])
+  tab.click(css("#cell-4-7"))
+  tab.click("2027-06-01 22:04:00")
+  expect tab.texts(css(".reading h3")) == ["2027-06-01 22:15:30 Kept as steady"]
+  expect tab.texts(css(".pager output")) == ["2027-06-01 22:00–22:30"] and tab.is_disabled("Later")
+  tab.click("Earlier")
+  expect tab.texts(css(".piece.fate-steady")) == ["FR0", "FR0"] and tab.is_disabled("Earlier")
+  tab.click("Later")
+  tab.press_in("Moment in the log", "down")
+  expect tab.texts(css(".reading h3")) == ["2027-03-01 10:29:50 Cut near a gap or an end"]
+}
+
+test "a gap is discarded with the readings near it, and the traces break there" {
+  var lines = with_line(march(), 128, "2027-03-01 10:11:00,90,5,,90,1,FR0,Anna")
+  lines.remove_range(121, 127)
+  tab = opened("march.csv", lines)
+  tab.click(css("#cell-4-7"))
+  expect listed(tab, 1) == ["09:54:00", "10:00:00", "10:15:10"].map(it => "2027-03-01 {it}")
+  expect listed(tab, 5) == ["6 min", "7 min", "11 min 50 s"]
+  expect ledger(tab)
+    == "In the charts 1,490 s; Near a gap or an end 840 s; No readings 70 s; Whole log 2,400 s"
+  expect tab.count(css(".lane .solid")) == 8 and tab.count(css(".lane .felt")) == 4
+  expect tab.count(css(".reading :is(svg, dd)")) == 4
+
+  tab.point_at(css(".trace"), tab.bounding_box(css(".trace")).width * 123.5 / 240.0, 50.0)
+  tab.pointer_down()
+  expect tab.texts(css(".reading")) == ["2027-03-01 10:10:30 There's no reading here"]
+  expect tab.count(css(".reading :is(svg, dd)")) == 0
+}
+
+test "a file that's all gap opens, with no names and no lines" {
+  tab = opened("empty.csv", lines_from("2027-03-01 09:50:00", 3, values: ",,,,,,"))
+  expect ledger(tab) == "No readings 30 s; Whole log 30 s"
+  expect tab.count(css(".legend li, .watch, .lane polyline")) == 0 and tab.count(css(".lane")) == 4
+}
+
+test "the end of a passage outranks a sail change" {
+  lines = march()
+    .map(line => if "2027-03-01 10:25" < line < "3" { line.replace("FR0", "MH0") } else { line })
+  expect ledger(opened("march.csv", lines))
+    == "In the charts 1,680 s; Sail changes 300 s; Near a gap or an end 420 s; Whole log 2,400 s"
+}
+
+test "a passage that's too short to be steady opens, even right after another" {
+  tab = opened("short.csv", lines_from("2027-03-01 10:30:00", 30))
+  expect ledger(tab) == "Near a gap or an end 300 s; Whole log 300 s"
+  expect tab.count(css(".win, .piece.fate-steady")) == 0
+  choose(tab, "march.csv", as_text(march()))
+  expect ledger(tab) == "In the charts 1,980 s; Near a gap or an end 720 s; Whole log 2,700 s"
+  tab.click("Remove short.csv")
+  choose(tab, "early.csv", as_text(lines_from("2027-03-01 10:29:50", 30)))
+  expect tab.texts(role(:alert)) == [
+    "early.csv is refused at line 2: this passage overlaps march.csv in time. Nothing was opened.",
+  ]
+  expect_march_alone(tab)
+}
+
+test "a bad file is refused, with any that's chosen with it, and the page stays as it was" {
+  set_time_limit(120s)
+  tab = opened("june.csv", june())
+  panels = css(".masthead, .passages, .dashboard > :not(.own-files)")
+  before = tab.texts(panels)
+  expect ledger(tab) == "In the charts 1,380 s; Near a gap or an end 420 s; Whole log 1,800 s"
+  for (lines, reason) in [
+    (june(), " at line 2: this passage overlaps june.csv in time"),
+    (
+      with_line(march(), 5, "2027-03-01 09:50:30,90,5,12,181,1,FR0,Anna"),
+      " at line 5: awa must be a number from -180 to 180",
+    ),
+    (
+      with_line(march(), 5, "2027-03-01 09:50:35,90,5,12,90,1,FR0,Anna"),
+      " at line 5: time must be on a multiple of ten seconds",
+    ),
+    (
+      with_line(march(), 241, "2028-03-01 10:29:50,90,5,12,90,1,FR0,Anna"),
+      " at line 241: your passages would last over 60 days in all",
+    ),
+    (march()[..1], ": it has no rows"),
+    (
+      march().map(line => line.replace(",waves,", ",").replace(",1,", ",")),
+      " at line 1: the header has no waves column",
+    ),
+    (with_sails(march(), 10), " at line 11: with S10, your files would have more than 10 sails"),
+  ] {
+    choose(tab, "bad.csv", as_text(lines))
+    expect tab.texts(role(:alert)) == ["bad.csv is refused{reason}. Nothing was opened."]
+    expect tab.texts(panels) == before
+    drop_together(tab, [("worse.csv", lines), ("march.csv", march())])
+    expect tab.texts(role(:alert)) == ["worse.csv is refused{reason}. Nothing was opened."]
+    drop_together(tab, [("march.csv", march()), ("bad.csv", lines)])
+    expect tab.has_text(role(:alert), "bad.csv is refused") and tab.texts(panels) == before
+  }
+
+  choose(tab, "march.csv", as_text(march()))
+  expect tab.count(role(:alert)) == 0 and passages(tab).size == 2
+}
+
+test "a file that isn't text is refused, and our log stays open" {
+  tab = open_tab("/?log=example")
+  tab.add_file("log.xlsx", "text/csv", [0x50, 0x4b, 0xff, 0xfe])
+  tab.type("Open logs", "log.xlsx")
+  settle(tab)
+  expect tab.has_text(role(:alert), "log.xlsx is refused: it can't be read as UTF-8 text")
+  expect tab.value("Log") == "example" and tab.count(css(".masthead option")) == 3
+}
+
+test "her logs wait in the menu, until the last is removed or the page is reloaded" {
+  set_time_limit(120s)
+  tab = opened("march.csv", march())
+  tab.type("Log", "Worked example, 4 hours")
+  expect tab.is_visible("2 of 168 cells won") and tab.is_checked("Ines")
+  tab.type("Log", "Your logs")
+  expect_march_alone(tab)
+  if each(true, false) { tab.click("Remove march.csv") } else { tab.reload() }
+  expect tab.value("Log") == "atlantic" and tab.is_visible("160 of 168 cells won")
+  expect passages(tab).is_empty() and tab.count(css(".masthead option")) == 3
+}
