@@ -5,6 +5,7 @@ import ../logs/log_file { Refusal }
 import ../logs/own_logs { Chosen }
 import ../rules/logbook { Time, seconds_per_reading }
 import ../state
+import ./file_guide { FileGuide }
 import ./words { duration, passage_dates }
 
 var refusal: Refusal? = none
@@ -78,6 +79,7 @@ pub view OwnFiles() {
         "weren't made for your boat."
       </p>
     }
+    <FileGuide/>
   </section>
 }
 

@@ -1,6 +1,6 @@
 // The cases of the ticket that asked for her own logs, through the page.
 import test_tabs { BrowserTab, becomes_true, css, open_tab, role }
-import ../logs/sample_files { as_text, june, lines_from, march, with_line, with_sails }
+import ../logs/sample_files { as_text, header, june, lines_from, march, with_line, with_sails }
 
 with test_tabs
 
@@ -222,4 +222,27 @@ test "her logs wait in the menu, until the last is removed or the page is reload
   if each(true, false) { tab.click("Remove march.csv") } else { tab.reload() }
   expect tab.value("Log") == "atlantic" and tab.is_visible("160 of 168 cells won")
   expect passages(tab).is_empty() and tab.count(css(".masthead option")) == 3
+}
+
+// Each cell's verdict, in words, and the ledger.
+fn findings(tab: BrowserTab) -> (List<Text>, Text) {
+  (
+    List.filled_by(14, column => tab.name_of(css("#cell-4-{column}"))) + tab.texts(css(".square")),
+    ledger(tab),
+  )
+}
+
+test "the page explains the file, and the example that it offers opens as the worked example" {
+  tab = open_tab("/?log=example")
+  ours = findings(tab)
+  tab.click("What goes in a file, with an example")
+  expect tab.texts(css(".file-guide dt")).join(",") == header
+  tab.click("Download the worked example")
+  [file] = tab.downloads() else panic("one file is downloaded")
+  expect file.text()
+    .starts_with("{header}\r\n2000-01-01 18:00:00,255,10.4,14.3936,60.7393,0.6,C0,Ines\r\n")
+  choose(tab, file.name, file.text())
+  expect passages(tab) == ["worked-example.csv 2000-01-01 18:00 to 21:59, 4 h"]
+  expect findings(tab) == ours and tab.texts(css(".win")) == ["C0 +0.40", "A3 +0.16"]
+  expect tab.texts(css(".legend .sail-tag")) == ["A3", "C0", "J1", "J2"]
 }

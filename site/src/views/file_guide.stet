@@ -1,0 +1,47 @@
+// Says what goes in one of her files, and offers an example.
+import icons { Icon }
+import ../logs/example_file { example_file }
+import ../logs/log_file { Column, longest_sail, longest_watch, most_days }
+import ../rules/boat { most_sails, most_watches }
+
+fn meaning(column: Column) -> Text {
+  match column {
+    :time => "The ship's clock, as 2027-03-01 09:50:00, on a multiple of ten seconds, and later than the row before"
+    :heading => "0 to 360 degrees"
+    :boat_speed => "0 to 100 knots"
+    :aws => "Apparent wind speed, 0 to 100 knots"
+    :awa => "Apparent wind angle, -180 to 180 degrees, negative to port"
+    :waves => "0 to 30 meters"
+    :sail => "Your name for the sail, of up to {longest_sail} characters"
+    :watch => "Your name for the watch, of up to {longest_watch} characters"
+  }
+}
+
+fn download_example() {
+  Files.download(Files.from_bytes("worked-example.csv", "text/csv", example_file().bytes))
+}
+
+pub view FileGuide() {
+  <details class="file-guide">
+    <summary>"What goes in a file, with an example"</summary>
+    <p>
+      "Save each passage from a spreadsheet as CSV UTF-8, with commas between its cells. Its header "
+      "names these columns in any order, and others are ignored."
+    </p>
+    <dl>
+      for column in Column.all {
+        <dt><code>{column.name}</code></dt>
+        <dd>{meaning(column)}</dd>
+      }
+    </dl>
+    <p>
+      "A passage has a row every ten seconds. A missing row, or one with an empty value other than "
+      "its time, is a gap. Your files may together have {most_sails} sails, {most_watches} watches "
+      "and {most_days} days of passages, and no two may overlap in time."
+    </p>
+    <button class="small" on.click={download_example()}>
+      <Icon name={icons.download}/>
+      "Download the worked example"
+    </button>
+  </details>
+}
