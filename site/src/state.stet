@@ -50,14 +50,16 @@ pub live row: Row = @chosen_row else @focus.cells()[0].row
 // The time that's being looked at. Until one is chosen, it's in the focus's first stretch.
 live wanted_time = @chosen_time else @focus.evidence(@whole_map).first()?.middle() else 0
 
-// The passage that has that time, and the time's place in its log.
-live passage = @season.passage_at(@wanted_time)
-pub live survey = @season.surveys[@passage]
-pub live moment = (@wanted_time - @survey.logbook.start).clamp(0, @survey.samples.size - 1)
-pub live time = @survey.logbook.start + @moment
+// The passage that has that time, and the time's place in its log. The passage is kept as its place
+// in the season, since a live value that held it would be a copy of every reading.
+pub live passage = @season.passage_at(@wanted_time)
+pub live passage_start = @season.surveys[@passage].logbook.start
+live passage_size = @season.surveys[@passage].samples.size
+pub live moment = (@wanted_time - @passage_start).clamp(0, @passage_size - 1)
+pub live time = @passage_start + @moment
 
 pub live page_start = @moment / readings_per_page * readings_per_page
-pub live page_end = min(@page_start + readings_per_page, @survey.samples.size)
+pub live page_end = min(@page_start + readings_per_page, @passage_size)
 
 pub fn open_log(name: Str) {
   router.replace("?log={name}")

@@ -28,9 +28,11 @@ pub fn Season.new(take logbooks: List<Logbook>) -> Season {
     every earlier in 0..later { terms.ends_before(logbooks[earlier], logbooks[later]) }
   }
 
-  claim result.surveys.map(survey => survey.logbook) == logbooks
+  claim result.surveys.map(survey => survey.logbook) == old logbooks
 
-  surveys = logbooks.map(logbook => Survey(logbook))
+  var surveys = List<Survey>()
+  for logbook in take logbooks { surveys.push(Survey(logbook)) }
+
   Season {
     pieces: surveys.flat_map(survey => survey.pieces),
     stretches: surveys.flat_map(survey => survey.stretches),

@@ -14,11 +14,10 @@ live pages = state.season.surveys.flat_map(
 )
 
 pub view LogCard() {
-  live start = state.survey.logbook.start
   live page = @pages.partition_point(first => first <= state.time) - 1
   live last_page = @pages.size - 1
-  live period =
-    "{clock(@start + state.page_start, state.is_own)}–{time_of_day(@start + state.page_end)}"
+  live ends = time_of_day(state.passage_start + state.page_end)
+  live period = "{clock(@pages[@page], state.is_own)}–{@ends}"
 
   fn turn_to(page: Int) { state.read_at(@pages[page]) }
 

@@ -8,13 +8,14 @@ import ./words { exact_clock, time_of_day }
 const minutes_per_tick = [1, 2, 5, 10, 20]
 const most_steps = 6
 
-live readings = state.survey.logbook.readings[state.page_start..state.page_end]
-live samples = state.survey.samples[state.page_start..state.page_end]
+live readings =
+  state.season.surveys[state.passage].logbook.readings[state.page_start..state.page_end]
 
-live pieces =
-  state.survey.pieces.filter(piece => piece.from < state.page_end and piece.to > state.page_start)
+live samples = state.season.surveys[state.passage].samples[state.page_start..state.page_end]
 
-live start = state.survey.logbook.start
+live pieces = state.season.surveys[state.passage].pieces.filter(
+  piece => piece.from < state.page_end and piece.to > state.page_start
+)
 
 // The readings whose times are marked. They're round minutes, and closer on a short page.
 live ticks = {
@@ -23,7 +24,7 @@ live ticks = {
   ) else panic("a page is two hours at most")
   List
     .filled_by(@readings.size + 1, offset => state.page_start + offset)
-    .filter(at => (@start + at) % (minutes * readings_per_minute) == 0)
+    .filter(at => (state.passage_start + at) % (minutes * readings_per_minute) == 0)
 }
 
 // How far across the page a reading begins.
@@ -49,13 +50,12 @@ fn unwound(readings: [Reading?]) -> List<F64?> {
 
 fn point_at(event: PointerEvent) {
   offset = (event.x / event.width * F64(@readings.size)).to_int_clamped(0, @readings.size - 1)
-  state.read_at(@start + state.page_start + offset)
+  state.read_at(state.passage_start + state.page_start + offset)
 }
 
 pub view Trace() {
   var is_dragging = false
-  live readings_before =
-    state.season.surveys.sum(it => if it.logbook.start < @start { it.samples.size } else { 0 })
+  live readings_before = state.season.surveys[..state.passage].sum(it => it.samples.size)
 
   <div
     class="trace"
@@ -97,13 +97,13 @@ pub view Trace() {
   </div>
   <div class="times" aria-hidden="true">
     for at in @ticks {
-      <span style.left="{percent_across(at)}%">{time_of_day(@start + at)}</span>
+      <span style.left="{percent_across(at)}%">{time_of_day(state.passage_start + at)}</span>
     }
   </div>
 }
 
 view Band(piece: Piece) {
-  live sail = state.survey.samples[piece.from]?.sail
+  live sail = state.season.surveys[state.passage].samples[piece.from]?.sail
 
   <div
     class="piece fate-{piece.fate.name} sail-{@sail.map(color) else "none"}"

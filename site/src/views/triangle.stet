@@ -26,9 +26,10 @@ fn wind_text(wind: Wind) -> Text {
 }
 
 pub view Triangle() {
-  live piece = state.survey.pieces.first_where(piece => state.moment < piece.to)
-    else panic("the pieces cover the log")
-  live usage = state.survey.stretches
+  live piece = state.season.surveys[state.passage].pieces.first_where(
+    piece => state.moment < piece.to
+  ) else panic("the pieces cover the log")
+  live usage = state.season.surveys[state.passage].stretches
     .first_where(stretch => stretch.from == @piece.from)
     .map(stretch => brushes.chosen.usage(stretch))
 
@@ -37,7 +38,9 @@ pub view Triangle() {
       {exact_clock(state.time, state.is_own)}
       <small>{fate_text(@piece.fate, @usage)}</small>
     </h3>
-    if state.survey.logbook.readings[state.moment] is some(reading) { <Winds reading={reading}/> }
+    if state.season.surveys[state.passage].logbook.readings[state.moment] is some(reading) {
+      <Winds reading={reading}/>
+    }
   </div>
 }
 
