@@ -46,7 +46,7 @@
 .fate-sail_change { --fate: repeating-linear-gradient(135deg, var(--discard) 0 2px, var(--wash) 2px 5px) }
 .fate-turn { --fate: var(--discard) }
 .fate-unsettled { --fate: radial-gradient(var(--discard) 1.3px, var(--wash) 1.6px) 0 0 / 4px 4px }
-.fate-near_gap { --fate: repeating-linear-gradient(0deg, var(--discard) 0 1px, var(--wash) 1px 4px) }
+.fate-near_gap { --fate: repeating-linear-gradient(90deg, var(--discard) 0 1px, var(--wash) 1px 4px) }
 .fate-no_readings { --fate: color-mix(in oklab, var(--discard) 24%, var(--card)) }
 
 .sail-tag {

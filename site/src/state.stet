@@ -41,7 +41,7 @@ pub live ledger = @findings.ledger
 // The map with nothing brushed out, against which a brush's effect is shown.
 pub live whole_map = SailMap(@season.stretches, @enough)
 
-pub live focus = @chosen_focus else first_focus(@whole_map)
+pub live focus = @chosen_focus else first_focus(@whole_map, @is_own)
 pub live evidence = @focus.evidence(@map)
 
 // The band of wind that the circular chart shows. It follows the focus until its slider is moved.

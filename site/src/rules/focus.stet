@@ -39,9 +39,15 @@ pub fn Focus.evidence(self, map: SailMap) -> List<Stretch> {
 const moderate_row = 5
 
 // A good place to start: the boundary with the most stretches behind it, in a moderate wind if
-// there's one there.
-pub fn first_focus(map: SailMap) -> Focus {
+// there's one there. Her own logs may have few stretches and no boundary, and then it's the cell
+// that has the most.
+pub fn first_focus(map: SailMap, is_own: Bool) -> Focus {
   best = map.boundaries()
     .max_by(edge => (edge.from.row == moderate_row, Focus.edge(edge).evidence(map).size))
-  if best is some(edge) { :edge(edge) } else { :cell(Cell { row: moderate_row, column: 7 }) }
+  if best is some(edge) { return :edge(edge) }
+  if is_own and map.contests.max_by(it => it.stretches.size) is some(busiest) and not busiest.stretches.is_empty() {
+    return :cell(busiest.cell)
+  }
+
+  :cell(Cell { row: moderate_row, column: 7 })
 }

@@ -10,7 +10,11 @@ h3 output { margin-left: auto; color: var(--primary-text); font-weight: 500; fon
 .segmented { display: flex; margin-top: 4px }
 .segmented button { flex: 1 }
 
-.watch { display: grid; grid-template-columns: 72px 1fr 74px; align-items: center; gap: 6px; min-height: 24px }
+/* The bars begin after the longest name, which wraps if it would take over half of the row. */
+.brush:has(.watch) { grid-template-columns: fit-content(50%) 1fr minmax(74px, auto); column-gap: 6px }
+.brush:has(.watch) > * { grid-column: 1 / -1 }
+.watch { display: grid; grid-template-columns: subgrid; align-items: center; min-height: 24px }
+.watch label { min-width: 72px; overflow-wrap: anywhere }
 .watch .number { color: var(--muted-foreground); font-size: 12px; text-align: right; white-space: nowrap }
 .bar { height: 10px; border-radius: 2px; background: var(--unbrushed); transition: width 0.2s }
 .watch:has(:checked) .bar { background: var(--brush) }

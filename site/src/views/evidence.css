@@ -1,5 +1,8 @@
 .evidence { scroll-margin: 12px }
-.evidence-body { display: grid; grid-template-columns: minmax(0, 1fr) 750px; gap: 12px 24px; align-items: start }
+.evidence-body { display: grid; grid-template-columns: minmax(0, 1fr) var(--table-width, 750px); gap: 12px 24px; align-items: start }
+
+/* Her dates and names are longer than ours. */
+.evidence-body.own { --table-width: min(882px, 66%) }
 
 .sides { display: grid; gap: 10px }
 .sides .key { margin: 0 }

@@ -10,6 +10,9 @@ import ./words { cell_name, decimal, duration, edge_text, verdict_text }
 live slowest = (state.evidence.map(stretch => stretch.level_speed).min() else 0) / 100
 live fastest = (state.evidence.map(stretch => stretch.level_speed).max() else 0) / 100 + 1
 
+// There's room to label ten steps of that scale.
+live knots_per_label = (@fastest - @slowest).ceil_div(10)
+
 fn percent_along(speed: Int) -> F64 {
   (F64(speed - @slowest * 100) / F64(@fastest - @slowest)).round_to(1)
 }
@@ -35,7 +38,7 @@ pub view EvidenceCard() {
       </hgroup>
       if not state.evidence.is_empty() { <p>"Click a row to find it in the log."</p> }
     </header>
-    <div class="evidence-body">
+    <div class="evidence-body" class.own={state.is_own}>
       <div class="sides">
         for cell in state.focus.cells() key cell { <Side contest={state.map.at(cell)}/> }
         if not state.evidence.is_empty() {
@@ -60,7 +63,11 @@ view Side(contest: Contest) {
     for tally in contest.standings() { <Standing contest={contest} tally={tally}/> }
     if not contest.stretches.is_empty() {
       <div class="scale" aria-hidden="true">
-        for knots in @slowest..=@fastest { <span>"{knots}"</span> }
+        for knots in @slowest..=@fastest {
+          <span>
+            if knots % @knots_per_label == 0 { "{knots}" }
+          </span>
+        }
       </div>
     }
   </div>

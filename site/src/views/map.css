@@ -39,7 +39,8 @@
   background: color-mix(in oklab, var(--sail) var(--depth), var(--card));
   transition: background 0.25s;
 }
-.win b { font-size: 12px; font-weight: 650 }
+.win b { font-size: 12px; font-weight: 650; overflow-wrap: anywhere }
+.win b.longest { font-size: 9.5px; letter-spacing: -0.2px }
 .win small { font-size: 9.5px; color: inherit; opacity: 0.8; font-variant-numeric: tabular-nums }
 .narrow { --depth: 26% }
 .clear { --depth: 45% }
@@ -68,6 +69,7 @@
 .legend li { margin: 0; white-space: nowrap }
 @media (width < 640px) {
   .win b { font-size: 10px }
+  .win b.long { font-size: 7.5px; letter-spacing: -0.2px }
   .win small { display: none }
   .axis.across span:nth-child(even) { visibility: hidden }
   .axis-title.up { font-size: 11px }

@@ -54,6 +54,7 @@ fn expect_march_alone(tab: BrowserTab) {
 
 test "a passage opens as her own log, with her names and dates" {
   tab = opened("march.csv", march())
+  expect tab.is_visible("Sailing in 12–14 kn at 110–120°")
   expect_march_alone(tab)
   expect tab.value("Log") == "yours" and tab.texts(css(".masthead option"))[3] == "Your logs"
   expect tab.texts(css(".pager output")) == ["2027-03-01 09:50–10:30"]
@@ -245,4 +246,30 @@ test "the page explains the file, and the example that it offers opens as the wo
   expect passages(tab) == ["worked-example.csv 2000-01-01 18:00 to 21:59, 4 h"]
   expect findings(tab) == ours and tab.texts(css(".win")) == ["C0 +0.40", "A3 +0.16"]
   expect tab.texts(css(".legend .sail-tag")) == ["A3", "C0", "J1", "J2"]
+}
+
+test "the longest names fit their cells and their rows, on a phone too" {
+  watch = "W".repeat(20)
+  tab = opened("{watch}{watch}.csv", march().map(line => line.replace("Anna", watch)))
+  choose(tab, "june.csv", as_text(june()).replace("MH0", "GENOA2"))
+  tab.click(css("#cell-4-7"))
+  for width in [360, 768, 1000, 1280] {
+    tab.resize(width, 800)
+    expect not tab.overflows_horizontally(css("html"))
+    (cell, name) = (tab.bounding_box(css("#cell-4-7")), tab.bounding_box(css(".win b")))
+    expect name.width <= cell.width and name.height <= cell.height
+    expect not tab.overflows_horizontally(css(".watch:last-child label"))
+  }
+}
+
+// Both are running dead before 13 knots, and level to 46.00 and 15.33. The rim has no label.
+test "the scales of speed stay legible for a much faster boat" {
+  tab = opened("foils.csv", lines_from("2027-03-01 09:50:00", 120, values: "90,45,32,0,1,J1,Anna"))
+  choose(
+    tab,
+    "slow.csv",
+    as_text(lines_from("2027-03-02 09:50:00", 120, values: "90,15,2,0,1,J2,Anna")),
+  )
+  expect tab.texts(css(".polar .knots")).join(" ") == "6 kn 12 kn 18 kn 24 kn 30 kn 36 kn 42 kn"
+  expect tab.texts(css(".scale span")).filter(it => it != "").join(" ") == "16 20 24 28 32 36 40 44"
 }

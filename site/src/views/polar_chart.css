@@ -19,7 +19,7 @@ text { fill: var(--muted-foreground); font-size: 12px; text-anchor: middle; domi
 .dot { fill: var(--sail); opacity: 0.45 }
 .curve { stroke: var(--sail); stroke-width: 3 }
 
-.targets { display: flex; justify-content: space-between; gap: 8px; margin: 0 }
+.targets { display: flex; flex-wrap: wrap; justify-content: space-between; gap: 8px; margin: 0 }
 .targets dt { color: var(--muted-foreground); font-size: 12px; font-weight: 400 }
 .targets dd { margin: 0; font-size: 12.5px; line-height: 22px; white-space: nowrap }
 .targets b { font-size: 15px }

@@ -8,17 +8,19 @@ import ./sail_tag { color }
 import ./words { decimal, wind_range }
 
 const radius = 180.0
-const knots_per_ring = 2
 
 live stretches = state.stretches.filter(stretch => stretch.cell?.row == state.row)
 
 // The scale has room for the lighter winds' lines too. It ignores the brushes, so that a slower
 // boat draws a smaller figure.
-live rim_knots = {
+live fastest_knots = {
   shown = state.season.stretches.filter(it => it.cell is some(cell) and cell.row <= state.row)
-  fastest = shown.map(stretch => max(stretch.boat_speed, stretch.level_speed)).max() else 800
-  (fastest / 100 / knots_per_ring + 1) * knots_per_ring
+  (shown.map(stretch => max(stretch.boat_speed, stretch.level_speed)).max() else 800) / 100
 }
+
+// There's room for the labels of ten rings.
+live knots_per_ring = 2 * (@fastest_knots / 20 + 1)
+live rim_knots = (@fastest_knots / @knots_per_ring + 1) * @knots_per_ring
 
 // On starboard tack the wind is on the boat's right, so she points to the left of it.
 fn place(speed: Int, degrees: F64, tack: Tack) -> (F64, F64) {
@@ -81,7 +83,7 @@ pub view PolarCard() {
 
 view Dial() {
   <circle class="face" r={radius}/>
-  for knots in knots_per_ring..=@rim_knots by knots_per_ring {
+  for knots in @knots_per_ring..=@rim_knots by @knots_per_ring {
     reach = radius * F64(knots) / F64(@rim_knots)
     <circle class="ring" r={reach}/>
     if knots < @rim_knots { <text class="knots" y={-reach}>"{knots} kn"</text> }

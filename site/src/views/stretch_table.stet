@@ -12,7 +12,9 @@ data Line {
   began: Int,
   middle: Int,
   ended: Int,
-  sail: Int,
+  // The table sets a number to the right, so the sails are sorted by their one digit as text.
+  sail: Text,
+  sail_number: Int,
   seconds: Int,
   wind_speed: Int,
   wind_angle: Int,
@@ -29,7 +31,8 @@ fn line_for(stretch: Stretch) -> Line {
     began: stretch.began,
     middle: stretch.middle(),
     ended: stretch.ended(),
-    sail: Int(stretch.sail),
+    sail: "{stretch.sail}",
+    sail_number: Int(stretch.sail),
     seconds: stretch.seconds(),
     wind_speed: stretch.wind_speed,
     wind_angle: stretch.wind_angle,
@@ -43,14 +46,14 @@ fn line_for(stretch: Stretch) -> Line {
 pub view StretchTable(stretches: [Stretch]) {
   live columns = [
     column("began", "Began", width: if state.is_own { 148 } else { 112 }),
-    column("sail", "Sail", width: 64),
+    column("sail", "Sail", width: if state.is_own { 92 } else { 64 }),
     column("level_speed", "Leveled", width: 86, numeric: true),
     column("boat_speed", "Logged", width: 84, numeric: true),
     column("seconds", "Lasted", width: 100, numeric: true),
     column("wind_speed", "Wind", width: 76, numeric: true),
     column("wind_angle", "Angle", width: 72, numeric: true),
     column("waves", "Waves", width: 78, numeric: true),
-    column("watch", "Watch", width: 76),
+    column("watch", "Watch", width: if state.is_own { 144 } else { 76 }),
   ]
   live table = data_table.table(
     stretches.map(line_for),
@@ -70,7 +73,7 @@ pub view StretchTable(stretches: [Stretch]) {
     view cell(line, field) {
       match field {
         "began" => <Opener line={line}/>
-        "sail" => <SailTag sail={Sail(line.sail)}/>
+        "sail" => <SailTag sail={Sail(line.sail_number)}/>
         "watch" => "{line.watch}"
         "seconds" => "{duration(line.seconds)}"
         "wind_speed" => "{decimal(line.wind_speed)} kn"
