@@ -273,3 +273,17 @@ test "the scales of speed stay legible for a much faster boat" {
   expect tab.texts(css(".polar .knots")).join(" ") == "6 kn 12 kn 18 kn 24 kn 30 kn 36 kn 42 kn"
   expect tab.texts(css(".scale span")).filter(it => it != "").join(" ") == "16 20 24 28 32 36 40 44"
 }
+
+// The passage has ten hours of night in each day, and its ends are by day.
+test "sixty days open and can be brushed, and a row more is refused" {
+  set_time_limit(300s)
+  text = as_text(lines_from("2027-03-01 09:50:00", 518_400))
+  tab = open_tab("/?log=example")
+  choose(tab, "longer.csv", "{text}2027-04-30 09:50:00,90,5,12,90,1,FR0,Anna\n")
+  expect tab.has_text(role(:alert), "at line 518402: your passages would last over 60 days")
+  choose(tab, "long.csv", text)
+  expect ledger(tab)
+    == "In the charts 5,183,580 s; Near a gap or an end 420 s; Whole log 5,184,000 s"
+  tab.click("Night")
+  expect ledger(tab).starts_with("In the charts 2,160,000 s; Brushed out 3,023,580 s;")
+}
