@@ -3,6 +3,7 @@ import csv
 import unicode
 import ../rules/boat { Sail, Watch, most_sails, most_watches }
 import ../rules/logbook { Logbook, Reading, Time, readings_per_day, seconds_per_reading }
+import ../rules/terms
 import ../rules/wind { Wind }
 import ./dates { parse_seconds }
 
@@ -20,9 +21,19 @@ pub data Refusal { file: Text, line: Int?, problem: Text }
 // What's wrong with the line that's being read.
 data BadLine { problem: Text }
 
+// A passage has some length, shares no second with another, and keeps them all within 60 days.
+spec fn fits_among(passage: Logbook, open: [LogFile]) -> Bool {
+  0 < terms.length(passage) <= 60 * 86_400 - open.sum(file => terms.length(file.logbook))
+    and every file in open {
+      terms.ends_before(file.logbook, passage) or terms.ends_before(passage, file.logbook)
+    }
+}
+
 // The limits are checked row by row, with the files that are open, so that a refusal names the
 // first line that can't be taken.
 pub fn read_log(name: Str, text: Str, open: [LogFile]) -> LogFile fails Refusal {
+  claim if succeeds { fits_among(result.logbook, open) }
+
   repaired = csv.repair(text, ',')
   var rows = csv.reader(repaired, ',')
   found = read_rows(name, edit rows, open) catch error {
@@ -41,13 +52,18 @@ pub fn read_log(name: Str, text: Str, open: [LogFile]) -> LogFile fails Refusal 
 
 // Returns none if there are no rows.
 fn read_rows(name: Str, edit rows: csv.Reader, open: [LogFile]) -> LogFile? {
+  claim if succeeds and result is some(file) { fits_among(file.logbook, open) }
+
   if not rows.next() { return none }
   header = Header(rows.row)
   room = most_days * readings_per_day - open.sum(file => file.logbook.readings.size)
+  prove room * 10 == 60 * 86_400 - open.sum(file => terms.length(file.logbook))
   var sails = Names("sails", most_sails, open.flat_map(file => file.sails))
   var watches = Names("watches", most_watches, open.flat_map(file => file.watches))
   var logbook = Logbook { start: 0, readings: [] }
   while rows.next() {
+    invariant logbook.readings.is_empty() or fits_among(logbook, open)
+
     // A spreadsheet saves a row that has been cleared as a line of commas.
     if rows.row.all(cell => cell.is_blank()) { continue }
     if rows.row.size != header.width {
@@ -66,6 +82,13 @@ fn read_rows(name: Str, edit rows: csv.Reader, open: [LogFile]) -> LogFile? {
 
 // Leaves a gap in a log up to the time of its next row, if a row may be at that time.
 fn extend_to(edit logbook: Logbook, time: Time, room: Int, open: [LogFile]) {
+  claim if succeeds { logbook.end() == time and logbook.readings.size < room }
+  claim if succeeds {
+    every file in open {
+      time < file.logbook.start or file.logbook.end() <= logbook.start
+    }
+  }
+
   if logbook.readings.is_empty() { logbook.start = time }
   if time < logbook.end() {
     fail BadLine { problem: "its time isn't later than the row before" }

@@ -15,7 +15,7 @@ const colors: [Literal; most_sails] = [
 pub data Chosen { name: Text, text: Text? }
 
 pub type OwnLogs { pub readonly files: List<LogFile> }
-  claim are_in_order(@files)
+  claim are_in_order(@files) and @files.sum(file => terms.length(file.logbook)) <= 60 * 86_400
 
 // Each passage has some length, and is over before the next begins.
 spec fn are_in_order(files: [LogFile]) -> Bool {
@@ -31,7 +31,9 @@ pub fn OwnLogs.new() -> OwnLogs { OwnLogs { files: [] } }
 // Opens all of the files, or none of them.
 pub fn OwnLogs.open(edit self, chosen: [Chosen]) {
   claim if fails { identical(self, old self) } else { @files.size == old @files.size + chosen.size }
-  claim every file in old @files { @files.has(file) }
+  claim every file in old @files {
+    any kept in @files { identical(kept, file) }
+  }
 
   var files = copy @files
   for next in chosen {
@@ -50,7 +52,7 @@ pub fn OwnLogs.open(edit self, chosen: [Chosen]) {
 
 // A passage is known by its start, since two files may have one name.
 pub fn OwnLogs.remove(edit self, start: Time) {
-  claim @files == (old @files).filter(file => file.logbook.start != start)
+  claim identical(@files, (old @files).filter(file => file.logbook.start != start))
 
   @files.retain(file => file.logbook.start != start)
 }
@@ -109,3 +111,28 @@ fn renumber(file: LogFile, all_sails: [Text], all_watches: [Text]) -> Logbook {
 }
 
 fn place_of(name: Str, names: [Text]) -> Int { names.find(name) else panic("every name is listed") }
+
+// Whatever was opened and removed on the way, the same files are kept in the same list.
+pub proof fn the_same_files_are_kept_alike(one: OwnLogs, another: OwnLogs) {
+  require are_all_in(one.files, another.files) and are_all_in(another.files, one.files)
+  claim identical(one.files, another.files)
+
+  there_is_one_order(one.files, another.files)
+}
+
+spec fn are_all_in(files: [LogFile], others: [LogFile]) -> Bool {
+  every file in files {
+    any other in others { identical(file, other) }
+  }
+}
+
+proof fn there_is_one_order(one: [LogFile], another: [LogFile]) {
+  require are_in_order(one) and are_in_order(another)
+  require are_all_in(one, another) and are_all_in(another, one)
+  claim identical(one, another)
+
+  if one.size > 0 {
+    prove another.size > 0 and identical(one[0], another[0])
+    there_is_one_order(one[1..], another[1..])
+  }
+}

@@ -45,7 +45,9 @@ pub fn first_focus(map: SailMap, is_own: Bool) -> Focus {
   best = map.boundaries()
     .max_by(edge => (edge.from.row == moderate_row, Focus.edge(edge).evidence(map).size))
   if best is some(edge) { return :edge(edge) }
-  if is_own and map.contests.max_by(it => it.stretches.size) is some(busiest) and not busiest.stretches.is_empty() {
+  if is_own
+      and map.contests.max_by(it => it.stretches.size) is some(busiest)
+      and not busiest.stretches.is_empty() {
     return :cell(busiest.cell)
   }
 

@@ -56,14 +56,14 @@ pub fn hundredths(value: F64) -> Centiknots {
 }
 
 fn round_heading(degrees: F64) -> Heading {
-  claim if 0.0 <= degrees < 360.0 { terms.is_rounded_heading(result, degrees) }
+  claim if 0.0 <= degrees <= 360.0 { terms.is_rounded_heading(result, degrees) }
 
   (degrees * 100.0).round().to_int_clamped().floor_mod(36_000)
 }
 
 pub fn Reading.sample(self) -> Sample {
   claim result.sail == @sail and result.watch == @watch
-  claim if 0.0 <= @heading < 360.0 { terms.is_rounded_heading(result.heading, @heading) }
+  claim if 0.0 <= @heading <= 360.0 { terms.is_rounded_heading(result.heading, @heading) }
   claim if 0.0 <= @boat_knots <= 1000.0 { terms.is_rounded(result.boat_speed, @boat_knots) }
   claim if 0.0 <= @wave_meters <= 1000.0 { terms.is_rounded(result.waves, @wave_meters) }
 

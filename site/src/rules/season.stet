@@ -28,7 +28,8 @@ pub fn Season.new(take logbooks: List<Logbook>) -> Season {
     every earlier in 0..later { terms.ends_before(logbooks[earlier], logbooks[later]) }
   }
 
-  claim result.surveys.map(survey => survey.logbook) == old logbooks
+  claim result.surveys.size == old logbooks.size
+    and every at, survey in result.surveys { identical(survey.logbook, (old logbooks)[at]) }
 
   var surveys = List<Survey>()
   for logbook in take logbooks { surveys.push(Survey(logbook)) }
@@ -66,4 +67,21 @@ pub fn Season.step(self, time: Int, readings: Int) -> Int {
   }
 
   wanted
+}
+
+// The harm: a second that's credited twice, or a stretch that runs on from one passage into
+// another.
+pub proof fn passages_share_no_stretch(
+  season: Season,
+  one: Int,
+  another: Int,
+  a: Stretch,
+  b: Stretch,
+) {
+  require 0 <= one < another < season.surveys.size
+  require season.surveys[one].stretches.has(a) and season.surveys[another].stretches.has(b)
+  claim a.ended()
+    <= season.surveys[one].logbook.end()
+    <= season.surveys[another].logbook.start
+    <= b.began
 }

@@ -116,7 +116,12 @@ view Square(contest: Contest) {
   >
     if contest.verdict is :won(win) {
       <span class="win {depth(win.margin)} sail-{color(win.sail)}">
-        <b class.long={code(win.sail).char_count() > 2} class.longest={code(win.sail).char_count() > 4}>{code(win.sail)}</b>
+        <b
+          class.long={code(win.sail).char_count() > 2}
+          class.longest={code(win.sail).char_count() > 4}
+        >
+          {code(win.sail)}
+        </b>
         <small>"+{decimal(win.margin)}"</small>
       </span>
     }
