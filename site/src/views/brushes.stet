@@ -25,6 +25,12 @@ fn toggle(name: Str) {
   if @unticked.has(name) { @unticked.retain(other => other != name) } else { @unticked.push(name) }
 }
 
+// A watch that has gone with its file has no box to tick, so it would come back brushed out.
+pub fn forget_removed_watches() {
+  listed = state.boat.watch_names + state.own_logs.boat().watch_names
+  @unticked.retain(name => listed.has(name))
+}
+
 pub fn clear() {
   @waves = range_of(all_waves)
   @hours = range_of(all_hours)

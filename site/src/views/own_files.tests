@@ -105,6 +105,16 @@ test "an unticked watch stays unticked when another file's comes before it" {
   expect ledger(tab).starts_with("In the charts 1,980 s; Brushed out 1,380 s;")
 }
 
+test "a watch that's removed while it's unticked comes back ticked" {
+  tab = open_tab("/?log=example")
+  drop_together(tab, [("june.csv", june()), ("march.csv", march())])
+  tab.click("Anna")
+  tab.click("Ben")
+  tab.click("Remove june.csv")
+  choose(tab, "june.csv", as_text(june()))
+  expect tab.is_checked("Ben") and not tab.is_checked("Anna")
+}
+
 test "the log leafs and steps from one passage to the next" {
   tab = open_tab("/?log=example")
   drop_together(tab, [("june.csv", june()), ("march.csv", march())])
