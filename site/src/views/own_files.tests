@@ -97,6 +97,19 @@ test "two passages are pooled, in either order or together" {
   expect_march_alone(tab)
 }
 
+test "drops and a removal that don't wait for each other lose no file and open none twice" {
+  tab = opened("short.csv", lines_from("2027-03-01 10:30:00", 30))
+  tab.add_file("march.csv", "text/csv", as_text(march()).bytes)
+  tab.add_file("june.csv", "text/csv", as_text(june()).bytes)
+  tab.drop_files(css(".masthead"), ["june.csv"])
+  tab.drop_files(css(".masthead"), ["march.csv"])
+  tab.click("Remove short.csv")
+  tab.drop_files(css(".masthead"), ["june.csv"])
+  settle(tab)
+  expect tab.has_text(role(:alert), "overlaps june.csv")
+  expect ledger(tab) == "In the charts 3,360 s; Near a gap or an end 840 s; Whole log 4,200 s"
+}
+
 test "an unticked watch stays unticked when another file's comes before it" {
   tab = opened("june.csv", june())
   tab.click("Ben")
