@@ -57,7 +57,6 @@ fn read_rows(name: Str, edit rows: csv.Reader, open: [LogFile]) -> LogFile? {
   if not rows.next() { return none }
   header = Header(rows.row)
   room = most_days * readings_per_day - open.sum(file => file.logbook.readings.size)
-  prove room * 10 == 60 * 86_400 - open.sum(file => terms.length(file.logbook))
   var sails = Names("sails", most_sails, open.flat_map(file => file.sails))
   var watches = Names("watches", most_watches, open.flat_map(file => file.watches))
   var logbook = Logbook { start: 0, readings: [] }

@@ -132,6 +132,7 @@ proof fn there_is_one_order(one: [LogFile], another: [LogFile]) {
   claim identical(one, another)
 
   if one.size > 0 {
+    // Both lists begin with the earliest passage.
     prove another.size > 0 and identical(one[0], another[0])
     there_is_one_order(one[1..], another[1..])
   }
