@@ -1,6 +1,6 @@
 # Which Sail Was Faster
 
-A dashboard for an ocean racing navigator. It derives the true wind from a yacht's made-up instrument log, cuts out the turns, sail changes and unsettled moments, and maps which sail was fastest at each wind speed and angle. It runs in the browser with no server. It's written in Stet, whose pages are experimental.
+A dashboard for an ocean racing navigator. It derives the true wind from a yacht's instrument logs, which are our made-up ones or her own, cuts out the turns, sail changes and unsettled moments, and maps which sail was fastest at each wind speed and angle. It runs in the browser with no server. It's written in Stet, whose pages are experimental.
 
     stet run --watch    # serves it at http://127.0.0.1:8080
     stet test           # runs the tests, some of which need Chromium
@@ -16,8 +16,8 @@ The ticket for her own logs doesn't settle these. Each says what the page does n
 ## Using it
 - **Brush** wave height or hours by dragging across the bars, or untick a watch. The map and the circular speed chart redraw. Try Night: the reaching kite gives up ground, and each cell that changes hands keeps its old color in one corner.
 - **Click a boundary** or a cell to see how each sail did there, and every stretch behind the verdict. By keyboard, the arrows move among the cells, and Tab goes on to that cell's boundaries.
-- **Click a stretch** to find it in the log, among the pieces that were cut. Click the log to see a moment's wind triangle. By keyboard, left and right step a minute, and down and up one reading.
-- **Enough time** is how long a sail needs in a cell before it counts. **Log** switches among two simulated passages and a four-hour example in round numbers.
+- **Click a stretch** to find it in the log, among the pieces that were cut. Click the log to see a moment's wind triangle, and whether it was cut, kept, brushed out or off the map. By keyboard, left and right step a minute, and down and up one reading.
+- **Enough time** is how long a sail needs in a cell before it counts. **Log** switches among two simulated passages, a four-hour example in round numbers, and any logs of her own.
 
 ## Her own logs
 She chooses or drops CSV files, each of which is a passage. They join any that are open, and are pooled as "Your logs" in the Log menu. Removing the last returns to the Atlantic log. Nothing leaves the browser, and a reload forgets them.
@@ -44,10 +44,11 @@ These must always hold:
 - Kept and discarded seconds add up to the passages' lengths, and no second is counted twice.
 
 ## The rules, and what's proved
-**No steady stretch includes a turn or a sail change.** A turn is a tack, a gybe, or a swing of over 8° between any two readings that are at most 30 seconds apart. It's proved that:
+**No steady stretch includes a turn, a sail change, a gap or parts of two passages.** A turn is a tack, a gybe, or a swing of over 8° between any two readings that are at most 30 seconds apart. It's proved that:
 - No stretch has a reading from 1 minute before a turn until 2 minutes after, or from 3 minutes before a sail change until 4 after.
+- No stretch has a gap in it, or a reading in the 3 minutes before a gap or a passage's end, or in the 4 after a gap or its start. Each stretch lies within one passage.
 - All of a stretch's readings have the sail, tack, watch and hour that it's credited to, and headings within 8° of each other. Its wind, waves and logged speed are their means.
-- Nothing is cut without cause. A stretch ends only where one more reading would break a margin or a limit, or be in another hour or watch. A discarded reading is within those margins, or no steady three minutes begin at it.
+- Nothing is cut without cause. A stretch ends only where one more reading would break a margin or a limit, or be in another hour or watch. A discarded reading is missing, or is within those margins, or no steady three minutes begin at it.
 
 **A sail wins a cell only when a rival also has enough time there, and untested cells stay blank.** It's proved that:
 - A sail wins a cell exactly when it and a rival have enough time there, and it's faster than every rival that has. Its speed is the mean of its leveled speeds, weighted by time, to a hundredth of a knot. So a lone sail or a dead heat has no winner, and a lead of 0.01 knot has one.
@@ -55,7 +56,12 @@ These must always hold:
 - A boundary is found wherever two neighbors have different winners, and nowhere else.
 - On the speed chart, a sail's line has a point in just the cells where it has enough time, at its speed there. The best speed's line has the fastest of those. No line skips over a cell.
 
-**Kept and discarded seconds add up to the log.** It's proved that the pieces cover the log with no gap or overlap, that each steady piece is one stretch, and that under any brush each second is on the right one of the ledger's six lines, which add up to the log's length.
+**Kept and discarded seconds add up to the passages' lengths, and no second is counted twice.** It's proved that no two passages overlap, that the pieces cover each passage exactly once, that each steady piece is one stretch, and that under any brush each second is on the right one of the ledger's eight lines, which add up to the passages' lengths.
+
+**The same files give the same map, stretches and ledger, however they were opened.** It's proved that:
+- The same passages are always kept in the same order, in the one list that her logs are worked out from. That a file is read as the same passage whatever else is open is only tested.
+- The open passages never overlap, and never last over 60 days in all. That a file within the limits is accepted is only tested.
+- A refusal leaves the open files as they were. Otherwise every one of them is kept, and there's one more for each that was chosen. Removing a passage removes no other.
 
 **The map, the stretches behind it and the ledger agree.** For any log, brush and choice of enough time, it's proved that:
 - A cell is judged from just the stretches that pass the brush and whose mean wind is in it.
@@ -68,9 +74,11 @@ The claims take these meanings from site/src/rules/terms.stet, which has its own
 The rules work on samples, and it's proved that a sample has its reading's heading, speed, waves and derived wind to the nearest hundredth of a degree, knot or meter. That's for headings from 0 to 360°, and speeds and heights from 0 to 1,000. So a swing within 0.01° of the limit may count either way. The proofs take the derived wind on trust, and end at the values that the views are given. They're about calls that return, so they don't rule out a panic, as from a sum that overflows. An index or a number's range that the compiler can't prove is checked at run time.
 
 ## What's only tested
+- Reading her files: the columns, times, ranges and gaps, the limits on sails and watches, and the line that a refusal names. So are the order of her names, and that each reading keeps its own sail and watch when files are pooled. Generated runs of openings and removals are compared with opening the same files afresh.
+- Her logs on the page, by the cases that the owner gave, up to a file of 60 days. That takes about 5 seconds to open, and under a fifth of a second to brush. If one cell has tens of thousands of stretches, brushing it takes up to 5 seconds.
 - The trigonometry of the true wind, which also decides the tack, and the leveling of a stretch's speed.
 - That these definitions find real maneuvers. In the three-week log and six other simulated weeks, no stretch has a moment when the crew were turning or changing sail. On the three-week log, at least 85% of the winners are within 0.1 knot of the simulation's truly fastest sail.
-- That a line on the speed chart isn't broken needlessly, that chart's targets, and the count of cells that a brush makes change hands.
+- That a line on the speed chart isn't broken needlessly, that chart's targets and their speeds made good, and the count of cells that a brush makes change hands.
 - That the controls make the right brush, and all that's drawn, including that a cell with no winner has no color. Page tests read the figures and drawings back against the example's answers, which were worked out by hand. On the Biscay log, under 16 brushes, they compare every cell and boundary, the counts and the ledger's kept seconds with a plain model, and open some of the boundaries to compare their stretches, wedges and dots.
 
 ## Choices that the brief left open
@@ -83,8 +91,11 @@ The rules work on samples, and it's proved that a sample has its reading's headi
 - A knot more wind is worth more than most sail changes, so each stretch's speed is *leveled* to the middle of its cell, by the slope of the designer's predicted speeds. The simulated boat is built on the same predictions, so this works better here than it would at sea.
 - Nothing corrects for waves, darkness or crew, and no lead is tested for significance. That's what the brushes are for.
 - A reload keeps which of our logs is open, and forgets the brushes.
+- The log is read a passage at a time, in pages of two hours from its start. If her logs have no boundary, the page opens on the cell with the most stretches.
+- A watch stays unticked by its name, until its last file is removed.
+- Each row of a file has as many cells as its header. The downloaded example is dated 2000-01-01.
 
 ## The code
-In site/src, rules/ has the analysis and its claims, with no vars or views. logs/ makes up the logs, state.stet has what's been chosen, and views/ draws it.
+In site/src, rules/ has the analysis and its claims, with no vars or views. logs/ makes up our logs and reads hers, state.stet has what's been chosen, and views/ draws it.
 
-The page uses Stet's look, data table, range slider, tooltips and icons. It leaves out extra/zoomable, since dragging the log already reads it and the charts fit whole, and extra/panes, since the panels rearrange by the window's width. The ledger is a description list and not a data table, because it's a sum whose lines mustn't be sorted.
+The page uses Stet's look, data table, range slider, tooltips, icons, and the file button and drop zone of uploads, whose queue it leaves out since nothing is sent. It leaves out extra/zoomable, since dragging the log already reads it and the charts fit whole, and extra/panes, since the panels rearrange by the window's width. The ledger is a description list and not a data table, because it's a sum whose lines mustn't be sorted, and her passages are a plain list in the order they were sailed.
