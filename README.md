@@ -7,11 +7,8 @@ A dashboard for an ocean racing navigator. It derives the true wind from a yacht
     stet prove          # proves the claims
     stet release        # writes the site to site/dist
 
-## Questions for the owner
-The ticket for her own logs doesn't settle these. Each says what the page does now, and what it could do instead.
-1. **Are "MH0" and "mh0" one sail?** They're two, since names are kept as she wrote them, apart from spaces at their ends. They could be merged, under one of the spellings.
-2. **Does a row that's a gap still count for anything?** Its time does, and a value in it that's out of range refuses the file. Its sail and watch aren't listed, and don't count toward the limits.
-3. **Which spreadsheets' CSV?** That with commas between cells, decimal points and UTF-8 text. A file with semicolons, or with accents in an older encoding, is refused. Those could be guessed at.
+## A question for the owner
+**Should a dropout be filled in when its own rows record a turn or a sail change?** Say a row has no aws, and its heading is 40° off those on both sides. Filling it in from the row before would put that swerve in a steady stretch, which must never happen. So that dropout stays a gap. It could instead be filled in and cut as a turn, which would cost about 3 minutes and not 7.
 
 ## Using it
 - **Brush** wave height or hours by dragging across the bars, or untick a watch. The map and the circular speed chart redraw. Try Night: the reaching kite gives up ground, and each cell that changes hands keeps its old color in one corner.
@@ -22,7 +19,7 @@ The ticket for her own logs doesn't settle these. Each says what the page does n
 ## Her own logs
 She chooses or drops CSV files, each of which is a passage. They join any that are open, and are pooled as "Your logs" in the Log menu. Removing the last returns to the Atlantic log. Nothing leaves the browser, and a reload forgets them.
 
-The header names these columns once each, in any order, and others are ignored. The page offers the worked example as such a file.
+A file is UTF-8 text, with commas between its cells and decimal points. The header names these columns once each, in any order, and others are ignored. The page offers the worked example as such a file.
 
 | Column | What it holds |
 |-|-|
@@ -31,10 +28,13 @@ The header names these columns once each, in any order, and others are ignored. 
 | boat_speed, aws | 0 to 100 knots |
 | awa | -180 to 180, negative to port |
 | waves | 0 to 30 meters |
-| sail, watch | Her own names, of up to 6 and 20 characters |
+| sail, watch | Her own names, of up to 6 and 20 characters. "MH0" and "mh0" are two names |
 
 - **Limits.** Her files may together have 10 sails, 6 watches and 60 days of passages. Her names replace ours, in alphabetical order, and her times show their dates. Her speeds are leveled by our designer's predictions.
-- **Gaps.** A passage lasts from its first row until ten seconds after its last, and the time between passages isn't counted. A missing row, or one with an empty value other than its time, is a gap, and is discarded as "No readings". A line with nothing in any cell is skipped.
+- **Length.** A passage lasts from its first row until ten seconds after its last, and the time between passages isn't counted. A line with nothing in any cell is skipped.
+- **Dropouts.** A row is whole if it has no empty value. A dropout is a run of one, two or three readings between two whole rows of one passage, each of them missing or with an empty value. It's filled in with all the values of the row before it. A filled-in reading isn't a gap: it has no margins, the traces don't break there, and it's kept or discarded like any other. The log marks it and says that it was filled in, and the list of passages gives the seconds filled in.
+- **Gaps.** A run of four or more is a gap, all of it, and so is a run of any length at a passage's start or end. A gap is discarded as "No readings". A dropout also stays a gap if one of its rows records a turn or a sail change, unless that row would be cut anyway for a turn, a sail change, a gap or an end.
+- **A row with an empty value** still needs its time, and a value in it that's out of range refuses the file. Its sail and watch aren't listed, and don't count toward the limits.
 - **Ends.** The readings in the 3 minutes before a gap or a passage's end, and in the 4 after a gap or its start, are discarded as "Near a gap or an end". That outranks a sail change, a turn and being unsettled, and applies to our three logs too.
 - **Refusals.** A file is refused if it breaks these rules or limits, has no rows, or overlaps another passage. The message has its name, what's wrong, and the first bad line if there is one, with the header as line 1. None of the files that were chosen with it is opened.
 
@@ -42,6 +42,8 @@ These must always hold:
 - The same files give the same map, stretches and ledger, however they were opened.
 - No steady stretch includes a turn, a sail change, a gap or parts of two passages.
 - Kept and discarded seconds add up to the passages' lengths, and no second is counted twice.
+- A log with no dropout is left as it was recorded, so filling in changes nothing in its map, stretches or ledger.
+- The page never passes off a filled-in reading as a recorded one.
 
 ## The rules, and what's proved
 **No steady stretch includes a turn, a sail change, a gap or parts of two passages.** A turn is a tack, a gybe, or a swing of over 8° between any two readings that are at most 30 seconds apart. It's proved that:
