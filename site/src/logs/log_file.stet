@@ -2,6 +2,7 @@
 import csv
 import unicode
 import ../rules/boat { Sail, Watch, most_sails, most_watches }
+import ../rules/dropouts { fill_dropouts }
 import ../rules/logbook { Logbook, Reading, Time, readings_per_day, seconds_per_reading }
 import ../rules/terms
 import ../rules/wind { Wind }
@@ -76,10 +77,11 @@ fn read_rows(name: Str, edit rows: csv.Reader, open: [LogFile]) -> LogFile? {
   }
 
   if logbook.readings.is_empty() { return none }
+  fill_dropouts(edit logbook.readings)
   LogFile { name, sails: sails.in_file, watches: watches.in_file, logbook }
 }
 
-// Leaves a gap in a log up to the time of its next row, if a row may be at that time.
+// Leaves a log without readings up to the time of its next row, if a row may be at that time.
 fn extend_to(edit logbook: Logbook, time: Time, room: Int, open: [LogFile]) {
   claim if succeeds { logbook.end() == time and logbook.readings.size < room }
   claim if succeeds {

@@ -37,14 +37,29 @@ test "a spreadsheet's column order, extra columns, mark and line ends change not
   expect read_log("log.csv", text, []) == read_lines(march())
 }
 
-test "a missing row is a gap, and so is a row with any empty value" {
-  var values = "90,5,12,90,1,C0,Cy".split(',').list()
-  values[each(0..7)] = " "
-  var lines = with_fifth(values.join(","))
+// The values of a row that's unlike the others in march.csv, but for one that's empty.
+fn with_empty(column: Int) -> Text {
+  var values = "91,6,13,91,2,C0,Cy".split(',').list()
+  values[column] = " "
+  values.join(",")
+}
+
+test "four rows that are missing or have any empty value are a gap" {
+  var lines = with_line(march(), 6, "2027-03-01 09:50:40,{with_empty(each(0..7))}")
+  lines.remove_range(2, 5)
+  file = read_lines(lines)
+  expect file.logbook.readings.size == 240 and file.sails == ["FR0"] and file.watches == ["Anna"]
+  expect file.logbook.readings[..6].map(it => it is none) == [false, true, true, true, true, false]
+}
+
+test "three are filled in, with all the values of the row before and none of their own" {
+  var lines = with_fifth(with_empty(each(0..7)))
   lines.remove_range(2, 4)
   file = read_lines(lines)
   expect file.logbook.readings.size == 240 and file.sails == ["FR0"] and file.watches == ["Anna"]
-  expect file.logbook.readings[..5].map(it => it is none) == [false, true, true, true, false]
+  whole = read_lines(march()).logbook.readings
+  filled = whole[0].map(reading => Reading { ..reading, is_filled_in: true })
+  expect file.logbook.readings[..5] == [whole[0], filled, filled, filled, whole[4]]
 }
 
 test "a value may be at either of its limits" {

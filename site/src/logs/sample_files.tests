@@ -32,4 +32,14 @@ pub fn with_sails(take lines: List<Text>, count: Int) -> List<Text> {
   lines
 }
 
+// Leaves out the rows at some times of day, as in "10:10:00".
+pub fn without(lines: [Text], times: [Str]) -> List<Text> {
+  lines.filter(line => not times.any(at => line.contains(" {at},")))
+}
+
+// Gives other values to the row at a time of day.
+pub fn with_values(lines: [Text], at: Str, values: Str) -> List<Text> {
+  lines.map(line => if line.contains(" {at},") { "{line.cut(',').0},{values}" } else { line })
+}
+
 pub fn as_text(lines: [Text]) -> Text { lines.join("\n") + "\n" }

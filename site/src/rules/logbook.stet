@@ -17,6 +17,8 @@ pub data Reading {
   wave_meters: F64,
   sail: Sail,
   watch: Watch,
+  // It wasn't recorded, and is a copy of the last reading that was.
+  is_filled_in: Bool = false,
 }
 
 pub type Hour = Int where 0 <= it < 24

@@ -14,30 +14,30 @@ fn choose(tab: BrowserTab, name: Str, text: Str) {
   settle(tab)
 }
 
-fn drop_together(tab: BrowserTab, files: [(Text, List<Text>)]) {
+pub fn drop_together(tab: BrowserTab, files: [(Text, List<Text>)]) {
   for (name, lines) in files { tab.add_file(name, "text/csv", as_text(lines).bytes) }
   tab.drop_files(css(".masthead"), files.map(file => file.0[..]))
   settle(tab)
 }
 
-fn opened(name: Str, lines: [Text]) -> BrowserTab {
+pub fn opened(name: Str, lines: [Text]) -> BrowserTab {
   tab = open_tab("/?log=example")
   choose(tab, name, as_text(lines))
   tab
 }
 
 // The ledger's lines that aren't 0, and its last total.
-fn ledger(tab: BrowserTab) -> Text {
+pub fn ledger(tab: BrowserTab) -> Text {
   tab.texts(css(".ledger dl > div:not(.total), .ledger dl:last-child > div"))
     .filter(line => not line.ends_with(" 0 s"))
     .join("; ")
 }
 
-fn listed(tab: BrowserTab, column: Int) -> List<Text> {
+pub fn listed(tab: BrowserTab, column: Int) -> List<Text> {
   tab.texts(css(".stretches tbody td:nth-child({column})"))
 }
 
-fn passages(tab: BrowserTab) -> List<Text> { tab.texts(css(".passages li")) }
+pub fn passages(tab: BrowserTab) -> List<Text> { tab.texts(css(".passages li")) }
 
 fn expect_march_alone(tab: BrowserTab) {
   tab.click(css("#cell-4-7"))

@@ -2,6 +2,7 @@
 
 h3 { display: grid; margin: 0; font-size: 13.5px }
 h3 small { color: var(--muted-foreground); font-size: 12px; font-weight: 400 }
+h3 .filled-in { color: var(--pick); font-weight: 600 }
 
 svg { width: 100%; height: 160px }
 .hull { fill: var(--unbrushed) }

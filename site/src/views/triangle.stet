@@ -32,15 +32,17 @@ pub view Triangle() {
   live usage = state.season.surveys[state.passage].stretches
     .first_where(stretch => stretch.from == @piece.from)
     .map(stretch => brushes.chosen.usage(stretch))
+  live reading = state.season.surveys[state.passage].logbook.readings[state.moment]
 
   <div class="reading">
     <h3>
       {exact_clock(state.time, state.is_own)}
+      if @reading?.is_filled_in == true {
+        <small class="filled-in">"Not recorded, but filled in"</small>
+      }
       <small>{fate_text(@piece.fate, @usage)}</small>
     </h3>
-    if state.season.surveys[state.passage].logbook.readings[state.moment] is some(reading) {
-      <Winds reading={reading}/>
-    }
+    if @reading is some(reading) { <Winds reading={reading}/> }
   </div>
 }
 

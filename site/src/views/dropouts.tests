@@ -1,0 +1,107 @@
+// The cases of the ticket that asked for dropouts to be filled in, through the page.
+import test_tabs { BrowserTab, css, open_tab }
+import ../logs/sample_files { june, march, with_values, without }
+import ./own_files { drop_together, ledger, listed, opened, passages }
+
+with test_tabs
+
+const no_aws = "90,5,,90,1,FR0,Anna"
+
+// When each stretch of the beam reach began, and how long it lasted.
+fn stretches(tab: BrowserTab) -> List<Text> {
+  tab.click(css("#cell-4-7"))
+  lasted = listed(tab, 5)
+  began = listed(tab, 1)
+  List.filled_by(began.size, at => "{began[at].cut(' ').1 else ""} for {lasted[at]}")
+}
+
+// Clicks one of the 240 readings of march.csv, and returns what the log says of it.
+fn read(tab: BrowserTab, reading: Int) -> List<Text> {
+  width = tab.bounding_box(css(".trace")).width
+  tab.point_at(css(".trace"), width * (F64(reading) + 0.5) / 240.0, 50.0)
+  tab.pointer_down()
+  tab.pointer_up()
+  said(tab)
+}
+
+fn said(tab: BrowserTab) -> List<Text> { tab.texts(css(".reading :is(h3, dd)")) }
+
+fn expect_unbroken_march(tab: BrowserTab) {
+  expect stretches(tab) == ["09:54:00 for 6 min", "10:00:00 for 27 min"]
+  expect ledger(tab) == "In the charts 1,980 s; Near a gap or an end 420 s; Whole log 2,400 s"
+  expect tab.count(css(".lane .solid")) == 4 and tab.count(css(".lane .felt")) == 2
+}
+
+test "steady sailing carries on through a missing row, and the log says that it was filled in" {
+  tab = opened("march.csv", without(march(), ["10:10:00"]))
+  expect_unbroken_march(tab)
+  winds: List<Text> = ["12.0 kn at 90°", "5.0 kn", "13.0 kn at 113°"]
+  filled = ["2027-03-01 10:10:00 Not recorded, but filled in Kept as steady"] + winds
+  expect read(tab, 120) == filled
+  expect read(tab, 119) == ["2027-03-01 10:09:50 Kept as steady"] + winds
+  tab.press_in("Moment in the log", "up")
+  expect said(tab) == filled
+  tab.press("up")
+  expect said(tab) == ["2027-03-01 10:10:10 Kept as steady"] + winds
+}
+
+test "three readings are a dropout, and four are a gap" {
+  lines = with_values(without(march(), ["10:10:00", "10:10:10"]), "10:10:20", no_aws)
+  three = opened("march.csv", lines)
+  expect_unbroken_march(three)
+
+  four = opened("march.csv", without(lines, ["10:10:30"]))
+  expect stretches(four) == ["09:54:00 for 6 min", "10:00:00 for 7 min", "10:14:40 for 12 min 20 s"]
+  expect ledger(four)
+    == "In the charts 1,520 s; Near a gap or an end 840 s; No readings 40 s; Whole log 2,400 s"
+  expect read(four, 120) == ["2027-03-01 10:10:00 There's no reading here"]
+}
+
+test "a dropout has the speed of the row before it, and not of the row after" {
+  lines = without(march(), ["10:10:00", "10:10:10", "10:10:20"])
+    .map(line => if line > "2027-03-01 10:10:30" { line.replace(",90,5,", ",90,6,") } else { line })
+  tab = opened("march.csv", lines)
+  expect stretches(tab) == ["09:54:00 for 6 min", "10:00:00 for 27 min"]
+  expect listed(tab, 4) == ["5.00 kn", "5.61 kn"]
+  expect read(tab, 122)[2] == "5.0 kn" and read(tab, 123)[2] == "6.0 kn"
+}
+
+test "a filled-in reading is cut like any other, and may end or begin a stretch" {
+  tab = opened("march.csv", without(march(), ["09:51:00", "09:59:50", "10:00:00"]))
+  expect_unbroken_march(tab)
+  expect read(tab, 6)[0]
+    == "2027-03-01 09:51:00 Not recorded, but filled in Cut near a gap or an end"
+}
+
+test "a passage's first and last rows aren't filled in" {
+  tab = opened(
+    "march.csv",
+    with_values(with_values(march(), "09:50:00", no_aws), "10:29:50", no_aws),
+  )
+  expect stretches(tab) == ["09:54:10 for 5 min 50 s", "10:00:00 for 26 min 50 s"]
+  expect ledger(tab)
+    == "In the charts 1,960 s; Near a gap or an end 420 s; No readings 20 s; Whole log 2,400 s"
+}
+
+test "a log with a row every half minute is steady" {
+  lines = march().filter(line => not ["10", "20", "40", "50"].any(it => line.contains(":{it},")))
+  tab = opened("march.csv", lines)
+  expect ledger(tab) == "In the charts 1,960 s; Near a gap or an end 420 s; Whole log 2,380 s"
+}
+
+test "two passages with dropouts are pooled" {
+  tab = open_tab("/?log=example")
+  drop_together(tab, [
+    ("march.csv", without(march(), ["10:10:00"])),
+    ("june.csv", without(june(), ["22:09:00", "22:18:00", "22:18:10"])),
+  ])
+  expect stretches(tab) == ["09:54:00 for 6 min", "10:00:00 for 27 min", "22:04:00 for 23 min"]
+  expect tab.texts(css(".cell-side h3"))
+    == ["12–14 kn at 110–120° The MH0 beats the FR0 by 0.46 kn"]
+  expect ledger(tab) == "In the charts 3,360 s; Near a gap or an end 840 s; Whole log 4,200 s"
+
+  // Pooling gives the MH0 a new number, and its readings are still known to be filled in.
+  tab.click("Later")
+  for _ in 0..9 { tab.press_in("Moment in the log", "right") }
+  expect said(tab)[0] == "2027-06-01 22:09:00 Not recorded, but filled in Kept as steady"
+}
