@@ -31,6 +31,10 @@ pub data Logbook { start: Time, readings: List<Reading?> }
 
 pub fn Logbook.end(self) -> Int { @start + @readings.size }
 
+pub fn Logbook.seconds_filled_in(self) -> Int {
+  @readings.count(reading => reading?.is_filled_in == true) * seconds_per_reading
+}
+
 // The rules count in whole hundredths of a knot, a meter or a degree, so that their sums and
 // comparisons are exact.
 pub type Centiknots = Int where 0 <= it <= 100_000

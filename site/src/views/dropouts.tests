@@ -1,6 +1,6 @@
 // The cases of the ticket that asked for dropouts to be filled in, through the page.
 import test_tabs { BrowserTab, css, open_tab }
-import ../logs/sample_files { june, march, with_values, without }
+import ../logs/sample_files { june, lines_from, march, with_values, without }
 import ./own_files { drop_together, ledger, listed, opened, passages }
 
 with test_tabs
@@ -26,6 +26,9 @@ fn read(tab: BrowserTab, reading: Int) -> List<Text> {
 
 fn said(tab: BrowserTab) -> List<Text> { tab.texts(css(".reading :is(h3, dd)")) }
 
+// What the list of passages says was filled in.
+fn filled_in(tab: BrowserTab) -> List<Text> { tab.texts(css(".passages small + small")) }
+
 fn expect_unbroken_march(tab: BrowserTab) {
   expect stretches(tab) == ["09:54:00 for 6 min", "10:00:00 for 27 min"]
   expect ledger(tab) == "In the charts 1,980 s; Near a gap or an end 420 s; Whole log 2,400 s"
@@ -35,6 +38,7 @@ fn expect_unbroken_march(tab: BrowserTab) {
 test "steady sailing carries on through a missing row, and the log says that it was filled in" {
   tab = opened("march.csv", without(march(), ["10:10:00"]))
   expect_unbroken_march(tab)
+  expect passages(tab) == ["march.csv 2027-03-01 09:50 to 10:29, 40 min 10 s filled in"]
   winds: List<Text> = ["12.0 kn at 90°", "5.0 kn", "13.0 kn at 113°"]
   filled = ["2027-03-01 10:10:00 Not recorded, but filled in Kept as steady"] + winds
   expect read(tab, 120) == filled
@@ -49,12 +53,14 @@ test "three readings are a dropout, and four are a gap" {
   lines = with_values(without(march(), ["10:10:00", "10:10:10"]), "10:10:20", no_aws)
   three = opened("march.csv", lines)
   expect_unbroken_march(three)
+  expect filled_in(three) == ["30 s filled in"]
 
   four = opened("march.csv", without(lines, ["10:10:30"]))
   expect stretches(four) == ["09:54:00 for 6 min", "10:00:00 for 7 min", "10:14:40 for 12 min 20 s"]
   expect ledger(four)
     == "In the charts 1,520 s; Near a gap or an end 840 s; No readings 40 s; Whole log 2,400 s"
   expect read(four, 120) == ["2027-03-01 10:10:00 There's no reading here"]
+  expect filled_in(four).is_empty()
 }
 
 test "a dropout has the speed of the row before it, and not of the row after" {
@@ -69,6 +75,7 @@ test "a dropout has the speed of the row before it, and not of the row after" {
 test "a filled-in reading is cut like any other, and may end or begin a stretch" {
   tab = opened("march.csv", without(march(), ["09:51:00", "09:59:50", "10:00:00"]))
   expect_unbroken_march(tab)
+  expect filled_in(tab) == ["30 s filled in"]
   expect read(tab, 6)[0]
     == "2027-03-01 09:51:00 Not recorded, but filled in Cut near a gap or an end"
 }
@@ -81,12 +88,14 @@ test "a passage's first and last rows aren't filled in" {
   expect stretches(tab) == ["09:54:10 for 5 min 50 s", "10:00:00 for 26 min 50 s"]
   expect ledger(tab)
     == "In the charts 1,960 s; Near a gap or an end 420 s; No readings 20 s; Whole log 2,400 s"
+  expect filled_in(tab).is_empty()
 }
 
 test "a log with a row every half minute is steady" {
   lines = march().filter(line => not ["10", "20", "40", "50"].any(it => line.contains(":{it},")))
   tab = opened("march.csv", lines)
   expect ledger(tab) == "In the charts 1,960 s; Near a gap or an end 420 s; Whole log 2,380 s"
+  expect filled_in(tab) == ["1,580 s filled in"]
 }
 
 test "two passages with dropouts are pooled" {
@@ -99,9 +108,30 @@ test "two passages with dropouts are pooled" {
   expect tab.texts(css(".cell-side h3"))
     == ["12–14 kn at 110–120° The MH0 beats the FR0 by 0.46 kn"]
   expect ledger(tab) == "In the charts 3,360 s; Near a gap or an end 840 s; Whole log 4,200 s"
+  expect passages(tab) == [
+    "march.csv 2027-03-01 09:50 to 10:29, 40 min 10 s filled in",
+    "june.csv 2027-06-01 22:00 to 22:29, 30 min 30 s filled in",
+  ]
 
   // Pooling gives the MH0 a new number, and its readings are still known to be filled in.
   tab.click("Later")
   for _ in 0..9 { tab.press_in("Moment in the log", "right") }
   expect said(tab)[0] == "2027-06-01 22:09:00 Not recorded, but filled in Kept as steady"
+}
+
+test "the traces mark each filled-in reading, on its own page of the log" {
+  lines = lines_from("2027-03-01 09:50:00", 800)
+  tab = opened("long.csv", without(lines, ["11:51:00", "11:52:00", "11:52:10"]))
+  expect tab.count(css(".dropouts, .dropouts-key")) == 0
+  tab.click("Later")
+  expect tab.attribute(css(".dropouts path"), "d") == "M6 0V1M12 0V1M13 0V1"
+  expect tab.attribute(css(".dropouts"), "viewBox") == "0 0 80 1"
+  expect tab.has_text(css(".dropouts-key"), "mark dropouts")
+}
+
+test "the explanation of the file gives the rule" {
+  tab = open_tab("/?log=example")
+  tab.click("What goes in a file, with an example")
+  expect tab.has_text(css(".file-guide"), "a run of up to 3 that are missing")
+  expect tab.has_text(css(".file-guide"), "is a dropout, and is filled in from the row before it")
 }

@@ -3,6 +3,7 @@ import icons { Icon }
 import ../logs/example_file { example_file }
 import ../logs/log_file { Column, longest_sail, longest_watch, most_days }
 import ../rules/boat { most_sails, most_watches }
+import ../rules/dropouts { longest_dropout }
 
 fn meaning(column: Column) -> Text {
   match column {
@@ -35,9 +36,14 @@ pub view FileGuide() {
       }
     </dl>
     <p>
-      "A passage has a row every ten seconds. A missing row, or one with an empty value other than "
-      "its time, is a gap. Your files may together have {most_sails} sails, {most_watches} watches "
-      "and {most_days} days of passages, and no two may overlap in time."
+      "A passage has a row every ten seconds. Between two whole rows, a run of up to "
+      "{longest_dropout} that are missing, or have an empty value other than their time, is a "
+      "dropout, and is filled in from the row before it. A longer run is a gap, all of it, and so "
+      "is any run at a passage's start or end."
+    </p>
+    <p>
+      "Your files may together have {most_sails} sails, {most_watches} watches and {most_days} days "
+      "of passages, and no two may overlap in time."
     </p>
     <button class="small" on.click={download_example()}>
       <Icon name={icons.download}/>

@@ -73,6 +73,7 @@ pub view OwnFiles() {
             name={file.name}
             start={file.logbook.start}
             readings={file.logbook.readings.size}
+            seconds_filled_in={file.logbook.seconds_filled_in()}
           />
         }
       </ul>
@@ -85,13 +86,14 @@ pub view OwnFiles() {
   </section>
 }
 
-view Passage(name: Str, start: Time, readings: Size) {
+view Passage(name: Str, start: Time, readings: Size, seconds_filled_in: Int) {
   <li>
     <div>
       <b>{name}</b>
       <small>
         "{passage_dates(start, start + readings)}, {duration(readings * seconds_per_reading)}"
       </small>
+      if seconds_filled_in > 0 { <small>"{seconds_filled_in.with_commas()} s filled in"</small> }
     </div>
     <button class="icon ghost small" aria-label="Remove {name}" on.click={remove(start)}>
       <Icon name={icons.x}/>

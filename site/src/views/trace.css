@@ -20,6 +20,10 @@ polyline { fill: none; stroke-linecap: round; stroke-linejoin: round; vector-eff
 .solid { stroke: var(--ink); stroke-width: 1.2 }
 .felt { stroke: var(--felt); stroke-width: 1.1 }
 
+.dropouts { position: absolute; bottom: -3px; height: 6px }
+.dropouts path { stroke: var(--pick); stroke-width: 1.5; vector-effect: non-scaling-stroke }
+.dropouts-key { margin: 2px 14px 0 34px; color: var(--muted-foreground); font-size: 11px }
+
 .cursor { position: absolute; top: 20px; bottom: 0; width: 1.5px; background: var(--pick) }
 
 .times { position: relative; height: 1lh; margin-top: 3px; color: var(--muted-foreground); font-size: 11px }

@@ -17,6 +17,11 @@ live pieces = state.season.surveys[state.passage].pieces.filter(
   piece => piece.from < state.page_end and piece.to > state.page_start
 )
 
+// The places on the page of the readings that were filled in.
+live filled_in = List
+  .filled_by(@readings.size, offset => offset)
+  .filter(offset => @readings[offset]?.is_filled_in == true)
+
 // The readings whose times are marked. They're round minutes, and closer on a short page.
 live ticks = {
   minutes = minutes_per_tick.first_where(
@@ -93,6 +98,11 @@ pub view Trace() {
       felt={@readings.map(reading => reading?.apparent.knots)}
     />
     <Lane title="Boat speed, knots" least_span={3.0} solid={@readings.map(it => it?.boat_knots)}/>
+    if not @filled_in.is_empty() {
+      <svg class="dropouts" viewBox="0 0 {@readings.size} 1" preserveAspectRatio="none" aria-hidden="true">
+        <path d={@filled_in.map(offset => "M{offset} 0V1").join("")}/>
+      </svg>
+    }
     <div class="cursor" style.left="{percent_across(state.moment)}%"></div>
   </div>
   <div class="times" aria-hidden="true">
@@ -100,6 +110,11 @@ pub view Trace() {
       <span style.left="{percent_across(at)}%">{time_of_day(state.passage_start + at)}</span>
     }
   </div>
+  if not @filled_in.is_empty() {
+    <p class="dropouts-key">
+      "Ticks along the foot mark dropouts, where the lines repeat the row before."
+    </p>
+  }
 }
 
 view Band(piece: Piece) {
