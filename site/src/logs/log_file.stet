@@ -2,11 +2,12 @@
 import csv
 import unicode
 import ../rules/boat { Sail, Watch, most_sails, most_watches }
-import ../rules/dropouts { fill_dropouts }
+import ../rules/dropouts { fill_dropouts, keep_out_of_stretches }
 import ../rules/logbook { Logbook, Reading, Time, readings_per_day, seconds_per_reading }
 import ../rules/terms
 import ../rules/wind { Wind }
 import ./dates { parse_seconds }
+import ./partial_rows { PartialRow, PartialRows, find_maneuvering }
 
 pub const most_days = 60
 pub const longest_sail = 6
@@ -61,6 +62,7 @@ fn read_rows(name: Str, edit rows: csv.Reader, open: [LogFile]) -> LogFile? {
   var sails = Names("sails", most_sails, open.flat_map(file => file.sails))
   var watches = Names("watches", most_watches, open.flat_map(file => file.watches))
   var logbook = Logbook { start: 0, readings: [] }
+  var partial_rows: PartialRows = Map()
   while rows.next() {
     invariant logbook.readings.is_empty() or fits_among(logbook, open)
 
@@ -73,11 +75,18 @@ fn read_rows(name: Str, edit rows: csv.Reader, open: [LogFile]) -> LogFile? {
     }
 
     extend_to(edit logbook, header.time(rows.row), room, open)
-    logbook.readings.push(header.reading(rows.row, edit sails, edit watches))
+    reading = header.reading(rows.row, edit sails, edit watches)
+    if reading is none {
+      partial_rows[logbook.readings.size] = header.partial_row(rows.row)
+    }
+
+    logbook.readings.push(reading)
   }
 
   if logbook.readings.is_empty() { return none }
   fill_dropouts(edit logbook.readings)
+  maneuvering = find_maneuvering(partial_rows, logbook.readings, sails.in_file)
+  keep_out_of_stretches(edit logbook.readings, maneuvering)
   LogFile { name, sails: sails.in_file, watches: watches.in_file, logbook }
 }
 
@@ -198,5 +207,15 @@ fn Header.reading(self, row: [Text], edit sails: Names, edit watches: Names) -> 
     wave_meters,
     sail: Sail(sails.number(sail)),
     watch: Watch(watches.number(watch)),
+  }
+}
+
+// This is for a row whose values have been checked.
+fn Header.partial_row(self, row: [Text]) -> PartialRow {
+  sail = @cell(row, :sail)
+  PartialRow {
+    heading: @cell(row, :heading).to_float(),
+    awa: @cell(row, :awa).to_float(),
+    sail: if sail.is_empty() { none } else { sail },
   }
 }

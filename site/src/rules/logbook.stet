@@ -61,7 +61,7 @@ pub fn hundredths(value: F64) -> Centiknots {
   (value * 100.0).round().to_int_clamped(0, 100_000)
 }
 
-fn round_heading(degrees: F64) -> Heading {
+pub fn round_heading(degrees: F64) -> Heading {
   claim if 0.0 <= degrees <= 360.0 { terms.is_rounded_heading(result, degrees) }
 
   (degrees * 100.0).round().to_int_clamped().floor_mod(36_000)

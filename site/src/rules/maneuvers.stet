@@ -5,7 +5,7 @@ import ./terms
 // A turn is a tack, a gybe, or a swing of more than this many hundredths of a degree within half a
 // minute.
 pub const turn_swing = 800
-const turn_readings = readings_per_minute / 2
+pub const turn_readings = readings_per_minute / 2
 
 // The crew ease off before a maneuver, and the boat takes a while to regain her speed after it.
 pub data Margin { before: Size, after: Size }

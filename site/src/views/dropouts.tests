@@ -119,6 +119,14 @@ test "two passages with dropouts are pooled" {
   expect said(tab)[0] == "2027-06-01 22:09:00 Not recorded, but filled in Kept as steady"
 }
 
+test "a swerve in a row that has no wind speed isn't filled in and taken for steady sailing" {
+  tab = opened("march.csv", with_values(march(), "10:10:00", "130,5,,90,1,FR0,Anna"))
+  expect stretches(tab) == ["09:54:00 for 6 min", "10:00:00 for 7 min", "10:14:10 for 12 min 50 s"]
+  expect ledger(tab)
+    == "In the charts 1,550 s; Near a gap or an end 840 s; No readings 10 s; Whole log 2,400 s"
+  expect filled_in(tab).is_empty()
+}
+
 test "the traces mark each filled-in reading, on its own page of the log" {
   lines = lines_from("2027-03-01 09:50:00", 800)
   tab = opened("long.csv", without(lines, ["11:51:00", "11:52:00", "11:52:10"]))
