@@ -32,6 +32,7 @@
 .square:focus-visible, .boundary:focus-visible { z-index: 3; outline: 2px solid var(--ring) }
 
 .win {
+  container-type: inline-size;
   display: grid;
   place-content: center;
   text-align: center;
@@ -39,8 +40,14 @@
   background: color-mix(in oklab, var(--sail) var(--depth), var(--card));
   transition: background 0.25s;
 }
-.win b { font-size: 12px; font-weight: 650; overflow-wrap: anywhere }
-.win b.longest { font-size: 9.5px; letter-spacing: -0.2px }
+.win b { --size: 12px; font-size: var(--size); font-weight: 650; overflow-wrap: anywhere }
+.win b.longest { --size: 9.5px; letter-spacing: -0.2px }
+
+/* A name shrinks to stay on one line, unless its cell is so narrow that it couldn't be read. */
+@container (width >= 40px) {
+  .win b { font-size: min(var(--size), (100cqw - 2px) / var(--ems)); white-space: nowrap }
+}
+
 .win small { font-size: 9.5px; color: inherit; opacity: 0.8; font-variant-numeric: tabular-nums }
 .narrow { --depth: 26% }
 .clear { --depth: 45% }
@@ -68,8 +75,8 @@
 .legend { display: flex; flex-wrap: wrap; gap: 6px 14px; margin: 0; padding: 0; list-style: none; font-size: 12.5px }
 .legend li { margin: 0; white-space: nowrap }
 @media (width < 640px) {
-  .win b { font-size: 10px }
-  .win b.long { font-size: 7.5px; letter-spacing: -0.2px }
+  .win b { --size: 10px }
+  .win b.long { --size: 7.5px; letter-spacing: -0.2px }
   .win small { display: none }
   .axis.across span:nth-child(even) { visibility: hidden }
   .axis-title.up { font-size: 11px }

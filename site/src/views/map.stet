@@ -89,6 +89,16 @@ fn depth(margin: Int) -> Literal {
   if margin >= wide_margin { "wide" } else if margin >= clear_margin { "clear" } else { "narrow" }
 }
 
+// About how wide a name is in bold type, in ems. It errs on the wide side.
+fn ems(name: Str) -> F64 {
+  var width = 0.0
+  for letter in name.chars {
+    width += if letter is 'M' | 'W' | 'm' | 'w' or letter > '~' { 1.0 } else { 0.75 }
+  }
+
+  width
+}
+
 fn describe(contest: Contest) -> Text {
   verdict = "{cell_name(contest.cell)}: {verdict_text(state.boat, contest.verdict)}."
   usual = state.map.displaced(state.whole_map, contest.cell) else return verdict
@@ -119,6 +129,7 @@ view Square(contest: Contest) {
         <b
           class.long={code(win.sail).char_count() > 2}
           class.longest={code(win.sail).char_count() > 4}
+          style.--ems={ems(code(win.sail))}
         >
           {code(win.sail)}
         </b>

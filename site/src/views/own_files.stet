@@ -93,7 +93,9 @@ view Passage(name: Str, start: Time, readings: Size, seconds_filled_in: Int) {
       <small>
         "{passage_dates(start, start + readings)}, {duration(readings * seconds_per_reading)}"
       </small>
-      if seconds_filled_in > 0 { <small>"{seconds_filled_in.with_commas()} s filled in"</small> }
+      if seconds_filled_in > 0 {
+        <small>"{seconds_filled_in.with_commas()} s filled in"</small>
+      }
     </div>
     <button class="icon ghost small" aria-label="Remove {name}" on.click={remove(start)}>
       <Icon name={icons.x}/>

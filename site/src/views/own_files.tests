@@ -285,6 +285,16 @@ test "the longest names fit their cells and their rows, on a phone too" {
   }
 }
 
+test "a name is on one line within its cell, in a window 1,440 pixels wide" {
+  sail = each("WHOMPR", "WWWWWW", "OOOOOO", "WWWW")
+  tab = opened("march.csv", march())
+  choose(tab, "june.csv", as_text(june()).replace("MH0", sail))
+  tab.resize(1440, 900)
+  expect tab.texts(css(".win b")) == [sail]
+  (cell, name) = (tab.bounding_box(css("#cell-4-7")), tab.bounding_box(css(".win b")))
+  expect name.width <= cell.width and 7.0 <= name.height <= 12.0
+}
+
 // Both are running dead before 13 knots, and level to 46.00 and 15.33. The rim has no label.
 test "the scales of speed stay legible for a much faster boat" {
   tab = opened("foils.csv", lines_from("2027-03-01 09:50:00", 120, values: "90,45,32,0,1,J1,Anna"))
