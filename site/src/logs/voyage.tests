@@ -1,3 +1,5 @@
+import random
+import ../rules/dropouts { fill_dropouts }
 import ../rules/sail_map { SailMap }
 import ../rules/survey { Survey }
 
@@ -11,6 +13,33 @@ test "no stretch includes a moment when the crew were really maneuvering" {
     next = voyage.disturbed.partition_point(at => at < stretch.from)
     expect (voyage.disturbed.get(next) else stretch.to) >= stretch.to
   }
+}
+
+// Leaves out some readings in each hundred, at random, and fills in the dropouts.
+fn with_dropouts(take logbook: Logbook, percent: Int) -> Logbook {
+  var chance = random.new(1)
+  for edit reading in logbook.readings {
+    if chance.below(100) < percent { reading = none }
+  }
+
+  fill_dropouts(edit logbook.readings)
+  logbook
+}
+
+test "nor does one when readings drop out and are filled in" {
+  voyage = sail_for(7, 4)
+  stretches = Survey(with_dropouts(voyage.logbook, each(1, 10, 30))).stretches
+  expect stretches.size > 400
+  for stretch in stretches {
+    next = voyage.disturbed.partition_point(at => at < stretch.from)
+    expect (voyage.disturbed.get(next) else stretch.to) >= stretch.to
+  }
+}
+
+test "the Biscay log keeps its 120 steady hours and its 111 cells, with a row in a hundred left out" {
+  stretches = Survey(with_dropouts(sail_for(7, 4).logbook, 1)).stretches
+  hours = F64(stretches.sum(stretch => stretch.seconds())) / 3600.0
+  expect hours.round() == 120.0 and SailMap(stretches, 600).cells_won() == 111
 }
 
 test "the Biscay log's quick swing at reading 4535 is cut from a full minute before" {
