@@ -98,6 +98,9 @@ fn plain_letters(name: Str) -> Text {
 // A file's log, with the numbers that its sails and watches have among all of the files.
 fn renumber(file: LogFile, all_sails: [Text], all_watches: [Text]) -> Logbook {
   claim result.start == file.logbook.start and result.readings.size == file.logbook.readings.size
+  claim every at, reading in result.readings {
+    reading?.is_filled_in == file.logbook.readings[at]?.is_filled_in
+  }
 
   sails = file.sails.map(name => Sail(place_of(name, all_sails)))
   watches = file.watches.map(name => Watch(place_of(name, all_watches)))

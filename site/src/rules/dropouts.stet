@@ -1,14 +1,48 @@
 // Fills in the short dropouts of a log, so that steady sailing carries on through them.
-import ./logbook { Reading }
+import ./logbook { Reading, Sample }
 import ./maneuvers { find_maneuvers, find_near_gaps }
+import ./terms { is_dropout, is_filled_from, is_in_a_margin, is_in_dropout }
 
 pub const longest_dropout = 3
 
+// Each dropout that's over before `end` is filled in from the row before it.
+spec fn is_filled_up_to(readings: [Reading?], recorded: [Reading?], end: Int) -> Bool {
+  readings.size == recorded.size and every to in 0..end {
+    every from in 0..to {
+      if is_dropout(recorded, from, to) {
+        every at in from..to { is_filled_from(readings[at], recorded[from - 1]) }
+      }
+    }
+  }
+}
+
 pub fn fill_dropouts(edit readings: List<Reading?>) {
+  spec recorded = old readings
+  claim is_filled_up_to(readings, recorded, recorded.size)
+  claim every at in 0..recorded.size {
+    is_in_dropout(recorded, at) or identical(readings[at], recorded[at])
+  }
+
+  // The harms: a reading that passes for a recorded one, and a recorded one that's lost.
+  claim every at in 0..recorded.size {
+    if readings[at]?.is_filled_in != true or recorded[at] is not none {
+      identical(readings[at], recorded[at])
+    }
+  }
+
   var last_whole: Size? = none
   for at in 0..readings.size {
+    invariant is_filled_up_to(readings, recorded, at)
+    invariant if last_whole is some(last) { last < at and recorded[last] is not none }
+    invariant every later in (last_whole else -1) + 1..at { recorded[later] is none }
+    invariant every i in 0..recorded.size {
+      identical(readings[i], recorded[i])
+        or (i < at and is_in_dropout(recorded, i) and readings[i]?.is_filled_in == true)
+    }
+
     if readings[at] is none { continue }
     if last_whole is some(last) and 0 < at - last - 1 <= longest_dropout {
+      prove is_dropout(recorded, last + 1, at)
       filled = readings[last].map(reading => Reading { ..reading, is_filled_in: true })
       readings[last + 1..at].fill(filled)
     }
@@ -20,17 +54,86 @@ pub fn fill_dropouts(edit readings: List<Reading?>) {
 // Filling in must not put a turn or a sail change in a steady stretch. So the dropout at each of
 // these places becomes a gap again, unless that reading is cut anyway.
 pub fn keep_out_of_stretches(edit readings: List<Reading?>, places: [Size]) {
+  spec filled = old readings
+  claim loses_only_what_it_must(readings, filled, places)
+  claim every at in places {
+    if filled.get(at) is some(some(reading)) and reading.is_filled_in {
+      is_in_a_margin(samples_of(readings), at)
+    }
+  }
+
   if places.is_empty() { return }
   samples = readings.map(reading => reading?.sample())
   (near_gaps, maneuvers) = (find_near_gaps(samples), find_maneuvers(samples))
-  for at in places {
+  prove samples == samples_of(filled)
+  for done, at in places {
+    invariant loses_only_what_it_must(readings, filled, places)
+    invariant every place in places[..done] {
+      if filled[place]?.is_filled_in == true {
+        readings[place] is none or is_in_a_margin(samples, place)
+      }
+    }
+
     if not near_gaps[at] and maneuvers[at] is none { empty_dropout(edit readings, at) }
+  }
+
+  prove every at in places {
+    if filled[at]?.is_filled_in == true { is_in_a_margin(samples_of(readings), at) }
+  } by {
+    if filled[at]?.is_filled_in == true and readings[at] is not none {
+      a_new_gap_frees_no_reading(samples, samples_of(readings), at)
+    }
+  }
+}
+
+// A reading is as it was, unless its dropout had one of the places, clear of every margin.
+spec fn loses_only_what_it_must(readings: [Reading?], filled: [Reading?], places: [Size]) -> Bool {
+  readings.size == filled.size and every at in 0..filled.size {
+    identical(readings[at], filled[at])
+      or (readings[at] is none and any place in places {
+        are_filled_together(filled, place, at) and not is_in_a_margin(samples_of(filled), place)
+      })
+  }
+}
+
+spec fn samples_of(readings: [Reading?]) -> [Sample?] { readings.map(reading => reading?.sample()) }
+
+spec fn are_filled_together(readings: [Reading?], one: Int, another: Int) -> Bool {
+  every at in min(one, another)..=max(one, another) {
+    0 <= at < readings.size and readings[at]?.is_filled_in == true
   }
 }
 
 fn empty_dropout(edit readings: List<Reading?>, at: Size) {
-  var from = at, to = at
-  while from > 0 and readings[from - 1]?.is_filled_in == true { from -= 1 }
-  while to < readings.size and readings[to]?.is_filled_in == true { to += 1 }
+  spec filled = old readings
+  claim readings.size == filled.size
+  claim if filled.get(at) is some(some(reading)) and reading.is_filled_in { readings[at] is none }
+  claim every i in 0..filled.size {
+    identical(readings[i], filled[i])
+      or (readings[i] is none and are_filled_together(filled, at, i))
+  }
+
+  if readings[at]?.is_filled_in != true { return }
+  var from = at, to = at + 1
+  while from > 0 and readings[from - 1]?.is_filled_in == true {
+    invariant from <= at and are_filled_together(readings, from, at)
+
+    from -= 1
+  }
+
+  while to < readings.size and readings[to]?.is_filled_in == true {
+    invariant at < to and are_filled_together(readings, at, to - 1)
+
+    to += 1
+  }
+
   readings[from..to].fill(none)
+}
+
+// If a new gap takes away a maneuver, the gap's own margin covers what the maneuver's did.
+proof fn a_new_gap_frees_no_reading(before: [Sample?], after: [Sample?], at: Int) {
+  require before.size == after.size and 0 <= at < before.size
+  require every i in 0..before.size { after[i] is none or after[i] == before[i] }
+  require is_in_a_margin(before, at)
+  claim is_in_a_margin(after, at)
 }

@@ -8,7 +8,7 @@ import ./brush { Brush }
 import ./cutting { Fate, Piece }
 import ./focus { Focus }
 import ./grid { Cell }
-import ./logbook { Logbook, Sample }
+import ./logbook { Logbook, Reading, Sample }
 import ./stretch { Stretch }
 
 // The seconds from one reading to another.
@@ -19,6 +19,28 @@ pub spec fn length(passage: Logbook) -> Int { elapsed(0, passage.readings.size) 
 
 pub spec fn ends_before(earlier: Logbook, later: Logbook) -> Bool {
   length(earlier) <= elapsed(earlier.start, later.start)
+}
+
+// One, two or three readings are missing between two whole rows.
+pub spec fn is_dropout(log: [Reading?], from: Int, to: Int) -> Bool {
+  0 < from < to < log.size
+    and to - from <= 3
+    and log[from - 1] is not none
+    and log[to] is not none
+    and every at in from..to { log[at] is none }
+}
+
+pub spec fn is_in_dropout(log: [Reading?], at: Int) -> Bool {
+  any from in 0..=at {
+    any to in at + 1..log.size { is_dropout(log, from, to) }
+  }
+}
+
+// A reading has all the values of a row, and says that it was filled in.
+pub spec fn is_filled_from(reading: Reading?, row: Reading?) -> Bool {
+  reading is some(filled)
+    and row is some(whole)
+    and identical(filled, Reading { ..whole, is_filled_in: true })
 }
 
 // A figure is an instrument's reading to the nearest hundredth, give or take a float's error.
@@ -65,6 +87,10 @@ pub spec fn is_near_gap(log: [Sample?], at: Int) -> Bool {
   elapsed(0, at) < 240 or elapsed(at, log.size) <= 180 or any gap in 0..log.size {
     log[gap] is none and elapsed(gap + 1, at) < 240 and elapsed(at, gap) <= 180
   }
+}
+
+pub spec fn is_in_a_margin(log: [Sample?], at: Int) -> Bool {
+  is_near_gap(log, at) or is_near_turn(log, at) or is_near_sail_change(log, at)
 }
 
 spec fn are_alike(one: Sample?, another: Sample?) -> Bool {

@@ -99,7 +99,12 @@ pub view Trace() {
     />
     <Lane title="Boat speed, knots" least_span={3.0} solid={@readings.map(it => it?.boat_knots)}/>
     if not @filled_in.is_empty() {
-      <svg class="dropouts" viewBox="0 0 {@readings.size} 1" preserveAspectRatio="none" aria-hidden="true">
+      <svg
+        class="dropouts"
+        viewBox="0 0 {@readings.size} 1"
+        preserveAspectRatio="none"
+        aria-hidden="true"
+      >
         <path d={@filled_in.map(offset => "M{offset} 0V1").join("")}/>
       </svg>
     }
