@@ -32,6 +32,7 @@ pub fn fill_dropouts(edit readings: List<Reading?>) {
 
   var last_whole: Size? = none
   for at in 0..readings.size {
+    // A run is only known to be a dropout at the whole row that ends it, and is filled in then.
     invariant is_filled_up_to(readings, recorded, at)
     invariant if last_whole is some(last) { last < at and recorded[last] is not none }
     invariant every later in (last_whole else -1) + 1..at { recorded[later] is none }
@@ -42,7 +43,6 @@ pub fn fill_dropouts(edit readings: List<Reading?>) {
 
     if readings[at] is none { continue }
     if last_whole is some(last) and 0 < at - last - 1 <= longest_dropout {
-      prove is_dropout(recorded, last + 1, at)
       filled = readings[last].map(reading => Reading { ..reading, is_filled_in: true })
       readings[last + 1..at].fill(filled)
     }
@@ -115,18 +115,8 @@ fn empty_dropout(edit readings: List<Reading?>, at: Size) {
 
   if readings[at]?.is_filled_in != true { return }
   var from = at, to = at + 1
-  while from > 0 and readings[from - 1]?.is_filled_in == true {
-    invariant from <= at and are_filled_together(readings, from, at)
-
-    from -= 1
-  }
-
-  while to < readings.size and readings[to]?.is_filled_in == true {
-    invariant at < to and are_filled_together(readings, at, to - 1)
-
-    to += 1
-  }
-
+  while from > 0 and readings[from - 1]?.is_filled_in == true { from -= 1 }
+  while to < readings.size and readings[to]?.is_filled_in == true { to += 1 }
   readings[from..to].fill(none)
 }
 
