@@ -46,11 +46,15 @@ These must always hold:
 - The page never passes off a filled-in reading as a recorded one.
 
 ## The rules, and what's proved
-**No steady stretch includes a turn, a sail change, a gap or parts of two passages.** A turn is a tack, a gybe, or a swing of over 8° between any two readings that are at most 30 seconds apart. It's proved that:
+**No steady stretch includes a turn, a sail change, a gap or parts of two passages.** A turn is a tack, a gybe, or a swing of over 8° between any two readings that are at most 30 seconds apart. These rules see the log once its dropouts are filled in, so a maneuver during a dropout is timed at the whole row after it. It's proved that:
 - No stretch has a reading from 1 minute before a turn until 2 minutes after, or from 3 minutes before a sail change until 4 after.
 - No stretch has a gap in it, or a reading in the 3 minutes before a gap or a passage's end, or in the 4 after a gap or its start. Each stretch lies within one passage.
 - All of a stretch's readings have the sail, tack, watch and hour that it's credited to, and headings within 8° of each other. Its wind, waves and logged speed are their means.
 - Nothing is cut without cause. A stretch ends only where one more reading would break a margin or a limit, or be in another hour or watch. A discarded reading is missing, or is within those margins, or no steady three minutes begin at it.
+
+**Just the dropouts are filled in, and none passes for a recorded reading.** It's proved that:
+- Each reading of a dropout gets the values of the row before it, and is marked as filled in. No other reading changes, so a log with no dropout is left as it was. Pooling her files keeps each mark. That the page shows the marks and counts them is only tested.
+- A filled-in row that's found to record a turn or a sail change ends up as a gap or within a margin, where no stretch can have it. A dropout only goes back to being a gap for such a row, and only if that's clear of every margin. Finding those rows is only tested.
 
 **A sail wins a cell only when a rival also has enough time there, and untested cells stay blank.** It's proved that:
 - A sail wins a cell exactly when it and a rival have enough time there, and it's faster than every rival that has. Its speed is the mean of its leveled speeds, weighted by time, to a hundredth of a knot. So a lone sail or a dead heat has no winner, and a lead of 0.01 knot has one.
@@ -77,6 +81,7 @@ The rules work on samples, and it's proved that a sample has its reading's headi
 
 ## What's only tested
 - Reading her files: the columns, times, ranges and gaps, the limits on sails and watches, and the line that a refusal names. So are the order of her names, and that each reading keeps its own sail and watch when files are pooled. Generated runs of openings and removals are compared with opening the same files afresh.
+- That no stretch has a turn or a sail change that's recorded in a row with an empty value, on generated files. With a row in a hundred left out at random, the Biscay log keeps its 120 steady hours and its 111 cells won. With 1, 10 or 30 in a hundred left out, none of its stretches has a moment when the crew were maneuvering.
 - Her logs on the page, by the cases that the owner gave, up to a file of 60 days. That takes about 5 seconds to open, and under a fifth of a second to brush. If one cell has tens of thousands of stretches, brushing it takes up to 5 seconds.
 - The trigonometry of the true wind, which also decides the tack, and the leveling of a stretch's speed.
 - That these definitions find real maneuvers. In the three-week log and six other simulated weeks, no stretch has a moment when the crew were turning or changing sail. On the three-week log, at least 85% of the winners are within 0.1 knot of the simulation's truly fastest sail.
@@ -87,6 +92,7 @@ The rules work on samples, and it's proved that a sample has its reading's headi
 - The log has a reading every 10 seconds. Leeway, heel and current are left out.
 - A change of course isn't a turn unless the compass swings over 8° in 30 seconds, so a stretch can hold the first or last 8° of a slow one.
 - A swing is timed at the later of its two readings. A reading that's near both a turn and a sail change is put down to the sail change.
+- A filled-in reading counts in a swing like any other, so a change of over 8° across a dropout of three is a turn, though its two rows are 40 seconds apart.
 - A stretch lasts at least 3 minutes, and its wind holds to 2 knots and 8°, and its speed to 1.5 knots. It ends on the hour and at a change of watch, so that a brush takes all of it or none. Scraps that this leaves too short count as unsettled.
 - A whole stretch counts in the cell of its mean wind, even if some of its readings are in the next.
 - Night is 20:00 to 06:00 by the ship's clock.
@@ -95,6 +101,7 @@ The rules work on samples, and it's proved that a sample has its reading's headi
 - A reload keeps which of our logs is open, and forgets the brushes.
 - The log is read a passage at a time, in pages of two hours from its start. If her logs have no boundary, the page opens on the cell with the most stretches.
 - A watch stays unticked by its name, until its last file is removed.
+- A sail's name shrinks to fit its cell on one line, where the cells are at least 40 pixels wide. In narrower ones, a long name may wrap.
 - Each row of a file has as many cells as its header. The downloaded example is dated 2000-01-01.
 
 ## The code
