@@ -46,15 +46,19 @@ These must always hold:
 - The page never passes off a filled-in reading as a recorded one.
 
 ## The rules, and what's proved
-**No steady stretch includes a turn, a sail change, a gap or parts of two passages.** A turn is a tack, a gybe, or a swing of over 8° between any two readings that are at most 30 seconds apart. These rules see the log once its dropouts are filled in, so a maneuver during a dropout is timed at the whole row after it. It's proved that:
+The proofs start from a log's readings, and end at the figures that the page is given to draw. So all of the rules share some jobs that are only tested: reading her files and pooling their readings, working out the true wind, leveling speeds, and drawing.
+
+**No steady stretch includes a turn, a sail change, a gap or parts of two passages.** A turn is a tack, a gybe, or a swing of over 8° between any two readings that are at most 30 seconds apart. The proofs see the log once its dropouts are filled in, and not the file as it was recorded. So a maneuver during a dropout is timed at the whole row after it. One that shows only in a filled-in row gets no margins, and a stretch can begin right at it (bug 1 in REVIEWS.md). In the filled-in log, it's proved that:
 - No stretch has a reading from 1 minute before a turn until 2 minutes after, or from 3 minutes before a sail change until 4 after.
 - No stretch has a gap in it, or a reading in the 3 minutes before a gap or a passage's end, or in the 4 after a gap or its start. Each stretch lies within one passage.
-- All of a stretch's readings have the sail, tack, watch and hour that it's credited to, and headings within 8° of each other. Its wind, waves and logged speed are their means.
-- Nothing is cut without cause. A stretch ends only where one more reading would break a margin or a limit, or be in another hour or watch. A discarded reading is missing, or is within those margins, or no steady three minutes begin at it.
+- All of a stretch's readings have the sail, tack, watch and hour that it's credited to, and headings within 8° of each other. Its wind, waves and logged speed are their means, filled-in readings included.
+- Nothing is cut without cause. A stretch ends only where one more reading would break a margin or a limit, or be in another hour or watch. A discarded reading is in a gap, or is within those margins, or no steady three minutes begin at it.
 
-**Just the dropouts are filled in, and none passes for a recorded reading.** It's proved that:
-- Each reading of a dropout gets the values of the row before it, and is marked as filled in. No other reading changes, so a log with no dropout is left as it was. Pooling her files keeps each mark. That the page shows the marks and counts them is only tested.
-- A filled-in row that's found to record a turn or a sail change ends up as a gap or within a margin, where no stretch can have it. A dropout only goes back to being a gap for such a row, and only if that's clear of every margin. Finding those rows is only tested.
+**Just the dropouts are filled in, and none passes for a recorded reading.** Two steps are proved, each by itself:
+- Filling in gives each reading of a dropout the values of the row before it, and marks it as filled in. It changes no other reading, so a log with no dropout is left as it was.
+- A filled-in row that's found to record a turn or a sail change is kept out of every stretch. Its dropout goes back to being a gap, unless that row is cut anyway. No other dropout does.
+
+It's only tested that every file goes through both steps, that those rows are found, and that the marks reach the page, which shows and counts them.
 
 **A sail wins a cell only when a rival also has enough time there, and untested cells stay blank.** It's proved that:
 - A sail wins a cell exactly when it and a rival have enough time there, and it's faster than every rival that has. Its speed is the mean of its leveled speeds, weighted by time, to a hundredth of a knot. So a lone sail or a dead heat has no winner, and a lead of 0.01 knot has one.
@@ -75,13 +79,13 @@ These must always hold:
 - The evidence for a cell or a boundary is those cells' stretches, once each, and judging it afresh gives the map's winners.
 - Each bar of a brush has the time that the other two brushes let through.
 
-The claims take these meanings from site/src/rules/terms.stet, which has its own numbers and calls none of the code. So a slip in a helper or a limit fails a proof, and a rule that's meant to change has to be changed in both places.
+The claims take these meanings from site/src/rules/terms.stet, which has its own numbers and calls none of the code. So a rule that's meant to change has to be changed in both places.
 
-The rules work on samples, and it's proved that a sample has its reading's heading, speed, waves and derived wind to the nearest hundredth of a degree, knot or meter. That's for headings from 0 to 360°, and speeds and heights from 0 to 1,000. So a swing within 0.01° of the limit may count either way. The proofs take the derived wind on trust, and end at the values that the views are given. They're about calls that return, so they don't rule out a panic, as from a sum that overflows. An index or a number's range that the compiler can't prove is checked at run time.
+The rules work on figures that are proved to be rounded to the nearest hundredth of a degree, knot or meter. So a swing within 0.01° of the limit may count either way. The proofs say that an answer is right when there is one, and don't rule out the page stopping with an error.
 
 ## What's only tested
-- Reading her files: the columns, times, ranges and gaps, the limits on sails and watches, and the line that a refusal names. So are the order of her names, and that each reading keeps its own sail and watch when files are pooled. Generated runs of openings and removals are compared with opening the same files afresh.
-- That no stretch has a turn or a sail change that's recorded in a row with an empty value, on generated files. With a row in a hundred left out at random, the Biscay log keeps its 120 steady hours and its 111 cells won. With 1, 10 or 30 in a hundred left out, none of its stretches has a moment when the crew were maneuvering.
+- Reading her files: the columns, times, ranges and gaps, the limits on sails and watches, and the line that a refusal names. So are the order of her names, and that each reading keeps its own values, sail and watch when files are pooled. Generated runs of openings and removals are compared with opening the same files afresh.
+- That no row inside a stretch records a turn or a sail change, even if it has an empty value, on generated files. The rows just outside a stretch aren't checked. With a row in a hundred left out at random, the Biscay log keeps its 120 steady hours and its 111 cells won. With 1, 10 or 30 in a hundred left out, none of its stretches has a moment when the crew were maneuvering.
 - Her logs on the page, by the cases that the owner gave, up to a file of 60 days. That takes about 5 seconds to open, and under a fifth of a second to brush. If one cell has tens of thousands of stretches, brushing it takes up to 5 seconds.
 - The trigonometry of the true wind, which also decides the tack, and the leveling of a stretch's speed.
 - That these definitions find real maneuvers. In the three-week log and six other simulated weeks, no stretch has a moment when the crew were turning or changing sail. On the three-week log, at least 85% of the winners are within 0.1 knot of the simulation's truly fastest sail.
