@@ -1,6 +1,6 @@
-// The cases of the ticket that asked for dropouts to be filled in, through the page.
+// The cases of the tickets about dropouts, through the page.
 import test_tabs { BrowserTab, css, open_tab }
-import ../logs/sample_files { june, lines_from, march, with_values, without }
+import ../logs/sample_files { june, lines_from, march, with_values, with_values_from, without }
 import ./own_files { drop_together, ledger, listed, opened, passages }
 
 with test_tabs
@@ -125,6 +125,49 @@ test "a swerve in a row that has no wind speed isn't filled in and taken for ste
   expect ledger(tab)
     == "In the charts 1,550 s; Near a gap or an end 840 s; No readings 10 s; Whole log 2,400 s"
   expect filled_in(tab).is_empty()
+}
+
+test "a sail change in a dropout near a passage's start doesn't help a sail to win" {
+  tab = open_tab("/?log=example")
+  drop_together(tab, [
+    ("march.csv", march()),
+    ("june.csv", with_values(june()[..109], "22:03:50", "90,5.5,,90,1,FR0,Ben")),
+  ])
+  expect stretches(tab) == ["09:54:00 for 6 min", "10:00:00 for 27 min", "22:08:00 for 7 min"]
+  expect tab.is_visible("0 of 168 cells won") and filled_in(tab).is_empty()
+  expect ledger(tab)
+    == "In the charts 2,400 s; Near a gap or an end 1,070 s; No readings 10 s; Whole log 3,480 s"
+}
+
+test "no stretch begins at a swerve or a tack in a dropout near a passage's start" {
+  values = each("130,5,,90,1,FR0,Anna", "90,5,,-90,1,FR0,Anna")
+  tab = opened("march.csv", with_values(march(), "09:53:50", values))
+  expect stretches(tab) == ["10:00:00 for 27 min"]
+  expect ledger(tab)
+    == "In the charts 1,620 s; Unsettled 120 s; Near a gap or an end 650 s; No readings 10 s; Whole log 2,400 s"
+}
+
+test "a dropout there that records neither is filled in" {
+  tab = opened("march.csv", with_values(march(), "09:53:50", no_aws))
+  expect_unbroken_march(tab)
+  expect filled_in(tab) == ["10 s filled in"]
+}
+
+test "no stretch ends at a sail change in a dropout near a passage's end" {
+  tab = opened("march.csv", with_values(march(), "10:27:00", "90,5,,90,1,MH0,Anna"))
+  expect stretches(tab) == ["09:54:00 for 6 min", "10:00:00 for 24 min"]
+  expect ledger(tab)
+    == "In the charts 1,800 s; Near a gap or an end 590 s; No readings 10 s; Whole log 2,400 s"
+}
+
+test "no stretch begins at a sail change in a dropout just after a turn" {
+  turned = with_values_from(march(), "10:10:00", "130,5,12,90,1,FR0,Anna")
+  changed = with_values_from(turned, "10:11:50", "130,5,,90,1,MH0,Anna")
+  tab = opened("march.csv", with_values_from(changed, "10:12:20", "130,5,12,90,1,FR0,Anna"))
+  expect stretches(tab)
+    == ["09:54:00 for 6 min", "10:00:00 for 8 min 50 s", "10:16:20 for 10 min 40 s"]
+  expect ledger(tab)
+    == "In the charts 1,530 s; Near a gap or an end 840 s; No readings 30 s; Whole log 2,400 s"
 }
 
 test "the traces mark each filled-in reading, on its own page of the log" {
