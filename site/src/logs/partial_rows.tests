@@ -87,3 +87,92 @@ test "no stretch has a turn or a sail change that's anywhere in the file" (
     }
   }
 }
+
+// What a row of a file records. One that's missing records nothing.
+data Recorded { heading: Int? = 0, awa: Int? = 90, sail: Text? = "FR0", has_aws: Bool = true }
+
+type Loss = nothing | aws | heading | awa | sail | row
+
+// Events gather where a margin ends, which is where a filled-in row is next to a stretch.
+table Spot        | first: Int {
+  after_the_start | 16
+  midway          | 110
+  before_the_end  | 210
+}
+
+type Rows = Int where 1 <= it <= 4
+
+// Some rows lose a value, and make a change that's either undone after them or lasts.
+data Event { spot: Spot, place: Place, rows: Rows, loss: Loss, change: Change, lasts: Bool }
+
+fn recorded_with(events: [Event]) -> List<Recorded> {
+  var rows = List.filled(240, Recorded {})
+  for event in events {
+    from = event.spot.first + event.place
+    for at in from..if event.lasts { rows.size } else { from + event.rows } {
+      match event.change {
+        :swing(swing) => rows[at].heading = swing
+        :tack => rows[at].awa = -(rows[at].awa else 90)
+        :change_sail => rows[at].sail = if rows[at].sail == "FR0" { "MH0" } else { "FR0" }
+      }
+    }
+  }
+
+  for event in events {
+    from = event.spot.first + event.place
+    for at in from..from + event.rows {
+      match event.loss {
+        :nothing => {}
+        :aws => rows[at].has_aws = false
+        :heading => rows[at].heading = none
+        :awa => rows[at].awa = none
+        :sail => rows[at].sail = none
+        :row => rows[at] = Recorded { heading: none, awa: none, sail: none, has_aws: false }
+      }
+    }
+  }
+
+  rows
+}
+
+fn written(rows: [Recorded]) -> List<Text> {
+  var lines = march()
+  for at, row in rows {
+    heading = row.heading.map(it => "{it.floor_mod(360)}") else ""
+    (aws, awa) = (if row.has_aws { "12" } else { "" }, row.awa.map(it => "{it}") else "")
+    line = "{lines[at + 1].cut(',').0},{heading},5,{aws},{awa},1,{row.sail else ""},Anna"
+    lines[at + 1] = if line.ends_with(",,5,,,1,,Anna") { "" } else { line }
+  }
+
+  lines
+}
+
+fn is_turn_at(rows: [Recorded], at: Int) -> Bool {
+  last_awa = rows[..at].filter_map(row => row.awa).last()
+  if rows[at].awa is some(awa) and last_awa is some(last) and awa != last { return true }
+  heading = rows[at].heading else return false
+  rows[max(0, at - 3)..at].filter_map(row => row.heading).any(it => (it - heading).abs() > 8)
+}
+
+fn is_sail_change_at(rows: [Recorded], at: Int) -> Bool {
+  last_sail = rows[..at].last_where(row => row.sail is not none)?.sail
+  rows[at].sail is some(sail) and last_sail is some(last) and sail != last
+}
+
+// This goes by the file alone, and knows nothing of dropouts.
+test "no stretch has a reading within the margins of a maneuver that the file records" (
+  events: List<Event>,
+) {
+  rows = recorded_with(events[..min(events.size, 6)])
+  stretches = Survey(read_lines(written(rows))).stretches
+  expect not stretches.is_empty()
+  for at in 0..rows.size {
+    if is_turn_at(rows, at) {
+      expect stretches.all(it => it.to <= at - 6 or it.from >= at + 12)
+    }
+
+    if is_sail_change_at(rows, at) {
+      expect stretches.all(it => it.to <= at - 18 or it.from >= at + 24)
+    }
+  }
+}

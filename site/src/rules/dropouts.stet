@@ -1,7 +1,7 @@
 // Fills in the short dropouts of a log, so that steady sailing carries on through them.
 import ./logbook { Reading, Sample }
 import ./maneuvers { find_maneuvers, find_near_gaps }
-import ./terms { is_dropout, is_filled_from, is_in_a_margin, is_in_dropout }
+import ./terms { elapsed, is_dropout, is_filled_from, is_in_a_margin, is_in_dropout }
 
 pub const longest_dropout = 3
 
@@ -56,9 +56,16 @@ pub fn fill_dropouts(edit readings: List<Reading?>) {
 pub fn keep_out_of_stretches(edit readings: List<Reading?>, places: [Size]) {
   spec filled = old readings
   claim loses_only_what_it_must(readings, filled, places)
-  claim every at in places {
-    if filled.get(at) is some(some(reading)) and reading.is_filled_in {
-      is_in_a_margin(samples_of(readings), at)
+
+  // The harm: a stretch in the margins of that maneuver. The widest are a sail change's, and if the
+  // old sail is back in the next row, that's a change too.
+  claim every place in places {
+    if filled.get(place) is some(some(reading)) and reading.is_filled_in {
+      every at in 0..filled.size {
+        if -180 <= elapsed(place, at) and elapsed(place + 1, at) < 240 {
+          is_in_a_margin(samples_of(readings), at)
+        }
+      }
     }
   }
 
