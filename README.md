@@ -7,9 +7,6 @@ A dashboard for an ocean racing navigator. It derives the true wind from a yacht
     stet prove          # proves the claims
     stet release        # writes the site to site/dist
 
-## A question for the owner
-**Should a dropout be filled in when its own rows record a turn or a sail change?** Say a row has no aws, and its heading is 40° off those on both sides. Filling it in from the row before would put that swerve in a steady stretch, which must never happen. So that dropout stays a gap. It could instead be filled in and cut as a turn, which would cost about 3 minutes and not 7.
-
 ## Using it
 - **Brush** wave height or hours by dragging across the bars, or untick a watch. The map and the circular speed chart redraw. Try Night: the reaching kite gives up ground, and each cell that changes hands keeps its old color in one corner.
 - **Click a boundary** or a cell to see how each sail did there, and every stretch behind the verdict. By keyboard, the arrows move among the cells, and Tab goes on to that cell's boundaries.
@@ -33,7 +30,7 @@ A file is UTF-8 text, with commas between its cells and decimal points. The head
 - **Limits.** Her files may together have 10 sails, 6 watches and 60 days of passages. Her names replace ours, in alphabetical order, and her times show their dates. Her speeds are leveled by our designer's predictions.
 - **Length.** A passage lasts from its first row until ten seconds after its last, and the time between passages isn't counted. A line with nothing in any cell is skipped.
 - **Dropouts.** A row is whole if it has no empty value. A dropout is a run of one, two or three readings between two whole rows of one passage, each of them missing or with an empty value. It's filled in with all the values of the row before it. A filled-in reading isn't a gap: it has no margins, the traces don't break there, and it's kept or discarded like any other. The log marks it and says that it was filled in, and the list of passages gives the seconds filled in.
-- **Gaps.** A run of four or more is a gap, all of it, and so is a run of any length at a passage's start or end. A gap is discarded as "No readings". A dropout also stays a gap if one of its rows records a turn or a sail change, unless that row would be cut anyway for a turn, a sail change, a gap or an end.
+- **Gaps.** A run of four or more is a gap, all of it, and so is a run of any length at a passage's start or end. A gap is discarded as "No readings". A dropout also stays a gap if one of its rows records a turn or a sail change. That holds wherever it lies, even where its rows would be cut anyway.
 - **A row with an empty value** still needs its time, and a value in it that's out of range refuses the file. Its sail and watch aren't listed, and don't count toward the limits.
 - **Ends.** The readings in the 3 minutes before a gap or a passage's end, and in the 4 after a gap or its start, are discarded as "Near a gap or an end". That outranks a sail change, a turn and being unsettled, and applies to our three logs too.
 - **Refusals.** A file is refused if it breaks these rules or limits, has no rows, or overlaps another passage. The message has its name, what's wrong, and the first bad line if there is one, with the header as line 1. None of the files that were chosen with it is opened.
@@ -41,6 +38,7 @@ A file is UTF-8 text, with commas between its cells and decimal points. The head
 These must always hold:
 - The same files give the same map, stretches and ledger, however they were opened.
 - No steady stretch includes a turn, a sail change, a gap or parts of two passages.
+- No steady stretch has a reading within the margins of a turn or a sail change that her file records, whether or not those rows are whole.
 - Kept and discarded seconds add up to the passages' lengths, and no second is counted twice.
 - A log with no dropout is left as it was recorded, so filling in changes nothing in its map, stretches or ledger.
 - The page never passes off a filled-in reading as a recorded one.
@@ -48,7 +46,7 @@ These must always hold:
 ## The rules, and what's proved
 The proofs start from a log's readings, and end at the figures that the page is given to draw. So all of the rules share some jobs that are only tested: reading her files and pooling their readings, working out the true wind, leveling speeds, and drawing.
 
-**No steady stretch includes a turn, a sail change, a gap or parts of two passages.** A turn is a tack, a gybe, or a swing of over 8° between any two readings that are at most 30 seconds apart. The proofs see the log once its dropouts are filled in, and not the file as it was recorded. So a maneuver during a dropout is timed at the whole row after it. One that shows only in a filled-in row gets no margins, and a stretch can begin right at it (bug 1 in REVIEWS.md). In the filled-in log, it's proved that:
+**No steady stretch includes a turn, a sail change, a gap or parts of two passages.** A turn is a tack, a gybe, or a swing of over 8° between any two readings that are at most 30 seconds apart. The proofs see the log once its dropouts are filled in, and not the file as it was recorded. A dropout that records a maneuver is a gap in that log, and a maneuver that a dropout hides is timed at the whole row after it. In the filled-in log, it's proved that:
 - No stretch has a reading from 1 minute before a turn until 2 minutes after, or from 3 minutes before a sail change until 4 after.
 - No stretch has a gap in it, or a reading in the 3 minutes before a gap or a passage's end, or in the 4 after a gap or its start. Each stretch lies within one passage.
 - All of a stretch's readings have the sail, tack, watch and hour that it's credited to, and headings within 8° of each other. Its wind, waves and logged speed are their means, filled-in readings included.
@@ -56,9 +54,9 @@ The proofs start from a log's readings, and end at the figures that the page is 
 
 **Just the dropouts are filled in, and none passes for a recorded reading.** Two steps are proved, each by itself:
 - Filling in gives each reading of a dropout the values of the row before it, and marks it as filled in. It changes no other reading, so a log with no dropout is left as it was.
-- A filled-in row that's found to record a turn or a sail change is kept out of every stretch. Its dropout goes back to being a gap, unless that row is cut anyway. No other dropout does.
+- A filled-in row that's found to record a turn or a sail change goes back to being a gap, so no stretch has a reading from 3 minutes before that row until 4 after it. No other dropout is changed.
 
-It's only tested that every file goes through both steps, that those rows are found, and that the marks reach the page, which shows and counts them.
+It's only tested that every file goes through both steps, that those rows are found, that the rest of such a row's dropout goes with it, and that the marks reach the page, which shows and counts them.
 
 **A sail wins a cell only when a rival also has enough time there, and untested cells stay blank.** It's proved that:
 - A sail wins a cell exactly when it and a rival have enough time there, and it's faster than every rival that has. Its speed is the mean of its leveled speeds, weighted by time, to a hundredth of a knot. So a lone sail or a dead heat has no winner, and a lead of 0.01 knot has one.
@@ -85,7 +83,7 @@ The rules work on figures that are proved to be rounded to the nearest hundredth
 
 ## What's only tested
 - Reading her files: the columns, times, ranges and gaps, the limits on sails and watches, and the line that a refusal names. So are the order of her names, and that each reading keeps its own values, sail and watch when files are pooled. Generated runs of openings and removals are compared with opening the same files afresh.
-- That no row inside a stretch records a turn or a sail change, even if it has an empty value, on generated files. The rows just outside a stretch aren't checked. With a row in a hundred left out at random, the Biscay log keeps its 120 steady hours and its 111 cells won. With 1, 10 or 30 in a hundred left out, none of its stretches has a moment when the crew were maneuvering.
+- That no stretch has a reading within the margins of a turn or a sail change that a file records, in whole rows or not, on generated files. With a row in a hundred left out at random, the Biscay log keeps its 120 steady hours and its 111 cells won. With 1, 10 or 30 in a hundred left out, none of its stretches has a moment when the crew were maneuvering.
 - Her logs on the page, by the cases that the owner gave, up to a file of 60 days. That takes about 5 seconds to open, and under a fifth of a second to brush. If one cell has tens of thousands of stretches, brushing it takes up to 5 seconds.
 - The trigonometry of the true wind, which also decides the tack, and the leveling of a stretch's speed.
 - That these definitions find real maneuvers. In the three-week log and six other simulated weeks, no stretch has a moment when the crew were turning or changing sail. On the three-week log, at least 85% of the winners are within 0.1 knot of the simulation's truly fastest sail.
@@ -96,6 +94,7 @@ The rules work on figures that are proved to be rounded to the nearest hundredth
 - The log has a reading every 10 seconds. Leeway, heel and current are left out.
 - A change of course isn't a turn unless the compass swings over 8° in 30 seconds, so a stretch can hold the first or last 8° of a slow one.
 - A swing is timed at the later of its two readings. A reading that's near both a turn and a sail change is put down to the sail change.
+- A dropout's row records a sail change or a tack if its sail, or the side of its awa, isn't that of the whole row before. It records a swing if it's either one of the swing's two readings.
 - A filled-in reading counts in a swing like any other, so a change of over 8° across a dropout of three is a turn, though its two rows are 40 seconds apart.
 - A stretch lasts at least 3 minutes, and its wind holds to 2 knots and 8°, and its speed to 1.5 knots. It ends on the hour and at a change of watch, so that a brush takes all of it or none. Scraps that this leaves too short count as unsettled.
 - A whole stretch counts in the cell of its mean wind, even if some of its readings are in the next.

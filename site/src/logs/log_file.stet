@@ -2,7 +2,7 @@
 import csv
 import unicode
 import ../rules/boat { Sail, Watch, most_sails, most_watches }
-import ../rules/dropouts { fill_dropouts, keep_out_of_stretches }
+import ../rules/dropouts { fill_dropouts, leave_as_gaps }
 import ../rules/logbook { Logbook, Reading, Time, readings_per_day, seconds_per_reading }
 import ../rules/terms
 import ../rules/wind { Wind }
@@ -86,7 +86,7 @@ fn read_rows(name: Str, edit rows: csv.Reader, open: [LogFile]) -> LogFile? {
   if logbook.readings.is_empty() { return none }
   fill_dropouts(edit logbook.readings)
   maneuvering = find_maneuvering(partial_rows, logbook.readings, sails.in_file)
-  keep_out_of_stretches(edit logbook.readings, maneuvering)
+  leave_as_gaps(edit logbook.readings, maneuvering)
   LogFile { name, sails: sails.in_file, watches: watches.in_file, logbook }
 }
 

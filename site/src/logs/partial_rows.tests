@@ -1,7 +1,7 @@
 import ../rules/logbook { Logbook }
 import ../rules/survey { Survey }
 import ./log_file { read_log }
-import ./sample_files { as_text, march, with_values, without }
+import ./sample_files { as_text, march, with_values, with_values_from, without }
 
 fn read_lines(lines: [Text]) -> Logbook { read_log("log.csv", as_text(lines), []).logbook }
 
@@ -29,18 +29,23 @@ test "a swing is from any heading that's recorded within half a minute, in a who
   expect outcome(with_values(lines, each("10:09:20", "10:10:40"), other)).1 == 0
 }
 
-test "a dropout in a maneuver that the whole rows show is filled in, and cut with it" {
+test "a dropout that records a maneuver stays a gap, even if the whole rows show it too" {
   after = each("130,5,12,90,1,FR0,Anna", "90,5,12,-90,1,FR0,Anna", "90,5,12,90,1,MH0,Anna")
-  lines = march()
-    .map(line => if "2027-03-01 10:10" < line < "3" { "{line.cut(',').0},{after}" } else { line })
-  logbook = read_lines(with_values(lines, "10:10:00", after.replace(",12,", ",,")))
-  expect logbook.seconds_filled_in() == 10 and not logbook.readings.has(none)
-  expect not Survey(logbook).stretches.any(stretch => stretch.from <= 120 < stretch.to)
+  lines = with_values_from(march(), "10:10:00", after)
+  expect outcome(with_values(lines, "10:10:00", after.replace(",12,", ",,"))) == (0, 10)
 }
 
-test "so is one that's too near a passage's start to be steady" {
-  expect outcome(with_values(march(), "09:53:50", "130,5,,90,1,FR0,Anna")) == (10, 0)
-  expect outcome(with_values(march(), "09:54:00", "130,5,,90,1,FR0,Anna")) == (0, 10)
+test "so does one that's too near a passage's start to be steady" {
+  at = each("09:50:10", "09:53:50", "09:54:00")
+  expect outcome(with_values(march(), at, "130,5,,90,1,FR0,Anna")) == (0, 10)
+}
+
+test "a dropout that records nothing of a maneuver is filled in, and cut with it" {
+  after = each("130,5,12,90,1,FR0,Anna", "90,5,12,-90,1,FR0,Anna", "90,5,12,90,1,MH0,Anna")
+  lines = with_values_from(march(), "10:10:00", after)
+  logbook = read_lines(with_values(lines, "10:10:00", ",5,12,,1,,Anna"))
+  expect logbook.seconds_filled_in() == 10 and not logbook.readings.has(none)
+  expect not Survey(logbook).stretches.any(stretch => stretch.from <= 120 < stretch.to)
 }
 
 type Place = Int where 0 <= it < 24

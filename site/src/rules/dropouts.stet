@@ -1,6 +1,5 @@
 // Fills in the short dropouts of a log, so that steady sailing carries on through them.
 import ./logbook { Reading, Sample }
-import ./maneuvers { find_maneuvers, find_near_gaps }
 import ./terms { elapsed, is_dropout, is_filled_from, is_in_a_margin, is_in_dropout }
 
 pub const longest_dropout = 3
@@ -51,16 +50,19 @@ pub fn fill_dropouts(edit readings: List<Reading?>) {
   }
 }
 
-// Filling in must not put a turn or a sail change in a steady stretch. So the dropout at each of
-// these places becomes a gap again, unless that reading is cut anyway.
-pub fn keep_out_of_stretches(edit readings: List<Reading?>, places: [Size]) {
+// Filling in must not hide a turn or a sail change that a row records. So the dropout at each of
+// these places becomes a gap again.
+pub fn leave_as_gaps(edit readings: List<Reading?>, places: [Size]) {
   spec filled = old readings
   claim loses_only_what_it_must(readings, filled, places)
+  claim every place in places {
+    if is_filled_at(filled, place) { readings[place] is none }
+  }
 
   // The harm: a stretch in the margins of that maneuver. The widest are a sail change's, and if the
   // old sail is back in the next row, that's a change too.
   claim every place in places {
-    if filled.get(place) is some(some(reading)) and reading.is_filled_in {
+    if is_filled_at(filled, place) {
       every at in 0..filled.size {
         if -180 <= elapsed(place, at) and elapsed(place + 1, at) < 240 {
           is_in_a_margin(samples_of(readings), at)
@@ -69,52 +71,31 @@ pub fn keep_out_of_stretches(edit readings: List<Reading?>, places: [Size]) {
     }
   }
 
-  if places.is_empty() { return }
-  samples = readings.map(reading => reading?.sample())
-  (near_gaps, maneuvers) = (find_near_gaps(samples), find_maneuvers(samples))
-  prove samples == samples_of(filled)
-  for done, at in places {
-    invariant loses_only_what_it_must(readings, filled, places)
-    invariant every place in places[..done] {
-      if filled[place]?.is_filled_in == true {
-        readings[place] is none or is_in_a_margin(samples, place)
-      }
-    }
-
-    if not near_gaps[at] and maneuvers[at] is none { empty_dropout(edit readings, at) }
-  }
-
-  prove every at in places {
-    if filled[at]?.is_filled_in == true { is_in_a_margin(samples_of(readings), at) }
-  } by {
-    if filled[at]?.is_filled_in == true and readings[at] is not none {
-      a_new_gap_frees_no_reading(samples, samples_of(readings), at)
-    }
-  }
+  for at in places { empty_dropout(edit readings, at) }
 }
 
-// A reading is as it was, unless its dropout had one of the places, clear of every margin.
+// A reading is as it was, unless its dropout had one of the places.
 spec fn loses_only_what_it_must(readings: [Reading?], filled: [Reading?], places: [Size]) -> Bool {
   readings.size == filled.size and every at in 0..filled.size {
     identical(readings[at], filled[at])
-      or (readings[at] is none and any place in places {
-        are_filled_together(filled, place, at) and not is_in_a_margin(samples_of(filled), place)
-      })
+      or (readings[at] is none and any place in places { are_filled_together(filled, place, at) })
   }
+}
+
+spec fn is_filled_at(readings: [Reading?], at: Int) -> Bool {
+  0 <= at < readings.size and readings[at]?.is_filled_in == true
 }
 
 spec fn samples_of(readings: [Reading?]) -> [Sample?] { readings.map(reading => reading?.sample()) }
 
 spec fn are_filled_together(readings: [Reading?], one: Int, another: Int) -> Bool {
-  every at in min(one, another)..=max(one, another) {
-    0 <= at < readings.size and readings[at]?.is_filled_in == true
-  }
+  every at in min(one, another)..=max(one, another) { is_filled_at(readings, at) }
 }
 
 fn empty_dropout(edit readings: List<Reading?>, at: Size) {
   spec filled = old readings
   claim readings.size == filled.size
-  claim if filled.get(at) is some(some(reading)) and reading.is_filled_in { readings[at] is none }
+  claim if is_filled_at(filled, at) { readings[at] is none }
   claim every i in 0..filled.size {
     identical(readings[i], filled[i])
       or (readings[i] is none and are_filled_together(filled, at, i))
@@ -125,12 +106,4 @@ fn empty_dropout(edit readings: List<Reading?>, at: Size) {
   while from > 0 and readings[from - 1]?.is_filled_in == true { from -= 1 }
   while to < readings.size and readings[to]?.is_filled_in == true { to += 1 }
   readings[from..to].fill(none)
-}
-
-// If a new gap takes away a maneuver, the gap's own margin covers what the maneuver's did.
-proof fn a_new_gap_frees_no_reading(before: [Sample?], after: [Sample?], at: Int) {
-  require before.size == after.size and 0 <= at < before.size
-  require every i in 0..before.size { after[i] is none or after[i] == before[i] }
-  require is_in_a_margin(before, at)
-  claim is_in_a_margin(after, at)
 }

@@ -185,4 +185,5 @@ test "the explanation of the file gives the rule" {
   tab.click("What goes in a file, with an example")
   expect tab.has_text(css(".file-guide"), "a run of up to 3 that are missing")
   expect tab.has_text(css(".file-guide"), "is a dropout, and is filled in from the row before it")
+  expect tab.has_text(css(".file-guide"), "stays a gap, wherever it lies, if its own rows record")
 }

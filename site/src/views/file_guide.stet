@@ -39,8 +39,8 @@ pub view FileGuide() {
       "A passage has a row every ten seconds. Between two whole rows, a run of up to "
       "{longest_dropout} that are missing, or have an empty value other than their time, is a "
       "dropout, and is filled in from the row before it. A longer run is a gap, all of it, and so "
-      "is any run at a passage's start or end. A dropout also stays a gap if filling it in would "
-      "hide a turn or a sail change that its own rows record."
+      "is any run at a passage's start or end. A dropout also stays a gap, wherever it lies, if "
+      "its own rows record a turn or a sail change."
     </p>
     <p>
       "Your files may together have {most_sails} sails, {most_watches} watches and {most_days} days "
