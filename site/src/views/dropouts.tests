@@ -7,16 +7,16 @@ with test_tabs
 
 const no_aws = "90,5,,90,1,FR0,Anna"
 
-// When each stretch of the beam reach began, and how long it lasted.
-fn stretches(tab: BrowserTab) -> List<Text> {
-  tab.click(css("#cell-4-7"))
+// When each stretch of a cell began, and how long it lasted. The usual cell is march.csv's.
+pub fn stretches(tab: BrowserTab, cell: Str = "4-7") -> List<Text> {
+  tab.click(css("#cell-{cell}"))
   lasted = listed(tab, 5)
   began = listed(tab, 1)
   List.filled_by(began.size, at => "{began[at].cut(' ').1 else ""} for {lasted[at]}")
 }
 
 // Clicks one of the 240 readings of march.csv, and returns what the log says of it.
-fn read(tab: BrowserTab, reading: Int) -> List<Text> {
+pub fn read(tab: BrowserTab, reading: Int) -> List<Text> {
   width = tab.bounding_box(css(".trace")).width
   tab.point_at(css(".trace"), width * (F64(reading) + 0.5) / 240.0, 50.0)
   tab.pointer_down()
