@@ -44,7 +44,11 @@ pub fn with_values(lines: [Text], at: Str, values: Str) -> List<Text> {
 
 // Gives other values to the rows from a time of day on.
 pub fn with_values_from(lines: [Text], from: Str, values: Str) -> List<Text> {
-  lines.map(line => if line.cut(' ').1 is some(rest) and rest >= from { "{line.cut(',').0},{values}" } else { line })
+  lines.map(line => if line.cut(' ').1 is some(rest) and rest >= from {
+    "{line.cut(',').0},{values}"
+  } else {
+    line
+  })
 }
 
 pub fn as_text(lines: [Text]) -> Text { lines.join("\n") + "\n" }

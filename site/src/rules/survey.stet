@@ -73,3 +73,9 @@ pub proof fn each_stretch_is_as_labeled(survey: Survey, stretch: Stretch, a: Int
     and one.tack == another.tack
     and terms.is_one_course(one, another)
 }
+
+// No sail is blamed for a boat that was stopped, or for a paddle wheel that was.
+pub proof fn no_stretch_has_a_stopped_boat(survey: Survey, stretch: Stretch, at: Int) {
+  require survey.stretches.has(stretch) and stretch.from <= at < stretch.to
+  claim survey.logbook.readings[at] is some(reading) and reading.sample().boat_speed >= 100
+}

@@ -106,13 +106,20 @@ spec fn are_alike(one: Sample?, another: Sample?) -> Bool {
 // The whole hours on the clock at a reading, in a log whose first reading is at `start`.
 spec fn hours_at(start: Int, at: Int) -> Int { elapsed(0, start + at) / 3600 }
 
-// The readings are within one hour of the clock, clear of every gap and maneuver, and all alike.
+// The boat is making a knot or more.
+spec fn is_under_way(reading: Sample?) -> Bool {
+  reading is some(sample) and sample.boat_speed >= 100
+}
+
+// The readings are within one hour of the clock, clear of every gap and maneuver, under way, and
+// all alike.
 pub spec fn is_calm(log: [Sample?], start: Int, from: Int, to: Int) -> Bool {
   0 <= from < to <= log.size
     and hours_at(start, from) == hours_at(start, to - 1)
     and (every at in from..to {
       not is_near_gap(log, at) and not is_near_turn(log, at) and not is_near_sail_change(log, at)
     })
+    and (every at in from..to { is_under_way(log[at]) })
     and (every later in from..to {
       every at in from..later { are_alike(log[at], log[later]) }
     })
