@@ -33,12 +33,14 @@ A file is UTF-8 text, with commas between its cells and decimal points. The head
 - **Gaps.** A run of four or more is a gap, all of it, and so is a run of any length at a passage's start or end. A gap is discarded as "No readings". A dropout also stays a gap if one of its rows records a turn or a sail change. That holds wherever it lies, even where its rows would be cut anyway.
 - **A row with an empty value** still needs its time, and a value in it that's out of range refuses the file. Its sail and watch aren't listed, and don't count toward the limits.
 - **Ends.** The readings in the 3 minutes before a gap or a passage's end, and in the 4 after a gap or its start, are discarded as "Near a gap or an end". That outranks a sail change, a turn and being unsettled, and applies to our three logs too.
+- **A stopped boat.** A reading whose boat speed is under 1.00 knot, to the nearest hundredth, is in no stretch. It's discarded as unsettled, unless it's cut for another reason, and it has no margins. A filled-in reading goes by the speed that it was filled in with. A log can't tell a bad instrument from a slow boat, so a wrong speed of a knot or more isn't noticed.
 - **Refusals.** A file is refused if it breaks these rules or limits, has no rows, or overlaps another passage. The message has its name, what's wrong, and the first bad line if there is one, with the header as line 1. None of the files that were chosen with it is opened.
 
 These must always hold:
 - The same files give the same map, stretches and ledger, however they were opened.
 - No steady stretch includes a turn, a sail change, a gap or parts of two passages.
 - No steady stretch has a reading within the margins of a turn or a sail change that her file records, whether or not those rows are whole.
+- No steady stretch has a reading with a boat speed under 1 knot.
 - Kept and discarded seconds add up to the passages' lengths, and no second is counted twice.
 - A log with no dropout is left as it was recorded, so filling in changes nothing in its map, stretches or ledger.
 - The page never passes off a filled-in reading as a recorded one.
@@ -49,6 +51,7 @@ The proofs start from a log's readings, and end at the figures that the page is 
 **No steady stretch includes a turn, a sail change, a gap or parts of two passages.** A turn is a tack, a gybe, or a swing of over 8° between any two readings that are at most 30 seconds apart. The proofs see the log once its dropouts are filled in, and not the file as it was recorded. A dropout that records a maneuver is a gap in that log, and a maneuver that a dropout hides is timed at the whole row after it. In the filled-in log, it's proved that:
 - No stretch has a reading from 1 minute before a turn until 2 minutes after, or from 3 minutes before a sail change until 4 after.
 - No stretch has a gap in it, or a reading in the 3 minutes before a gap or a passage's end, or in the 4 after a gap or its start. Each stretch lies within one passage.
+- No stretch has a reading with a boat speed under 1.00 knot.
 - All of a stretch's readings have the sail, tack, watch and hour that it's credited to, and headings within 8° of each other. Its wind, waves and logged speed are their means, filled-in readings included.
 - Nothing is cut without cause. A stretch ends only where one more reading would break a margin or a limit, or be in another hour or watch. A discarded reading is in a gap, or is within those margins, or no steady three minutes begin at it.
 

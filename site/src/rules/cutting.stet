@@ -11,12 +11,19 @@ pub const wind_speed_spread = 200
 pub const wind_angle_spread = 800
 pub const boat_speed_spread = 150
 
+// A log can't tell a fouled paddle wheel from a slow boat, so nothing slower than this is steady.
+pub const least_boat_speed = 100
+
 pub type Fate = steady | turn | sail_change | unsettled | near_gap | no_readings
 
 // The readings from `from` up to `to`, which is left out.
 pub data Piece { from: Size, to: Size, fate: Fate } where from < to
 
 pub fn Piece.seconds(self) -> Int { (@to - @from) * seconds_per_reading }
+
+fn is_under_way(reading: Sample?) -> Bool {
+  reading is some(sample) and sample.boat_speed >= least_boat_speed
+}
 
 fn are_alike(one: Sample?, another: Sample?) -> Bool {
   (some(a), some(b)) = (one, another) else return false
@@ -79,10 +86,16 @@ fn piece_at(
     none => {}
   }
 
+  if not is_under_way(log[from]) { return Piece { from, to: from + 1, fate: :unsettled } }
+
   // A stretch never runs past the hour, so that a brush on the clock takes all of it or none.
   limit = min(log.size, from + readings_per_hour - (start + from) % readings_per_hour)
   var to = from + 1
-  while to < limit and not near_gaps[to] and maneuvers[to] is none and fits(log, from, to) {
+  while to < limit
+      and not near_gaps[to]
+      and maneuvers[to] is none
+      and is_under_way(log[to])
+      and fits(log, from, to) {
     // The stretch is steady so far, and only grows by a reading that keeps it so.
     invariant from < to and is_calm(log, start, from, to)
 

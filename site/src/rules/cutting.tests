@@ -66,6 +66,13 @@ test "a gust is unsettled" {
   expect outline(log) == [(0, 30, :steady), (30, 42, :unsettled), (42, 72, :steady)]
 }
 
+test "a stopped boat is unsettled, unless it's cut for another reason" {
+  stopped = Sample { ..reaching, boat_speed: 0 }
+  log = held(5, reaching) + held(5, stopped) + held(5, Sample { ..stopped, sail: c0 })
+  expect outline(log)
+    == [(0, 30, :steady), (30, 42, :unsettled), (42, 84, :sail_change), (84, 90, :unsettled)]
+}
+
 test "a turn that's too slow to notice still isn't steady" {
   log = List.filled_by(60, at => some(Sample { ..reaching, heading: at * 100 }))
   expect outline(log) == [(0, 60, :unsettled)]

@@ -1,6 +1,6 @@
 // Says how the page reaches its answers, with the rules' own numbers.
 import ../rules/cutting {
-  boat_speed_spread, shortest_stretch, wind_angle_spread, wind_speed_spread,
+  boat_speed_spread, least_boat_speed, shortest_stretch, wind_angle_spread, wind_speed_spread,
 }
 import ../rules/logbook { readings_per_minute, seconds_per_reading }
 import ../rules/maneuvers { Margin, gap_margin, sail_change_margin, turn_margin, turn_swing }
@@ -29,7 +29,8 @@ pub view Method() {
       "A stretch lasts {shortest_stretch / readings_per_minute} minutes or more within one hour "
       "of the clock. Its wind holds to {decimal(wind_speed_spread, 0)} kn and "
       "{decimal(wind_angle_spread, 0)}°, and its speed to {decimal(boat_speed_spread, 1)} kn. "
-      "The rest is unsettled."
+      "It has no reading with a boat speed under {decimal(least_boat_speed)} kn, which could be "
+      "weed on the paddle wheel. The rest is unsettled."
     </p>
     <p>
       <b>"Compare. "</b>

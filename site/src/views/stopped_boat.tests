@@ -1,5 +1,5 @@
 // The cases of the ticket that asked for a stopped boat to be left out, through the page.
-import test_tabs { open_tab }
+import test_tabs { css, open_tab }
 import ../logs/sample_files { june, march, with_values, with_values_from }
 import ./dropouts { read, stretches }
 import ./own_files { drop_together, ledger, opened }
@@ -41,4 +41,9 @@ test "a filled-in reading goes by the speed that it was filled in with" {
   tab = opened("march.csv", with_values(filled_slow, "10:20:00", "90,0,,90,1,FR0,Anna"))
   expect ledger(tab)
     == "In the charts 1,960 s; Unsettled 20 s; Near a gap or an end 420 s; Whole log 2,400 s"
+}
+
+test "the page's explanation gives the rule" {
+  expect open_tab("/?log=example")
+    .has_text(css(".method"), "no reading with a boat speed under 1.00 kn")
 }
