@@ -70,6 +70,17 @@ test "so does the same passage, as another spreadsheet saves it" {
   expect_march_alone(tab)
 }
 
+test "empty rows above the header are skipped, and counted in a refusal" {
+  above: List<Text> = [",,,,,,,", " "]
+  bad = with_line(march(), 3, "2027-03-01 09:50:10,90,fast,12,90,1,FR0,Anna")
+  tab = opened("march.csv", above + bad)
+  expect tab.has_text(role(:alert), "march.csv is refused at line 5: boat_speed must be a number")
+  choose(tab, "empty.csv", ",,,,,,,\n")
+  expect tab.texts(role(:alert)) == ["empty.csv is refused: it has no rows. Nothing was opened."]
+  choose(tab, "march.csv", as_text(above + march()))
+  expect_march_alone(tab)
+}
+
 test "two passages are pooled, in either order or together" {
   files: List<(Text, List<Text>)> = [("june.csv", june()), ("march.csv", march())]
   tab = open_tab("/?log=example")
