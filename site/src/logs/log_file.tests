@@ -53,13 +53,21 @@ test "four rows that are missing or have any empty value are a gap" {
 }
 
 test "three are filled in, with all the values of the row before and none of their own" {
-  var lines = with_fifth(with_empty(each(0..7)))
+  var lines = with_fifth(with_empty(each(0..7)).replace("C0", "FR0"))
   lines.remove_range(2, 4)
   file = read_lines(lines)
   expect file.logbook.readings.size == 240 and file.sails == ["FR0"] and file.watches == ["Anna"]
   whole = read_lines(march()).logbook.readings
   filled = whole[0].map(reading => Reading { ..reading, is_filled_in: true })
   expect file.logbook.readings[..5] == [whole[0], filled, filled, filled, whole[4]]
+}
+
+test "three stay a gap if one has another sail, which isn't listed" {
+  var lines = with_fifth(with_empty(each(0, 1, 2, 3, 4, 6)))
+  lines.remove_range(2, 4)
+  file = read_lines(lines)
+  expect file.logbook.readings.size == 240 and file.sails == ["FR0"] and file.watches == ["Anna"]
+  expect file.logbook.readings[..5].map(it => it is none) == [false, true, true, true, false]
 }
 
 test "a value may be at either of its limits" {
