@@ -7,7 +7,11 @@ fn read_lines(lines: [Text], open: [LogFile] = []) -> LogFile {
 
 // The line and the problem that a file is refused for.
 fn refusal(lines: [Text], open: [LogFile] = []) -> (Int?, Text)? {
-  _ = read_lines(lines, open: open) catch error { return (error.line, error.problem) }
+  text_refusal(as_text(lines), open: open)
+}
+
+fn text_refusal(text: Str, open: [LogFile] = []) -> (Int?, Text)? {
+  _ = read_log("log.csv", text, open) catch error { return (error.line, error.problem) }
   none
 }
 
@@ -157,4 +161,44 @@ test "the first bad line is the one that's named, and blank lines are counted" {
   lines = with_line(with_line(with_sails(march(), 11), 200, "bad"), 100, "")
   expect refusal(lines)?.0 == 12
   expect refusal(with_line(with_line(march(), 200, "bad"), 100, ""))?.0 == 200
+}
+
+table EmptyLine | text: Str {
+  nothing       | ""
+  space         | " "
+  one_comma     | ","
+  cleared_row   | ",,,,,,,"
+  wider_row     | " ,\t,,,,,,,,"
+  quoted        | `"",""," "`
+}
+
+// A line of a file that has a header and three rows, or the end of that file.
+type LinePlace = Int where 0 <= it <= 4
+
+test "empty lines change nothing but the numbers of the lines below them, wherever they are" (
+  empties: List<(LinePlace, EmptyLine)>,
+  bad: LinePlace,
+  has_mark: Bool,
+) {
+  ending = each("\n", "\r\n", "\r")
+  var plain = lines_from("2027-03-01 09:50:00", 3), text = if has_mark { "\u{feff}" } else { "" }
+  if bad < plain.size { plain[bad] = plain[bad].replace(",", ",?") }
+  for at in 0..=plain.size {
+    for (place, empty) in empties {
+      if place == at { text += "{empty.text}{ending}" }
+    }
+
+    if plain.get(at) is some(line) { text += "{line}{ending}" }
+  }
+
+  if refusal(plain) is some((_, problem)) {
+    line = bad + 1 + empties.count(empty => empty.0 <= bad)
+    expect text_refusal(text) == some((some(line), problem))
+  } else {
+    expect bad == plain.size and read_log("log.csv", text, []) == read_lines(plain)
+  }
+}
+
+test "a file of nothing but empty lines has no rows" (empties: List<EmptyLine>) {
+  expect refusal(empties.map(empty => "{empty.text}")) == some((none, "it has no rows"))
 }
