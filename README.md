@@ -28,13 +28,13 @@ A file is UTF-8 text, with commas between its cells and decimal points. The head
 | sail, watch | Her own names, of up to 6 and 20 characters. "MH0" and "mh0" are two names |
 
 - **Limits.** Her files may together have 10 sails, 6 watches and 60 days of passages. Her names replace ours, in alphabetical order, and her times show their dates. Her speeds are leveled by our designer's predictions.
-- **Length.** A passage lasts from its first row until ten seconds after its last, and the time between passages isn't counted. A line with nothing in any cell is skipped.
+- **Length.** A passage lasts from its first row until ten seconds after its last, and the time between passages isn't counted. A line with nothing in any cell is skipped, above the header or below it.
 - **Dropouts.** A row is whole if it has no empty value. A dropout is a run of one, two or three readings between two whole rows of one passage, each of them missing or with an empty value. It's filled in with all the values of the row before it. A filled-in reading isn't a gap: it has no margins, the traces don't break there, and it's kept or discarded like any other. The log marks it and says that it was filled in, and the list of passages gives the seconds filled in.
 - **Gaps.** A run of four or more is a gap, all of it, and so is a run of any length at a passage's start or end. A gap is discarded as "No readings". A dropout also stays a gap if one of its rows records a turn or a sail change. That holds wherever it lies, even where its rows would be cut anyway.
 - **A row with an empty value** still needs its time, and a value in it that's out of range refuses the file. Its sail and watch aren't listed, and don't count toward the limits.
 - **Ends.** The readings in the 3 minutes before a gap or a passage's end, and in the 4 after a gap or its start, are discarded as "Near a gap or an end". That outranks a sail change, a turn and being unsettled, and applies to our three logs too.
 - **A stopped boat.** A reading whose boat speed is under 1.00 knot, to the nearest hundredth, is in no stretch. It's discarded as unsettled, unless it's cut for another reason, and it has no margins. A filled-in reading goes by the speed that it was filled in with. A log can't tell a bad instrument from a slow boat, so a wrong speed of a knot or more isn't noticed.
-- **Refusals.** A file is refused if it breaks these rules or limits, has no rows, or overlaps another passage. The message has its name, what's wrong, and the first bad line if there is one, with the header as line 1. None of the files that were chosen with it is opened.
+- **Refusals.** A file is refused if it breaks these rules or limits, has no rows, or overlaps another passage. The message has its name, what's wrong, and the first bad line if there is one. Lines are counted from the top of the file, skipped ones included. None of the files that were chosen with it is opened.
 
 These must always hold:
 - The same files give the same map, stretches and ledger, however they were opened.
@@ -85,7 +85,7 @@ The claims take these meanings from site/src/rules/terms.stet, which has its own
 The rules work on figures that are proved to be rounded to the nearest hundredth of a degree, knot or meter. So a swing within 0.01° of the limit may count either way. The proofs say that an answer is right when there is one, and don't rule out the page stopping with an error.
 
 ## What's only tested
-- Reading her files: the columns, times, ranges and gaps, the limits on sails and watches, and the line that a refusal names. So are the order of her names, and that each reading keeps its own values, sail and watch when files are pooled. Generated runs of openings and removals are compared with opening the same files afresh.
+- Reading her files: the columns, times, ranges, empty lines and gaps, the limits on sails and watches, and the line that a refusal names. So are the order of her names, and that each reading keeps its own values, sail and watch when files are pooled. Generated runs of openings and removals are compared with opening the same files afresh.
 - That no stretch has a reading within the margins of a turn or a sail change that a file records, in whole rows or not, on generated files. With a row in a hundred left out at random, the Biscay log keeps its 120 steady hours and its 111 cells won. With 1, 10 or 30 in a hundred left out, none of its stretches has a moment when the crew were maneuvering.
 - Her logs on the page, by the cases that the owner gave, up to a file of 60 days. That takes about 5 seconds to open, and under a fifth of a second to brush. If one cell has tens of thousands of stretches, brushing it takes up to 5 seconds.
 - The trigonometry of the true wind, which also decides the tack, and the leveling of a stretch's speed.

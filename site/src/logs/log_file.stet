@@ -56,18 +56,16 @@ pub fn read_log(name: Str, text: Str, open: [LogFile]) -> LogFile fails Refusal 
 fn read_rows(name: Str, edit rows: csv.Reader, open: [LogFile]) -> LogFile? {
   claim if succeeds and result is some(file) { fits_among(file.logbook, open) }
 
-  if not rows.next() { return none }
+  if not next_row(edit rows) { return none }
   header = Header(rows.row)
   room = most_days * readings_per_day - open.sum(file => file.logbook.readings.size)
   var sails = Names("sails", most_sails, open.flat_map(file => file.sails))
   var watches = Names("watches", most_watches, open.flat_map(file => file.watches))
   var logbook = Logbook { start: 0, readings: [] }
   var partial_rows: PartialRows = Map()
-  while rows.next() {
+  while next_row(edit rows) {
     invariant logbook.readings.is_empty() or fits_among(logbook, open)
 
-    // A spreadsheet saves a row that has been cleared as a line of commas.
-    if rows.row.all(cell => cell.is_blank()) { continue }
     if rows.row.size != header.width {
       fail BadLine {
         problem: "it has {rows.row.size.with_noun("cell", "cells")}, and the header has {header.width}",
@@ -88,6 +86,16 @@ fn read_rows(name: Str, edit rows: csv.Reader, open: [LogFile]) -> LogFile? {
   maneuvering = find_maneuvering(partial_rows, logbook.readings, sails.in_file)
   leave_as_gaps(edit logbook.readings, maneuvering)
   LogFile { name, sails: sails.in_file, watches: watches.in_file, logbook }
+}
+
+// Skips any lines with nothing in any cell, since a spreadsheet saves an empty row as a line of
+// commas. Returns false at the end of the file.
+fn next_row(edit rows: csv.Reader) -> Bool {
+  while rows.next() {
+    if not rows.row.all(cell => cell.is_blank()) { return true }
+  }
+
+  false
 }
 
 // Leaves a log without readings up to the time of its next row, if a row may be at that time.
