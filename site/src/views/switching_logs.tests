@@ -24,3 +24,63 @@ test "her logs open where she sailed, and keep her click until another log is sh
   tab.type("Log", "Biscay delivery, 7 days")
   expect title(tab) == "The A2 gives way to the A5 at 16 kn"
 }
+
+type Move = menu(Literal) | open_march | open_june | open_bad | remove(Literal)
+
+const example = Move.menu("Worked example, 4 hours")
+
+// Each way to change the files or the log, from one of ours and from hers. It begins as a reload
+// of her logs does, with their address and the Atlantic shown.
+const tour: List<Move> = [
+  :open_march, :open_june, :open_bad, :remove("june.csv"), example, :open_bad, :menu("Your logs"),
+  example, :open_june, example, :remove("june.csv"), :remove("march.csv"), :open_march,
+  :menu("Atlantic trials, 21 days"), :remove("march.csv"), example, :open_march,
+  :remove("march.csv"),
+]
+
+fn make(tab: BrowserTab, move: Move) {
+  match move {
+    :menu(log) => tab.type("Log", log)
+    :open_march => drop_together(tab, [("march.csv", march())])
+    :open_june => drop_together(tab, [("june.csv", june())])
+    :open_bad => drop_together(tab, [("bad.csv", march()[..1])])
+    :remove(name) => tab.click("Remove {name}")
+  }
+}
+
+// The evidence with its table, the speed chart's wind and the place in the log.
+fn examined(tab: BrowserTab) -> List<Text> {
+  tab.texts(css("#evidence, .band output, .pager output, .reading h3"))
+}
+
+fn click_around(tab: BrowserTab, cell: Str) {
+  tab.click(css("#cell-{cell}"))
+  tab.click(css(".stretches th button", text: "Began"))
+  tab.type(css(".band input"), "9")
+  tab.press_in("Moment in the log", "right")
+}
+
+// The second cell is the one that her logs open on, so only the rest of her clicks can show there.
+test "another log looks as if she had clicked nothing, and the same log keeps her click" {
+  set_time_limit(180s)
+  cell = each("2-3", "4-7")
+  (idle, busy) = (open_tab("/?log=yours"), open_tab("/?log=yours", browser: "busy"))
+  for tab in [idle, busy] {
+    tab.click("Day")
+    tab.type("Enough time", "5 min")
+  }
+
+  for move in tour {
+    click_around(busy, cell)
+    (log, clicked) = (busy.value("Log"), title(busy))
+    make(idle, move)
+    make(busy, move)
+    if busy.value("Log") == log {
+      expect title(busy) == clicked and chart_wind(busy) == "22–24 kn"
+    } else {
+      expect examined(busy) == examined(idle)
+    }
+
+    expect busy.value("Enough time") == "300" and busy.attribute("Day", "aria-pressed") == "true"
+  }
+}
