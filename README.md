@@ -12,6 +12,7 @@ A dashboard for an ocean racing navigator. It derives the true wind from a yacht
 - **Click a boundary** or a cell to see how each sail did there, and every stretch behind the verdict. By keyboard, the arrows move among the cells, and Tab goes on to that cell's boundaries.
 - **Click a stretch** to find it in the log, among the pieces that were cut. Click the log to see a moment's wind triangle, and whether it was cut, kept, brushed out or off the map. By keyboard, left and right step a minute, and down and up one reading.
 - **Enough time** is how long a sail needs in a cell before it counts. **Log** switches among two simulated passages, a four-hour example in round numbers, and any logs of her own.
+- **When another log comes to be shown,** by the menu or by opening or removing files, the evidence, the speed chart's wind and the place in the log start as if she had clicked nothing. While "Your logs" stays shown, opening or removing a file keeps the cell or boundary that she clicked. The brushes and Enough time carry over.
 
 ## Her own logs
 She chooses or drops CSV files, each of which is a passage. They join any that are open, and are pooled as "Your logs" in the Log menu. Removing the last returns to the Atlantic log. Nothing leaves the browser, and a reload forgets them.

@@ -31,8 +31,6 @@ view Page() {
 }
 
 view Masthead() {
-  live shown: Text = if state.is_own { state.own_log_name } else { state.source.name }
-
   <header class="masthead dark">
     <Icon name={icons.sailboat}/>
     <hgroup>
@@ -45,7 +43,7 @@ view Masthead() {
     </hgroup>
     <label class="inline">
       "Log"
-      <select value={@shown} on.change={state.open_log(value)}>
+      <select value={state.log_name} on.change={state.open_log(value)}>
         for source in Source.all { <option value={source.name}>{source.title}</option> }
         if not state.own_logs.files.is_empty() {
           <option value={state.own_log_name}>"Your logs"</option>

@@ -22,7 +22,8 @@ pub var own_logs = OwnLogs()
 // her own, and then the Atlantic's is shown.
 live asked_for = router.query("log") else ""
 pub live is_own = @asked_for == own_log_name and not @own_logs.files.is_empty()
-pub live source = Source.from_name(@asked_for) else Source.atlantic
+live source = Source.from_name(@asked_for) else Source.atlantic
+pub live log_name: Text = if @is_own { own_log_name } else { @source.name }
 
 pub live boat = if @is_own { @own_logs.boat() } else { petrel.names }
 pub live season = if @is_own { @own_logs.season() } else { Season([@source.logbook()]) }
@@ -61,21 +62,32 @@ pub live time = @passage_start + @moment
 pub live page_start = @moment / readings_per_page * readings_per_page
 pub live page_end = min(@page_start + readings_per_page, @passage_size)
 
-pub fn open_log(name: Str) {
-  router.replace("?log={name}")
-  @chosen_time = none
-}
+pub fn open_log(name: Str) { switch_log(@log_name, name) }
 
 // Fails with a Refusal, and then nothing has changed.
 pub fn open_files(chosen: [Chosen]) {
+  shown = copy @log_name
   @own_logs.open(chosen)
-  open_log(own_log_name)
+  switch_log(shown, own_log_name)
 }
 
 pub fn remove_file(start: Time) {
+  shown = copy @log_name
   @own_logs.remove(start)
   if @is_own { @chosen_time = none }
-  if @own_logs.files.is_empty() { open_log(Source.atlantic.name) }
+  if @own_logs.files.is_empty() { switch_log(shown, Source.atlantic.name) }
+}
+
+// What she clicked in one log means nothing in another. The caller says which was shown, since
+// opening her first file or removing her last can change that before the address does.
+fn switch_log(from: Str, to: Str) {
+  if to != from {
+    @chosen_focus = none
+    @chosen_row = none
+  }
+
+  @chosen_time = none
+  router.replace("?log={to}")
 }
 
 pub fn set_enough(seconds: Enough) { @enough = seconds }

@@ -48,7 +48,7 @@ pub view EvidenceCard() {
           </p>
         }
       </div>
-      <StretchTable key={state.focus} stretches={state.evidence}/>
+      <StretchTable key={(state.log_name, state.focus)} stretches={state.evidence}/>
     </div>
   </section>
 }
