@@ -5,6 +5,7 @@
 .piece { position: absolute; top: 0; bottom: 0 }
 .piece::before { content: ""; position: absolute; inset: 22px 0 0; background: var(--fate); opacity: 0.24 }
 .piece span { display: block; height: 19px; margin-right: 1px; overflow: hidden; border-radius: 3px; background: var(--fate); font-size: 11px; font-weight: 650; line-height: 19px; text-align: center }
+.piece b { font-weight: inherit }
 .fate-steady { --fate: color-mix(in oklab, var(--sail) 64%, var(--card)) }
 .fate-steady::before { opacity: 0 }
 .fate-steady.current::before { opacity: 0.36 }

@@ -132,7 +132,7 @@ view Band(piece: Piece) {
     style.right="{100.0 - percent_across(piece.to)}%"
   >
     <span>
-      if piece.fate == :steady and @sail is some(sail) { "{code(sail)}" }
+      if piece.fate == :steady and @sail is some(sail) { <b>{code(sail)}</b> }
     </span>
   </div>
 }

@@ -1,7 +1,9 @@
-import test_tabs { BoundingBox, css, open_tab }
+import test_tabs { BoundingBox, BrowserTab, css, open_tab }
+import ../logs/sample_files { lines_from, with_values_from }
 import ../logs/sources { Source }
 import ../rules/samples { ines, j1 }
 import ../rules/wind { Wind }
+import ./own_files { opened }
 
 test "the heading's line carries on through north" {
   course = [350.0, 5.0, 340.0].map(heading => some(Reading {
@@ -52,5 +54,33 @@ test "each label is clear of every line, on a phone too" with test_tabs {
     // A line is over a pixel wide, and may run along its plot's edge.
     inked = BoundingBox { ..plot, y: plot.y - 2.0, height: plot.height + 4.0 }
     expect not labels.any(label => label.overlaps(inked))
+  }
+}
+
+// What can be read on each stretch's ribbon, which hides whatever is outside it.
+fn labels(tab: BrowserTab) -> List<Text> {
+  names = tab.texts(css(".piece b"))
+  (boxes, ribbons) =
+    (tab.bounding_boxes(css(".piece b")), tab.bounding_boxes(css(".piece.fate-steady span")))
+  List.filled_by(ribbons.size, at => {
+    if is_within(boxes[at], ribbons[at]) { return names[at] }
+    if boxes[at].overlaps(ribbons[at]) { "part of {names[at]}" } else { "" }
+  })
+}
+
+fn is_within(inner: BoundingBox, outer: BoundingBox) -> Bool {
+  outer.x <= inner.x
+    and inner.x + inner.width <= outer.x + outer.width
+    and outer.y <= inner.y
+    and inner.y + inner.height <= outer.y + outer.height
+}
+
+test "a short stretch under the A2 XL isn't labeled A2" with test_tabs {
+  lines = lines_from("2027-03-01 10:00:00", 720, values: "90,5,12,90,1,A2,Anna")
+  changed = with_values_from(lines, "10:30:00", "90,5,12,90,1,A2 XL,Anna")
+  tab = opened("log.csv", with_values_from(changed, "10:41:00", "90,5,12,90,1,A2,Anna"))
+  for width in [1440, 390] {
+    tab.resize(width, 900)
+    expect labels(tab) == ["A2", "", "A2", "A2"]
   }
 }
