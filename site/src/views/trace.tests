@@ -1,9 +1,9 @@
 import test_tabs { BoundingBox, BrowserTab, css, open_tab }
-import ../logs/sample_files { lines_from, with_values_from }
+import ../logs/sample_files { lines_from, march, with_values_from }
 import ../logs/sources { Source }
 import ../rules/samples { ines, j1 }
 import ../rules/wind { Wind }
-import ./own_files { opened }
+import ./own_files { drop_together, opened }
 
 test "the heading's line carries on through north" {
   course = [350.0, 5.0, 340.0].map(heading => some(Reading {
@@ -82,5 +82,38 @@ test "a short stretch under the A2 XL isn't labeled A2" with test_tabs {
   for width in [1440, 390] {
     tab.resize(width, 900)
     expect labels(tab) == ["A2", "", "A2", "A2"]
+  }
+}
+
+// Each change of watch begins a stretch, and they last from 3 minutes to 57.
+fn stretches_under(sail: Str) -> List<Text> {
+  var lines = lines_from("2027-06-01 10:00:00", 720)
+  for at, time in ["10:00", "10:07", "10:11", "10:17", "10:26", "10:40"] {
+    lines = with_values_from(lines, time, "90,5.5,12,90,1,{sail},Watch {at % 2}")
+  }
+
+  lines
+}
+
+test "at any width, the log has all of a name or none, and the map and the table have all"
+    with test_tabs {
+  set_time_limit(120s)
+  sail = each("J", "A2", "A2 XL", "A2-XL", "Génois", "J 1 2", "WWWWWW")
+  tab = open_tab("/?log=example")
+  drop_together(tab, [("march.csv", march()), ("june.csv", stretches_under(sail))])
+  tab.click("Later")
+  for width in [320, 360, 390, 480, 640, 768, 1000, 1240, 1440, 1920] {
+    tab.resize(width, 900)
+    shown = labels(tab)
+    expect shown.size == 7 and shown.all(label => label == sail or label == "")
+    (names, ribbons) =
+      (tab.bounding_boxes(css(".piece b")), tab.bounding_boxes(css(".piece.fate-steady span")))
+    for at, label in shown {
+      if names[at].width < ribbons[at].width { expect label == sail }
+    }
+
+    expect shown[6] == sail
+    expect is_within(tab.bounding_box(css(".win b")), tab.bounding_box(css("#cell-4-7")))
+    expect not tab.overflows_horizontally(css(".stretches td:nth-child(2), .sail-tag"))
   }
 }
