@@ -109,6 +109,7 @@ The rules work on figures that are proved to be rounded to the nearest hundredth
 - The log is read a passage at a time, in pages of two hours from its start. If her logs have no boundary, the page opens on the cell with the most stretches.
 - A watch stays unticked by its name, until its last file is removed.
 - A sail's name shrinks to fit its cell on one line, where the cells are at least 40 pixels wide. In narrower ones, a long name may wrap.
+- In the log, a name that doesn't fit its stretch is left out, so part of a name never looks like a whole one.
 - Each row of a file has as many cells as its header. The downloaded example is dated 2000-01-01.
 
 ## The code

@@ -4,11 +4,15 @@
 /* A piece is a solid ribbon along the top, and a faint band down through the lanes. */
 .piece { position: absolute; top: 0; bottom: 0 }
 .piece::before { content: ""; position: absolute; inset: 22px 0 0; background: var(--fate); opacity: 0.24 }
-.piece span { display: block; height: 19px; margin-right: 1px; overflow: hidden; border-radius: 3px; background: var(--fate); font-size: 11px; font-weight: 650; line-height: 19px; text-align: center }
-.piece b { font-weight: inherit }
+.piece span { display: flex; flex-wrap: wrap; justify-content: center; row-gap: 19px; height: 19px; margin-right: 1px; overflow: clip; border-radius: 3px; background: var(--fate); font-size: 11px; font-weight: 650; line-height: 19px }
 .fate-steady { --fate: color-mix(in oklab, var(--sail) 64%, var(--card)) }
 .fate-steady::before { opacity: 0 }
 .fate-steady.current::before { opacity: 0.36 }
+
+/* Part of a name could pass for another sail's, so one that doesn't fit wraps, whole, out of sight.
+   The empty item gives it something to wrap after. An ellipsis is itself cut from a short ribbon. */
+.piece span::before { content: ""; height: 100% }
+.piece b { font-weight: inherit; white-space: nowrap }
 
 /* A title has a row of its own above its lines, and hides the bands and the cursor that cross it. */
 .lane { position: relative; display: grid; grid-template: auto 48px / minmax(0, 1fr); gap: 5px; padding-bottom: 4px; border-bottom: 1px solid var(--border) }
