@@ -89,6 +89,8 @@ The rules work on figures that are proved to be rounded to the nearest hundredth
 - Reading her files: the columns, times, ranges, empty lines and gaps, the limits on sails and watches, and the line that a refusal names. So are the order of her names, and that each reading keeps its own values, sail and watch when files are pooled. Generated runs of openings and removals are compared with opening the same files afresh.
 - That no stretch has a reading within the margins of a turn or a sail change that a file records, in whole rows or not, on generated files. With a row in a hundred left out at random, the Biscay log keeps its 120 steady hours and its 111 cells won. With 1, 10 or 30 in a hundred left out, none of its stretches has a moment when the crew were maneuvering.
 - Her logs on the page, by the cases that the owner gave, up to a file of 60 days. That takes about 5 seconds to open, and under a fifth of a second to brush. If one cell has tens of thousands of stretches, brushing it takes up to 5 seconds.
+- That her clicks are forgotten just when the log changes, on a tour of the ways to change it or her files. That a sail's name shows whole or not at all, in ten widths of window from 320 to 1,920 pixels.
+- That our three logs keep their ledgers and their stretches, by counts and sums.
 - The trigonometry of the true wind, which also decides the tack, and the leveling of a stretch's speed.
 - That these definitions find real maneuvers. In the three-week log and six other simulated weeks, no stretch has a moment when the crew were turning or changing sail. On the three-week log, at least 85% of the winners are within 0.1 knot of the simulation's truly fastest sail.
 - That a line on the speed chart isn't broken needlessly, that chart's targets and their speeds made good, and the count of cells that a brush makes change hands.

@@ -1,4 +1,5 @@
 # Reviews
+Bugs 1 to 3 have since been fixed, and so have points 2 and 6. The owner has left the other points as they are.
 
 ## 2027-01-09, at 195494a
 Two bugs, both in opening her own files. Neither touches our three logs.
