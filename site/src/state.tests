@@ -6,6 +6,7 @@ import test_tabs { BrowserTab, css, open_tab }
 import ./logs/petrel { Sail, Watch }
 import ./rules/stretch { Stretch }
 import ./rules/survey { Survey }
+import ./views/page_helpers { evidence_title, listed, read_ledger }
 
 // The sliders' positions, in quarters of a meter and in hours from 06:00.
 data Choices {
@@ -103,16 +104,11 @@ fn expect_map(tab: BrowserTab, squares: [Square], unbrushed: [Square]) {
 }
 
 fn expect_ledger(tab: BrowserTab, all: [Stretch], squares: [Square], unbrushed: [Square]) {
-  [steady, charted, brushed_out, off_map, discarded, changes, turns, unsettled, ends, gaps, whole] =
-    tab.texts(css(".ledger dd")).filter_map(it => it.replace(",", "").replace(" s", "").to_int())
-      else panic("the ledger has eleven figures")
+  shown = read_ledger(tab)
   on_map = unbrushed.sum(it => seconds_in(it.sailed))
-  expect charted == squares.sum(it => seconds_in(it.sailed))
-  expect brushed_out == on_map - charted and off_map == steady - on_map
-  expect steady == seconds_in(all)
-    and discarded == changes + turns + unsettled + ends
-    and (ends, gaps) == (420, 0)
-  expect steady + discarded == whole and whole == 7 * 86_400
+  expect shown.charted == squares.sum(it => seconds_in(it.sailed))
+  expect shown.brushed_out == on_map - shown.charted and shown.off_map == seconds_in(all) - on_map
+  expect (shown.near_gaps, shown.no_readings, shown.whole) == (420, 0, 7 * 86_400)
 }
 
 // A boundary is found by where it's drawn, which is in the grid square of its second cell.
@@ -134,8 +130,7 @@ fn lasted(stretch: Stretch) -> Text {
 // Each figure of a stretch is listed just as the rules used it, so that the verdict can be checked.
 fn expect_evidence(tab: BrowserTab, a: Square, b: Square) {
   place = if a.knots == b.knots { "{b.angle}°" } else { "{b.knots} kn" }
-  expect tab.texts(css("#evidence-title"))
-    == ["The {a.code()} gives way to the {b.code()} at {place}"]
+  expect evidence_title(tab) == "The {a.code()} gives way to the {b.code()} at {place}"
   verdicts = tab.texts(css(".verdict"))
   for side, square in [a, b] {
     expect verdicts[side].starts_with("The {square.code()} beats ")
@@ -143,16 +138,15 @@ fn expect_evidence(tab: BrowserTab, a: Square, b: Square) {
   }
 
   sailed = (a.sailed + b.sailed).sorted_by(it => it.from)
-  column = ".stretches tbody td:nth-child"
-  expect tab.texts(css("{column}(1)")) == sailed.map(began)
-  expect tab.texts(css("{column}(2)")) == sailed.map(it => "{Sail.all[Int(it.sail)].code}")
-  expect tab.texts(css("{column}(3)")) == sailed.map(it => "{in_full(it.level_speed)} kn")
-  expect tab.texts(css("{column}(4)")) == sailed.map(it => "{in_full(it.boat_speed)} kn")
-  expect tab.texts(css("{column}(5)")) == sailed.map(lasted)
-  expect tab.texts(css("{column}(6)")) == sailed.map(it => "{in_full(it.wind_speed)} kn")
-  expect tab.texts(css("{column}(7)")) == sailed.map(it => "{in_full(it.wind_angle)}°")
-  expect tab.texts(css("{column}(8)")) == sailed.map(it => "{in_full(it.waves)} m")
-  expect tab.texts(css("{column}(9)")) == sailed.map(it => "{Watch.all[Int(it.watch)].leader}")
+  expect listed(tab, 1) == sailed.map(began)
+  expect listed(tab, 2) == sailed.map(it => "{Sail.all[Int(it.sail)].code}")
+  expect listed(tab, 3) == sailed.map(it => "{in_full(it.level_speed)} kn")
+  expect listed(tab, 4) == sailed.map(it => "{in_full(it.boat_speed)} kn")
+  expect listed(tab, 5) == sailed.map(lasted)
+  expect listed(tab, 6) == sailed.map(it => "{in_full(it.wind_speed)} kn")
+  expect listed(tab, 7) == sailed.map(it => "{in_full(it.wind_angle)}°")
+  expect listed(tab, 8) == sailed.map(it => "{in_full(it.waves)} m")
+  expect listed(tab, 9) == sailed.map(it => "{Watch.all[Int(it.watch)].leader}")
   expect tab.texts(css("#evidence-total"))[0].starts_with("{sailed.size} steady stretches,")
   expect tab.count(css(".standing .dot")) == sailed.size
 }

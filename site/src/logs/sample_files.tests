@@ -1,4 +1,4 @@
-// The ticket's files, for the tests that open them.
+// Two plain files of hers, march.csv and june.csv, and ways to change their rows.
 import time
 
 pub const header = "time,heading,boat_speed,aws,awa,waves,sail,watch"

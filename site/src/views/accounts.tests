@@ -1,33 +1,31 @@
-import test_tabs { BrowserTab, css, open_tab }
+import test_tabs { css, open_tab }
+import ./page_helpers { Seconds, read_ledger }
 
 with test_tabs
 
-// The ledger's figures from top to bottom.
-fn figures(tab: BrowserTab) -> List<Int> {
-  tab.texts(css(".ledger dd")).map(
-    text => text.replace(",", "").replace(" s", "").to_int() else panic("{text} isn't in seconds")
-  )
-}
-
 test "the ledger has the worked example's seconds, and a brush only moves those that are kept" {
   tab = open_tab("/?log=example")
-  expect tab.texts(css(".ledger dt")).join(", ")
-    == "Kept, In the charts, Brushed out, Wind off the map, Discarded, Sail changes, Turns, Unsettled, Near a gap or an end, No readings, Whole log"
-  expect figures(tab) == [10_980, 9960, 0, 1020, 3420, 1680, 1200, 120, 420, 0, 14_400]
+  unbrushed = Seconds {
+    charted: 9960,
+    off_map: 1020,
+    sail_changes: 1680,
+    turns: 1200,
+    unsettled: 120,
+    near_gaps: 420,
+    whole: 14_400,
+  }
+
+  expect read_ledger(tab) == unbrushed
   expect tab.is_visible("3 h 03 min of steady sailing, in a log of 4 h")
   tab.click("Night")
-  expect figures(tab) == [10_980, 5220, 4740, 1020, 3420, 1680, 1200, 120, 420, 0, 14_400]
+  expect read_ledger(tab) == Seconds { ..unbrushed, charted: 5220, brushed_out: 4740 }
 }
 
 test "three weeks add up too" {
   tab = open_tab("/")
   tab.click("Rough")
-  [saved, charted, brushed, off_map, cut, changes, turns, unsettled, ends, gaps, whole] =
-    figures(tab) else panic("the ledger has eleven lines")
-  expect saved == charted + brushed + off_map
-    and cut == changes + turns + unsettled + ends
-    and (ends, gaps) == (420, 0)
-  expect saved + cut == whole and whole == 21 * 86_400
+  shown = read_ledger(tab)
+  expect (shown.near_gaps, shown.no_readings, shown.whole) == (420, 0, 21 * 86_400)
 }
 
 test "the bar is shared out as the seconds are" {

@@ -1,37 +1,18 @@
-// The cases of the tickets about dropouts, through the page.
+// Which dropouts in her files are filled in, and how the page shows them.
 import test_tabs { BrowserTab, css, open_tab }
 import ../logs/sample_files { june, lines_from, march, with_values, with_values_from, without }
-import ./own_files { drop_together, ledger, listed, opened, passages }
+import ./page_helpers {
+  Seconds, click_reading, drop_together, filled_in, listed, opened, passages, read_ledger,
+  reading_shown, stretches_in,
+}
 
 with test_tabs
 
 const no_aws = "90,5,,90,1,FR0,Anna"
 
-// When each stretch of a cell began, and how long it lasted. The usual cell is march.csv's.
-pub fn stretches(tab: BrowserTab, cell: Str = "4-7") -> List<Text> {
-  tab.click(css("#cell-{cell}"))
-  lasted = listed(tab, 5)
-  began = listed(tab, 1)
-  List.filled_by(began.size, at => "{began[at].cut(' ').1 else ""} for {lasted[at]}")
-}
-
-// Clicks one of the 240 readings of march.csv, and returns what the log says of it.
-pub fn read(tab: BrowserTab, reading: Int) -> List<Text> {
-  width = tab.bounding_box(css(".trace")).width
-  tab.point_at(css(".trace"), width * (F64(reading) + 0.5) / 240.0, 50.0)
-  tab.pointer_down()
-  tab.pointer_up()
-  said(tab)
-}
-
-fn said(tab: BrowserTab) -> List<Text> { tab.texts(css(".reading :is(h3, dd)")) }
-
-// What the list of passages says was filled in.
-fn filled_in(tab: BrowserTab) -> List<Text> { tab.texts(css(".passages small + small")) }
-
 fn expect_unbroken_march(tab: BrowserTab) {
-  expect stretches(tab) == ["09:54:00 for 6 min", "10:00:00 for 27 min"]
-  expect ledger(tab) == "In the charts 1,980 s; Near a gap or an end 420 s; Whole log 2,400 s"
+  expect stretches_in(tab) == ["09:54:00 for 6 min", "10:00:00 for 27 min"]
+  expect read_ledger(tab) == Seconds { charted: 1980, near_gaps: 420, whole: 2400 }
   expect tab.count(css(".lane .solid")) == 4 and tab.count(css(".lane .felt")) == 2
 }
 
@@ -41,12 +22,12 @@ test "steady sailing carries on through a missing row, and the log says that it 
   expect passages(tab) == ["march.csv 2027-03-01 09:50 to 10:29, 40 min 10 s filled in"]
   winds: List<Text> = ["12.0 kn at 90°", "5.0 kn", "13.0 kn at 113°"]
   filled = ["2027-03-01 10:10:00 Not recorded, but filled in Kept as steady"] + winds
-  expect read(tab, 120) == filled
-  expect read(tab, 119) == ["2027-03-01 10:09:50 Kept as steady"] + winds
+  expect click_reading(tab, 120) == filled
+  expect click_reading(tab, 119) == ["2027-03-01 10:09:50 Kept as steady"] + winds
   tab.press_in("Moment in the log", "up")
-  expect said(tab) == filled
+  expect reading_shown(tab) == filled
   tab.press("up")
-  expect said(tab) == ["2027-03-01 10:10:10 Kept as steady"] + winds
+  expect reading_shown(tab) == ["2027-03-01 10:10:10 Kept as steady"] + winds
 }
 
 test "three readings are a dropout, and four are a gap" {
@@ -56,10 +37,11 @@ test "three readings are a dropout, and four are a gap" {
   expect filled_in(three) == ["30 s filled in"]
 
   four = opened("march.csv", without(lines, ["10:10:30"]))
-  expect stretches(four) == ["09:54:00 for 6 min", "10:00:00 for 7 min", "10:14:40 for 12 min 20 s"]
-  expect ledger(four)
-    == "In the charts 1,520 s; Near a gap or an end 840 s; No readings 40 s; Whole log 2,400 s"
-  expect read(four, 120) == ["2027-03-01 10:10:00 There's no reading here"]
+  expect stretches_in(four)
+    == ["09:54:00 for 6 min", "10:00:00 for 7 min", "10:14:40 for 12 min 20 s"]
+  expect read_ledger(four)
+    == Seconds { charted: 1520, near_gaps: 840, no_readings: 40, whole: 2400 }
+  expect click_reading(four, 120) == ["2027-03-01 10:10:00 There's no reading here"]
   expect filled_in(four).is_empty()
 }
 
@@ -67,16 +49,16 @@ test "a dropout has the speed of the row before it, and not of the row after" {
   lines = without(march(), ["10:10:00", "10:10:10", "10:10:20"])
     .map(line => if line > "2027-03-01 10:10:30" { line.replace(",90,5,", ",90,6,") } else { line })
   tab = opened("march.csv", lines)
-  expect stretches(tab) == ["09:54:00 for 6 min", "10:00:00 for 27 min"]
+  expect stretches_in(tab) == ["09:54:00 for 6 min", "10:00:00 for 27 min"]
   expect listed(tab, 4) == ["5.00 kn", "5.61 kn"]
-  expect read(tab, 122)[2] == "5.0 kn" and read(tab, 123)[2] == "6.0 kn"
+  expect click_reading(tab, 122)[2] == "5.0 kn" and click_reading(tab, 123)[2] == "6.0 kn"
 }
 
 test "a filled-in reading is cut like any other, and may end or begin a stretch" {
   tab = opened("march.csv", without(march(), ["09:51:00", "09:59:50", "10:00:00"]))
   expect_unbroken_march(tab)
   expect filled_in(tab) == ["30 s filled in"]
-  expect read(tab, 6)[0]
+  expect click_reading(tab, 6)[0]
     == "2027-03-01 09:51:00 Not recorded, but filled in Cut near a gap or an end"
 }
 
@@ -85,16 +67,15 @@ test "a passage's first and last rows aren't filled in" {
     "march.csv",
     with_values(with_values(march(), "09:50:00", no_aws), "10:29:50", no_aws),
   )
-  expect stretches(tab) == ["09:54:10 for 5 min 50 s", "10:00:00 for 26 min 50 s"]
-  expect ledger(tab)
-    == "In the charts 1,960 s; Near a gap or an end 420 s; No readings 20 s; Whole log 2,400 s"
+  expect stretches_in(tab) == ["09:54:10 for 5 min 50 s", "10:00:00 for 26 min 50 s"]
+  expect read_ledger(tab) == Seconds { charted: 1960, near_gaps: 420, no_readings: 20, whole: 2400 }
   expect filled_in(tab).is_empty()
 }
 
 test "a log with a row every half minute is steady" {
   lines = march().filter(line => not ["10", "20", "40", "50"].any(it => line.contains(":{it},")))
   tab = opened("march.csv", lines)
-  expect ledger(tab) == "In the charts 1,960 s; Near a gap or an end 420 s; Whole log 2,380 s"
+  expect read_ledger(tab) == Seconds { charted: 1960, near_gaps: 420, whole: 2380 }
   expect filled_in(tab) == ["1,580 s filled in"]
 }
 
@@ -104,10 +85,10 @@ test "two passages with dropouts are pooled" {
     ("march.csv", without(march(), ["10:10:00"])),
     ("june.csv", without(june(), ["22:09:00", "22:18:00", "22:18:10"])),
   ])
-  expect stretches(tab) == ["09:54:00 for 6 min", "10:00:00 for 27 min", "22:04:00 for 23 min"]
+  expect stretches_in(tab) == ["09:54:00 for 6 min", "10:00:00 for 27 min", "22:04:00 for 23 min"]
   expect tab.texts(css(".cell-side h3"))
     == ["12–14 kn at 110–120° The MH0 beats the FR0 by 0.46 kn"]
-  expect ledger(tab) == "In the charts 3,360 s; Near a gap or an end 840 s; Whole log 4,200 s"
+  expect read_ledger(tab) == Seconds { charted: 3360, near_gaps: 840, whole: 4200 }
   expect passages(tab) == [
     "march.csv 2027-03-01 09:50 to 10:29, 40 min 10 s filled in",
     "june.csv 2027-06-01 22:00 to 22:29, 30 min 30 s filled in",
@@ -116,14 +97,14 @@ test "two passages with dropouts are pooled" {
   // Pooling gives the MH0 a new number, and its readings are still known to be filled in.
   tab.click("Later")
   for _ in 0..9 { tab.press_in("Moment in the log", "right") }
-  expect said(tab)[0] == "2027-06-01 22:09:00 Not recorded, but filled in Kept as steady"
+  expect reading_shown(tab)[0] == "2027-06-01 22:09:00 Not recorded, but filled in Kept as steady"
 }
 
 test "a swerve in a row that has no wind speed isn't filled in and taken for steady sailing" {
   tab = opened("march.csv", with_values(march(), "10:10:00", "130,5,,90,1,FR0,Anna"))
-  expect stretches(tab) == ["09:54:00 for 6 min", "10:00:00 for 7 min", "10:14:10 for 12 min 50 s"]
-  expect ledger(tab)
-    == "In the charts 1,550 s; Near a gap or an end 840 s; No readings 10 s; Whole log 2,400 s"
+  expect stretches_in(tab)
+    == ["09:54:00 for 6 min", "10:00:00 for 7 min", "10:14:10 for 12 min 50 s"]
+  expect read_ledger(tab) == Seconds { charted: 1550, near_gaps: 840, no_readings: 10, whole: 2400 }
   expect filled_in(tab).is_empty()
 }
 
@@ -133,18 +114,18 @@ test "a sail change in a dropout near a passage's start doesn't help a sail to w
     ("march.csv", march()),
     ("june.csv", with_values(june()[..109], "22:03:50", "90,5.5,,90,1,FR0,Ben")),
   ])
-  expect stretches(tab) == ["09:54:00 for 6 min", "10:00:00 for 27 min", "22:08:00 for 7 min"]
+  expect stretches_in(tab) == ["09:54:00 for 6 min", "10:00:00 for 27 min", "22:08:00 for 7 min"]
   expect tab.is_visible("0 of 168 cells won") and filled_in(tab).is_empty()
-  expect ledger(tab)
-    == "In the charts 2,400 s; Near a gap or an end 1,070 s; No readings 10 s; Whole log 3,480 s"
+  expect read_ledger(tab)
+    == Seconds { charted: 2400, near_gaps: 1070, no_readings: 10, whole: 3480 }
 }
 
 test "no stretch begins at a swerve or a tack in a dropout near a passage's start" {
   values = each("130,5,,90,1,FR0,Anna", "90,5,,-90,1,FR0,Anna")
   tab = opened("march.csv", with_values(march(), "09:53:50", values))
-  expect stretches(tab) == ["10:00:00 for 27 min"]
-  expect ledger(tab)
-    == "In the charts 1,620 s; Unsettled 120 s; Near a gap or an end 650 s; No readings 10 s; Whole log 2,400 s"
+  expect stretches_in(tab) == ["10:00:00 for 27 min"]
+  expect read_ledger(tab)
+    == Seconds { charted: 1620, unsettled: 120, near_gaps: 650, no_readings: 10, whole: 2400 }
 }
 
 test "a dropout there that records neither is filled in" {
@@ -155,19 +136,17 @@ test "a dropout there that records neither is filled in" {
 
 test "no stretch ends at a sail change in a dropout near a passage's end" {
   tab = opened("march.csv", with_values(march(), "10:27:00", "90,5,,90,1,MH0,Anna"))
-  expect stretches(tab) == ["09:54:00 for 6 min", "10:00:00 for 24 min"]
-  expect ledger(tab)
-    == "In the charts 1,800 s; Near a gap or an end 590 s; No readings 10 s; Whole log 2,400 s"
+  expect stretches_in(tab) == ["09:54:00 for 6 min", "10:00:00 for 24 min"]
+  expect read_ledger(tab) == Seconds { charted: 1800, near_gaps: 590, no_readings: 10, whole: 2400 }
 }
 
 test "no stretch begins at a sail change in a dropout just after a turn" {
   turned = with_values_from(march(), "10:10:00", "130,5,12,90,1,FR0,Anna")
   changed = with_values_from(turned, "10:11:50", "130,5,,90,1,MH0,Anna")
   tab = opened("march.csv", with_values_from(changed, "10:12:20", "130,5,12,90,1,FR0,Anna"))
-  expect stretches(tab)
+  expect stretches_in(tab)
     == ["09:54:00 for 6 min", "10:00:00 for 8 min 50 s", "10:16:20 for 10 min 40 s"]
-  expect ledger(tab)
-    == "In the charts 1,530 s; Near a gap or an end 840 s; No readings 30 s; Whole log 2,400 s"
+  expect read_ledger(tab) == Seconds { charted: 1530, near_gaps: 840, no_readings: 30, whole: 2400 }
 }
 
 test "the traces mark each filled-in reading, on its own page of the log" {

@@ -1,19 +1,14 @@
 import test_tabs { BrowserTab, css, open_tab }
+import ./page_helpers { evidence_title, listed }
 
 with test_tabs
-
-fn heading(tab: BrowserTab) -> Text { tab.texts(css("#evidence-title")).join("") }
-
-fn listed(tab: BrowserTab, column: Int) -> List<Text> {
-  tab.texts(css(".stretches tbody td:nth-child({column})"))
-}
 
 test "clicking a boundary shows the stretches on both sides of it, and no others" {
   tab = open_tab("/?log=example")
   tab.click(css("#cell-4-0"))
-  expect heading(tab) == "Sailing in 12–14 kn at 40–50°"
+  expect evidence_title(tab) == "Sailing in 12–14 kn at 40–50°"
   tab.click(css(".boundary"))
-  expect heading(tab) == "The C0 gives way to the A3 at 110°"
+  expect evidence_title(tab) == "The C0 gives way to the A3 at 110°"
   expect tab.is_visible("6 steady stretches, 1 h 31 min in all")
   expect listed(tab, 1)
     == ["18:04", "18:22", "18:44", "19:02", "20:02", "20:24"].map(it => "Day 1, {it}")
@@ -41,7 +36,7 @@ test "the evidence follows the brush, and says when the boundary has gone" {
   tab = open_tab("/?log=example")
   tab.click(css(".boundary"))
   tab.click("Night")
-  expect heading(tab) == "No boundary at 110° in these conditions"
+  expect evidence_title(tab) == "No boundary at 110° in these conditions"
   expect listed(tab, 9) == ["Tomas", "Tomas"]
   expect tab.texts(css(".verdict"))
     == ["No sail has enough time here", "The C0 beats the A3 by 0.30 kn"]
@@ -112,8 +107,8 @@ test "the arrow keys walk the map, and Tab goes on to the boundaries of the cell
   for _ in 0..6 { tab.press("right") }
   expect tab.is_focused(css("#cell-4-6"))
   tab.press("enter")
-  expect heading(tab) == "Sailing in 12–14 kn at 100–110°"
+  expect evidence_title(tab) == "Sailing in 12–14 kn at 100–110°"
   tab.press("tab")
   tab.press("enter")
-  expect heading(tab) == "The C0 gives way to the A3 at 110°"
+  expect evidence_title(tab) == "The C0 gives way to the A3 at 110°"
 }

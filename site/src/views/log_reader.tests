@@ -1,4 +1,5 @@
 import test_tabs { BrowserTab, css, open_tab }
+import ./page_helpers { click_reading }
 
 with test_tabs
 
@@ -90,13 +91,9 @@ test "the keys read whatever the pointer can, and each reading has a time of its
   tab = open_tab("/?log=biscay")
   tab.resize(1440, 900)
   tab.type("Page of the log", "1")
-  trace = css(".trace")
-  width = tab.bounding_box(trace).width
   var pointed = List<List<Text>>(), times = Set<Text>()
   for reading in reverse 0..14 {
-    tab.point_at(trace, width * (F64(reading) + 0.5) / 720.0, 50.0)
-    tab.pointer_down()
-    tab.pointer_up()
+    _ = click_reading(tab, reading, out_of: 720)
     pointed.push(tab.texts(css(".reading")))
     times.add(moment(tab))
   }

@@ -1,4 +1,5 @@
 import test_tabs { BoundingBox, becomes_true, css, open_tab }
+import ./page_helpers { evidence_title }
 
 with test_tabs
 
@@ -25,7 +26,7 @@ test "a boundary between two rows is named for the wind at which the upper one b
   tab = open_tab("/?log=biscay")
   tab.click(css(".boundary:nth-child(1 of .level)"))
   (knots, _) = tab.texts(css(".cell-side h3"))[1].cut_text("–")
-  expect tab.texts(css("#evidence-title"))[0].ends_with(" at {knots} kn")
+  expect evidence_title(tab).ends_with(" at {knots} kn")
 }
 
 test "a bigger lead has a deeper color" {

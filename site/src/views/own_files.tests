@@ -1,43 +1,12 @@
-// The cases of the ticket that asked for her own logs, through the page.
-import test_tabs { BrowserTab, becomes_true, css, open_tab, role }
+// Her own logs, through the page.
+import test_tabs { BrowserTab, css, open_tab, role }
 import ../logs/sample_files { as_text, header, june, lines_from, march, with_line, with_sails }
+import ./page_helpers {
+  Seconds, choose_file, click_reading, drop_together, listed, opened, passages, read_ledger,
+  wait_for_files,
+}
 
 with test_tabs
-
-fn settle(tab: BrowserTab) {
-  expect becomes_true(60s, () => not tab.is_visible("Opening…"))
-}
-
-fn choose(tab: BrowserTab, name: Str, text: Str) {
-  tab.add_file(name, "text/csv", text.bytes)
-  tab.type("Open logs", name)
-  settle(tab)
-}
-
-pub fn drop_together(tab: BrowserTab, files: [(Text, List<Text>)]) {
-  for (name, lines) in files { tab.add_file(name, "text/csv", as_text(lines).bytes) }
-  tab.drop_files(css(".masthead"), files.map(file => file.0[..]))
-  settle(tab)
-}
-
-pub fn opened(name: Str, lines: [Text]) -> BrowserTab {
-  tab = open_tab("/?log=example")
-  choose(tab, name, as_text(lines))
-  tab
-}
-
-// The ledger's lines that aren't 0, and its last total.
-pub fn ledger(tab: BrowserTab) -> Text {
-  tab.texts(css(".ledger dl > div:not(.total), .ledger dl:last-child > div"))
-    .filter(line => not line.ends_with(" 0 s"))
-    .join("; ")
-}
-
-pub fn listed(tab: BrowserTab, column: Int) -> List<Text> {
-  tab.texts(css(".stretches tbody td:nth-child({column})"))
-}
-
-pub fn passages(tab: BrowserTab) -> List<Text> { tab.texts(css(".passages li")) }
 
 fn expect_march_alone(tab: BrowserTab) {
   tab.click(css("#cell-4-7"))
@@ -47,7 +16,7 @@ fn expect_march_alone(tab: BrowserTab) {
   expect listed(tab, 6) == ["13.00 kn", "13.00 kn"] and listed(tab, 7) == ["112.62°", "112.62°"]
   expect listed(tab, 2) == ["FR0", "FR0"] and listed(tab, 9) == ["Anna", "Anna"]
   expect tab.is_visible("0 of 168 cells won") and tab.count(css(".win")) == 0
-  expect ledger(tab) == "In the charts 1,980 s; Near a gap or an end 420 s; Whole log 2,400 s"
+  expect read_ledger(tab) == Seconds { charted: 1980, near_gaps: 420, whole: 2400 }
   expect tab.texts(css(".legend .sail-tag")) == ["FR0"]
     and tab.texts(css(".watch label")) == ["Anna"]
 }
@@ -66,7 +35,7 @@ test "a passage opens as her own log, with her names and dates" {
 test "so does the same passage, as another spreadsheet saves it" {
   lines = march().map(line => line.split(',').list().reversed().join(",") + `,"reefed, wet"`)
   tab = open_tab("/?log=example")
-  choose(tab, "march.csv", "\u{feff}{lines.join("\r\n")}\r\n")
+  choose_file(tab, "march.csv", "\u{feff}{lines.join("\r\n")}\r\n")
   expect_march_alone(tab)
 }
 
@@ -75,9 +44,9 @@ test "empty rows above the header are skipped, and counted in a refusal" {
   bad = with_line(march(), 3, "2027-03-01 09:50:10,90,fast,12,90,1,FR0,Anna")
   tab = opened("march.csv", above + bad)
   expect tab.has_text(role(:alert), "march.csv is refused at line 5: boat_speed must be a number")
-  choose(tab, "empty.csv", ",,,,,,,\n")
+  choose_file(tab, "empty.csv", ",,,,,,,\n")
   expect tab.texts(role(:alert)) == ["empty.csv is refused: it has no rows. Nothing was opened."]
-  choose(tab, "march.csv", as_text(above + march()))
+  choose_file(tab, "march.csv", as_text(above + march()))
   expect_march_alone(tab)
 }
 
@@ -85,8 +54,8 @@ test "two passages are pooled, in either order or together" {
   files: List<(Text, List<Text>)> = [("june.csv", june()), ("march.csv", march())]
   tab = open_tab("/?log=example")
   match each("singly", "reversed", "together") {
-    "singly" => for (name, lines) in files { choose(tab, name, as_text(lines)) }
-    "reversed" => for (name, lines) in reverse files { choose(tab, name, as_text(lines)) }
+    "singly" => for (name, lines) in files { choose_file(tab, name, as_text(lines)) }
+    "reversed" => for (name, lines) in reverse files { choose_file(tab, name, as_text(lines)) }
     else => drop_together(tab, files)
   }
 
@@ -95,7 +64,7 @@ test "two passages are pooled, in either order or together" {
     == ["12–14 kn at 110–120° The MH0 beats the FR0 by 0.46 kn"]
   expect tab.texts(css(".standing b")) == ["5.46 kn", "5.00 kn"]
   expect listed(tab, 1) == ["2027-03-01 09:54:00", "2027-03-01 10:00:00", "2027-06-01 22:04:00"]
-  expect ledger(tab) == "In the charts 3,360 s; Near a gap or an end 840 s; Whole log 4,200 s"
+  expect read_ledger(tab) == Seconds { charted: 3360, near_gaps: 840, whole: 4200 }
   expect tab.texts(css(".legend .sail-sky, .legend .sail-orange")) == ["FR0", "MH0"]
   for brush in ["Night", "Ben"] {
     expect tab.texts(css(".win.sail-orange b")) == ["MH0"]
@@ -116,17 +85,18 @@ test "drops and a removal that don't wait for each other lose no file and open n
   tab.drop_files(css(".masthead"), ["march.csv"])
   tab.click("Remove short.csv")
   tab.drop_files(css(".masthead"), ["june.csv"])
-  settle(tab)
+  wait_for_files(tab)
   expect tab.has_text(role(:alert), "overlaps june.csv")
-  expect ledger(tab) == "In the charts 3,360 s; Near a gap or an end 840 s; Whole log 4,200 s"
+  expect read_ledger(tab) == Seconds { charted: 3360, near_gaps: 840, whole: 4200 }
 }
 
 test "an unticked watch stays unticked when another file's comes before it" {
   tab = opened("june.csv", june())
   tab.click("Ben")
-  choose(tab, "march.csv", as_text(march()))
+  choose_file(tab, "march.csv", as_text(march()))
   expect tab.is_checked("Anna") and not tab.is_checked("Ben")
-  expect ledger(tab).starts_with("In the charts 1,980 s; Brushed out 1,380 s;")
+  expect read_ledger(tab)
+    == Seconds { charted: 1980, brushed_out: 1380, near_gaps: 840, whole: 4200 }
 }
 
 test "a watch that's removed while it's unticked comes back ticked" {
@@ -135,7 +105,7 @@ test "a watch that's removed while it's unticked comes back ticked" {
   tab.click("Anna")
   tab.click("Ben")
   tab.click("Remove june.csv")
-  choose(tab, "june.csv", as_text(june()))
+  choose_file(tab, "june.csv", as_text(june()))
   expect tab.is_checked("Ben") and not tab.is_checked("Anna")
 }
 
@@ -160,38 +130,36 @@ test "a gap is discarded with the readings near it, and the traces break there" 
   tab.click(css("#cell-4-7"))
   expect listed(tab, 1) == ["09:54:00", "10:00:00", "10:15:10"].map(it => "2027-03-01 {it}")
   expect listed(tab, 5) == ["6 min", "7 min", "11 min 50 s"]
-  expect ledger(tab)
-    == "In the charts 1,490 s; Near a gap or an end 840 s; No readings 70 s; Whole log 2,400 s"
+  expect read_ledger(tab) == Seconds { charted: 1490, near_gaps: 840, no_readings: 70, whole: 2400 }
   expect tab.count(css(".lane .solid")) == 8 and tab.count(css(".lane .felt")) == 4
   expect tab.count(css(".reading :is(svg, dd)")) == 4
 
-  tab.point_at(css(".trace"), tab.bounding_box(css(".trace")).width * 123.5 / 240.0, 50.0)
-  tab.pointer_down()
+  _ = click_reading(tab, 123)
   expect tab.texts(css(".reading")) == ["2027-03-01 10:10:30 There's no reading here"]
   expect tab.count(css(".reading :is(svg, dd)")) == 0
 }
 
 test "a file that's all gap opens, with no names and no lines" {
   tab = opened("empty.csv", lines_from("2027-03-01 09:50:00", 3, values: ",,,,,,"))
-  expect ledger(tab) == "No readings 30 s; Whole log 30 s"
+  expect read_ledger(tab) == Seconds { no_readings: 30, whole: 30 }
   expect tab.count(css(".legend li, .watch, .lane polyline")) == 0 and tab.count(css(".lane")) == 4
 }
 
 test "the end of a passage outranks a sail change" {
   lines = march()
     .map(line => if "2027-03-01 10:25" < line < "3" { line.replace("FR0", "MH0") } else { line })
-  expect ledger(opened("march.csv", lines))
-    == "In the charts 1,680 s; Sail changes 300 s; Near a gap or an end 420 s; Whole log 2,400 s"
+  expect read_ledger(opened("march.csv", lines))
+    == Seconds { charted: 1680, sail_changes: 300, near_gaps: 420, whole: 2400 }
 }
 
 test "a passage that's too short to be steady opens, even right after another" {
   tab = opened("short.csv", lines_from("2027-03-01 10:30:00", 30))
-  expect ledger(tab) == "Near a gap or an end 300 s; Whole log 300 s"
+  expect read_ledger(tab) == Seconds { near_gaps: 300, whole: 300 }
   expect tab.count(css(".win, .piece.fate-steady")) == 0
-  choose(tab, "march.csv", as_text(march()))
-  expect ledger(tab) == "In the charts 1,980 s; Near a gap or an end 720 s; Whole log 2,700 s"
+  choose_file(tab, "march.csv", as_text(march()))
+  expect read_ledger(tab) == Seconds { charted: 1980, near_gaps: 720, whole: 2700 }
   tab.click("Remove short.csv")
-  choose(tab, "early.csv", as_text(lines_from("2027-03-01 10:29:50", 30)))
+  choose_file(tab, "early.csv", as_text(lines_from("2027-03-01 10:29:50", 30)))
   expect tab.texts(role(:alert)) == [
     "early.csv is refused at line 2: this passage overlaps march.csv in time. Nothing was opened.",
   ]
@@ -203,7 +171,7 @@ test "a bad file is refused, with any that's chosen with it, and the page stays 
   tab = opened("june.csv", june())
   panels = css(".masthead, .passages, .dashboard > :not(.own-files)")
   before = tab.texts(panels)
-  expect ledger(tab) == "In the charts 1,380 s; Near a gap or an end 420 s; Whole log 1,800 s"
+  expect read_ledger(tab) == Seconds { charted: 1380, near_gaps: 420, whole: 1800 }
   for (lines, reason) in [
     (june(), " at line 2: this passage overlaps june.csv in time"),
     (
@@ -225,7 +193,7 @@ test "a bad file is refused, with any that's chosen with it, and the page stays 
     ),
     (with_sails(march(), 10), " at line 11: with S10, your files would have more than 10 sails"),
   ] {
-    choose(tab, "bad.csv", as_text(lines))
+    choose_file(tab, "bad.csv", as_text(lines))
     expect tab.texts(role(:alert)) == ["bad.csv is refused{reason}. Nothing was opened."]
     expect tab.texts(panels) == before
     drop_together(tab, [("worse.csv", lines), ("march.csv", march())])
@@ -234,7 +202,7 @@ test "a bad file is refused, with any that's chosen with it, and the page stays 
     expect tab.has_text(role(:alert), "bad.csv is refused") and tab.texts(panels) == before
   }
 
-  choose(tab, "march.csv", as_text(march()))
+  choose_file(tab, "march.csv", as_text(march()))
   expect tab.count(role(:alert)) == 0 and passages(tab).size == 2
 }
 
@@ -242,7 +210,7 @@ test "a file that isn't text is refused, and our log stays open" {
   tab = open_tab("/?log=example")
   tab.add_file("log.xlsx", "text/csv", [0x50, 0x4b, 0xff, 0xfe])
   tab.type("Open logs", "log.xlsx")
-  settle(tab)
+  wait_for_files(tab)
   expect tab.has_text(role(:alert), "log.xlsx is refused: it can't be read as UTF-8 text")
   expect tab.value("Log") == "example" and tab.count(css(".masthead option")) == 3
 }
@@ -260,10 +228,10 @@ test "her logs wait in the menu, until the last is removed or the page is reload
 }
 
 // Each cell's verdict, in words, and the ledger.
-fn findings(tab: BrowserTab) -> (List<Text>, Text) {
+fn findings(tab: BrowserTab) -> (List<Text>, Seconds) {
   (
     List.filled_by(14, column => tab.name_of(css("#cell-4-{column}"))) + tab.texts(css(".square")),
-    ledger(tab),
+    read_ledger(tab),
   )
 }
 
@@ -276,7 +244,7 @@ test "the page explains the file, and the example that it offers opens as the wo
   [file] = tab.downloads() else panic("one file is downloaded")
   expect file.text()
     .starts_with("{header}\r\n2000-01-01 18:00:00,255,10.4,14.3936,60.7393,0.6,C0,Ines\r\n")
-  choose(tab, file.name, file.text())
+  choose_file(tab, file.name, file.text())
   expect passages(tab) == ["worked-example.csv 2000-01-01 18:00 to 21:59, 4 h"]
   expect findings(tab) == ours and tab.texts(css(".win")) == ["C0 +0.40", "A3 +0.16"]
   expect tab.texts(css(".legend .sail-tag")) == ["A3", "C0", "J1", "J2"]
@@ -285,7 +253,7 @@ test "the page explains the file, and the example that it offers opens as the wo
 test "the longest names fit their cells and their rows, on a phone too" {
   watch = "W".repeat(20)
   tab = opened("{watch}{watch}.csv", march().map(line => line.replace("Anna", watch)))
-  choose(tab, "june.csv", as_text(june()).replace("MH0", "GENOA2"))
+  choose_file(tab, "june.csv", as_text(june()).replace("MH0", "GENOA2"))
   tab.click(css("#cell-4-7"))
   for width in [360, 768, 1000, 1280] {
     tab.resize(width, 800)
@@ -299,7 +267,7 @@ test "the longest names fit their cells and their rows, on a phone too" {
 test "a name is on one line within its cell, in a window 1,440 pixels wide" {
   sail = each("WHOMPR", "WWWWWW", "OOOOOO", "WWWW")
   tab = opened("march.csv", march())
-  choose(tab, "june.csv", as_text(june()).replace("MH0", sail))
+  choose_file(tab, "june.csv", as_text(june()).replace("MH0", sail))
   tab.resize(1440, 900)
   expect tab.texts(css(".win b")) == [sail]
   (cell, name) = (tab.bounding_box(css("#cell-4-7")), tab.bounding_box(css(".win b")))
@@ -309,7 +277,7 @@ test "a name is on one line within its cell, in a window 1,440 pixels wide" {
 // Both are running dead before 13 knots, and level to 46.00 and 15.33. The rim has no label.
 test "the scales of speed stay legible for a much faster boat" {
   tab = opened("foils.csv", lines_from("2027-03-01 09:50:00", 120, values: "90,45,32,0,1,J1,Anna"))
-  choose(
+  choose_file(
     tab,
     "slow.csv",
     as_text(lines_from("2027-03-02 09:50:00", 120, values: "90,15,2,0,1,J2,Anna")),
@@ -323,11 +291,11 @@ test "sixty days open and can be brushed, and a row more is refused" {
   set_time_limit(300s)
   text = as_text(lines_from("2027-03-01 09:50:00", 518_400))
   tab = open_tab("/?log=example")
-  choose(tab, "longer.csv", "{text}2027-04-30 09:50:00,90,5,12,90,1,FR0,Anna\n")
+  choose_file(tab, "longer.csv", "{text}2027-04-30 09:50:00,90,5,12,90,1,FR0,Anna\n")
   expect tab.has_text(role(:alert), "at line 518402: your passages would last over 60 days")
-  choose(tab, "long.csv", text)
-  expect ledger(tab)
-    == "In the charts 5,183,580 s; Near a gap or an end 420 s; Whole log 5,184,000 s"
+  choose_file(tab, "long.csv", text)
+  expect read_ledger(tab) == Seconds { charted: 5_183_580, near_gaps: 420, whole: 5_184_000 }
   tab.click("Night")
-  expect ledger(tab).starts_with("In the charts 2,160,000 s; Brushed out 3,023,580 s;")
+  expect read_ledger(tab)
+    == Seconds { charted: 2_160_000, brushed_out: 3_023_580, near_gaps: 420, whole: 5_184_000 }
 }

@@ -1,11 +1,9 @@
 // What becomes of her clicks when the log changes.
 import test_tabs { BrowserTab, css, open_tab }
 import ../logs/sample_files { june, march }
-import ./own_files { drop_together }
+import ./page_helpers { drop_together, evidence_title }
 
 with test_tabs
-
-fn title(tab: BrowserTab) -> Text { tab.texts(css("#evidence-title")).join("") }
 
 fn chart_wind(tab: BrowserTab) -> Text {
   tab.attribute(css(".band input"), "aria-valuetext") else ""
@@ -16,13 +14,13 @@ test "her logs open where she sailed, and keep her click until another log is sh
   tab = open_tab("/")
   tab.click(css("#cell-2-3"))
   drop_together(tab, [("march.csv", march()), ("june.csv", june())])
-  expect title(tab) == "Sailing in 12–14 kn at 110–120°" and chart_wind(tab) == "12–14 kn"
+  expect evidence_title(tab) == "Sailing in 12–14 kn at 110–120°" and chart_wind(tab) == "12–14 kn"
   expect tab.texts(css("#evidence-total")) == ["3 steady stretches, 56 min in all"]
   tab.click(css("#cell-2-3"))
   tab.click("Remove june.csv")
-  expect title(tab) == "Sailing in 8–10 kn at 70–80°"
+  expect evidence_title(tab) == "Sailing in 8–10 kn at 70–80°"
   tab.type("Log", "Biscay delivery, 7 days")
-  expect title(tab) == "The A2 gives way to the A5 at 16 kn"
+  expect evidence_title(tab) == "The A2 gives way to the A5 at 16 kn"
 }
 
 type Move = menu(Literal) | open_march | open_june | open_bad | remove(Literal)
@@ -72,11 +70,11 @@ test "another log looks as if she had clicked nothing, and the same log keeps he
 
   for move in tour {
     click_around(busy, cell)
-    (log, clicked) = (busy.value("Log"), title(busy))
+    (log, clicked) = (busy.value("Log"), evidence_title(busy))
     make(idle, move)
     make(busy, move)
     if busy.value("Log") == log {
-      expect title(busy) == clicked and chart_wind(busy) == "22–24 kn"
+      expect evidence_title(busy) == clicked and chart_wind(busy) == "22–24 kn"
     } else {
       expect examined(busy) == examined(idle)
     }

@@ -3,7 +3,7 @@ import ../logs/sample_files { lines_from, march, with_values_from }
 import ../logs/sources { Source }
 import ../rules/samples { ines, j1 }
 import ../rules/wind { Wind }
-import ./own_files { drop_together, opened }
+import ./page_helpers { drop_together, opened }
 
 test "the heading's line carries on through north" {
   course = [350.0, 5.0, 340.0].map(heading => some(Reading {
