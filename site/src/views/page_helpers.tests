@@ -102,3 +102,17 @@ fn seconds_on(line: Str, label: Str) -> Int {
   expect line == "{label} {seconds.with_commas()} s"
   seconds
 }
+
+// The page shows march.csv, as it is, and no other file.
+pub fn expect_march_alone(tab: BrowserTab) {
+  tab.click(css("#cell-4-7"))
+  expect passages(tab) == ["march.csv 2027-03-01 09:50 to 10:29, 40 min"]
+  expect listed(tab, 1) == ["2027-03-01 09:54:00", "2027-03-01 10:00:00"]
+  expect listed(tab, 5) == ["6 min", "27 min"]
+  expect listed(tab, 6) == ["13.00 kn", "13.00 kn"] and listed(tab, 7) == ["112.62°", "112.62°"]
+  expect listed(tab, 2) == ["FR0", "FR0"] and listed(tab, 9) == ["Anna", "Anna"]
+  expect tab.is_visible("0 of 168 cells won") and tab.count(css(".win")) == 0
+  expect read_ledger(tab) == Seconds { charted: 1980, near_gaps: 420, whole: 2400 }
+  expect tab.texts(css(".legend .sail-tag")) == ["FR0"]
+    and tab.texts(css(".watch label")) == ["Anna"]
+}
