@@ -1,8 +1,6 @@
 import ./dates { timestamp }
-import ./sample_files { as_text, header, june, lines_from, march, with_line, with_sails }
-
-fn read_lines(lines: [Text], open: [LogFile] = []) -> LogFile {
-  read_log("log.csv", as_text(lines), open)
+import ./sample_files {
+  as_text, header, june, lines_from, march, read_lines, with_line, with_sails, with_values, without,
 }
 
 // The line and the problem that a file is refused for.
@@ -49,17 +47,15 @@ fn with_empty(column: Int) -> Text {
 }
 
 test "four rows that are missing or have any empty value are a gap" {
-  var lines = with_line(march(), 6, "2027-03-01 09:50:40,{with_empty(each(0..7))}")
-  lines.remove_range(2, 5)
-  file = read_lines(lines)
+  lines = with_values(march(), "09:50:40", with_empty(each(0..7)))
+  file = read_lines(without(lines, ["09:50:10", "09:50:20", "09:50:30"]))
   expect file.logbook.readings.size == 240 and file.sails == ["FR0"] and file.watches == ["Anna"]
   expect file.logbook.readings[..6].map(it => it is none) == [false, true, true, true, true, false]
 }
 
 test "three are filled in, with all the values of the row before and none of their own" {
-  var lines = with_fifth(with_empty(each(0..7)).replace("C0", "FR0"))
-  lines.remove_range(2, 4)
-  file = read_lines(lines)
+  lines = with_fifth(with_empty(each(0..7)).replace("C0", "FR0"))
+  file = read_lines(without(lines, ["09:50:10", "09:50:20"]))
   expect file.logbook.readings.size == 240 and file.sails == ["FR0"] and file.watches == ["Anna"]
   whole = read_lines(march()).logbook.readings
   filled = whole[0].map(reading => Reading { ..reading, is_filled_in: true })
@@ -67,9 +63,8 @@ test "three are filled in, with all the values of the row before and none of the
 }
 
 test "three stay a gap if one has another sail, which isn't listed" {
-  var lines = with_fifth(with_empty(each(0, 1, 2, 3, 4, 6)))
-  lines.remove_range(2, 4)
-  file = read_lines(lines)
+  lines = with_fifth(with_empty(each(0, 1, 2, 3, 4, 6)))
+  file = read_lines(without(lines, ["09:50:10", "09:50:20"]))
   expect file.logbook.readings.size == 240 and file.sails == ["FR0"] and file.watches == ["Anna"]
   expect file.logbook.readings[..5].map(it => it is none) == [false, true, true, true, false]
 }

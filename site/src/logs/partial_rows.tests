@@ -1,13 +1,9 @@
-import ../rules/logbook { Logbook }
 import ../rules/survey { Survey }
-import ./log_file { read_log }
-import ./sample_files { as_text, march, with_values, with_values_from, without }
-
-fn read_lines(lines: [Text]) -> Logbook { read_log("log.csv", as_text(lines), []).logbook }
+import ./sample_files { march, read_lines, with_values, with_values_from, without }
 
 // The seconds that are filled in, and those that are a gap.
 fn outcome(lines: [Text]) -> (Int, Int) {
-  logbook = read_lines(lines)
+  logbook = read_lines(lines).logbook
   (logbook.seconds_filled_in(), 10 * logbook.readings.count(reading => reading is none))
 }
 
@@ -43,7 +39,7 @@ test "so does one that's too near a passage's start to be steady" {
 test "a dropout that records nothing of a maneuver is filled in, and cut with it" {
   after = each("130,5,12,90,1,FR0,Anna", "90,5,12,-90,1,FR0,Anna", "90,5,12,90,1,MH0,Anna")
   lines = with_values_from(march(), "10:10:00", after)
-  logbook = read_lines(with_values(lines, "10:10:00", ",5,12,,1,,Anna"))
+  logbook = read_lines(with_values(lines, "10:10:00", ",5,12,,1,,Anna")).logbook
   expect logbook.seconds_filled_in() == 10 and not logbook.readings.has(none)
   expect not Survey(logbook).stretches.any(stretch => stretch.from <= 120 < stretch.to)
 }
@@ -80,7 +76,7 @@ test "no stretch has a turn or a sail change that's anywhere in the file" (
     lines[at + 1] = if row.kind == :missing { "" } else { line }
   }
 
-  stretches = Survey(read_lines(lines)).stretches
+  stretches = Survey(read_lines(lines).logbook).stretches
   expect stretches.first()?.from == 24 and stretches.last()?.to == 222
   for stretch in stretches {
     for at in stretch.from..stretch.to {
@@ -169,7 +165,7 @@ test "no stretch has a reading within the margins of a maneuver that the file re
   events: List<Event>,
 ) {
   rows = recorded_with(events[..min(events.size, 6)])
-  stretches = Survey(read_lines(written(rows))).stretches
+  stretches = Survey(read_lines(written(rows)).logbook).stretches
   expect not stretches.is_empty()
   for at in 0..rows.size {
     if is_turn_at(rows, at) {

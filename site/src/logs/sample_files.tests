@@ -1,5 +1,6 @@
 // Two plain files of hers, march.csv and june.csv, and ways to change their rows.
 import time
+import ./log_file { LogFile, read_log }
 
 pub const header = "time,heading,boat_speed,aws,awa,waves,sail,watch"
 
@@ -32,23 +33,30 @@ pub fn with_sails(take lines: List<Text>, count: Int) -> List<Text> {
   lines
 }
 
-// Leaves out the rows at some times of day, as in "10:10:00".
+// A row's time of day, as in "10:10:00". The header has none.
+fn time_of(line: Str) -> Str? { line.cut(',').0.cut(' ').1 }
+
+// Leaves out the rows at some times of day.
 pub fn without(lines: [Text], times: [Str]) -> List<Text> {
-  lines.filter(line => not times.any(at => line.contains(" {at},")))
+  lines.filter(line => not times.any(at => time_of(line) == at))
 }
 
-// Gives other values to the row at a time of day.
-pub fn with_values(lines: [Text], at: Str, values: Str) -> List<Text> {
-  lines.map(line => if line.contains(" {at},") { "{line.cut(',').0},{values}" } else { line })
-}
-
-// Gives other values to the rows from a time of day on.
-pub fn with_values_from(lines: [Text], from: Str, values: Str) -> List<Text> {
-  lines.map(line => if line.cut(' ').1 is some(rest) and rest >= from {
-    "{line.cut(',').0},{values}"
-  } else {
-    line
+// Gives other values to the rows from one time of day to another, both included.
+pub fn with_values_between(lines: [Text], first: Str, last: Str, values: Str) -> List<Text> {
+  lines.map(line => {
+    is_changed = time_of(line) is some(at) and first <= at <= last
+    if is_changed { "{line.cut(',').0},{values}" } else { line }
   })
 }
 
+pub fn with_values(lines: [Text], at: Str, values: Str) -> List<Text> {
+  with_values_between(lines, at, at, values)
+}
+
+pub fn with_values_from(lines: [Text], first: Str, values: Str) -> List<Text> {
+  with_values_between(lines, first, "23:59:50", values)
+}
+
 pub fn as_text(lines: [Text]) -> Text { lines.join("\n") + "\n" }
+
+pub fn read_lines(lines: [Text]) -> LogFile { read_log("log.csv", as_text(lines), []) }

@@ -1,18 +1,22 @@
 import random
 import ../rules/dropouts { fill_dropouts }
 import ../rules/sail_map { SailMap }
+import ../rules/stretch { Stretch }
 import ../rules/survey { Survey }
+
+fn expect_undisturbed(stretches: [Stretch], disturbed: [Int]) {
+  expect stretches.size > 400
+  for stretch in stretches {
+    next = disturbed.partition_point(at => at < stretch.from)
+    expect (disturbed.get(next) else stretch.to) >= stretch.to
+  }
+}
 
 test "no stretch includes a moment when the crew were really maneuvering" {
   (days, seed) = each((21, 1), (7, 1), (7, 2), (7, 3), (7, 4), (7, 5), (7, 6))
   voyage = sail_for(days, seed)
   expect voyage.logbook.readings.size == days * 24 * 360 and voyage.disturbed.size > 3000
-  stretches = Survey(voyage.logbook).stretches
-  expect stretches.size > 400
-  for stretch in stretches {
-    next = voyage.disturbed.partition_point(at => at < stretch.from)
-    expect (voyage.disturbed.get(next) else stretch.to) >= stretch.to
-  }
+  expect_undisturbed(Survey(voyage.logbook).stretches, voyage.disturbed)
 }
 
 // Leaves out some readings in each hundred, at random, and fills in the dropouts.
@@ -28,12 +32,10 @@ fn with_dropouts(take logbook: Logbook, percent: Int) -> Logbook {
 
 test "nor does one when readings drop out and are filled in" {
   voyage = sail_for(7, 4)
-  stretches = Survey(with_dropouts(voyage.logbook, each(1, 10, 30))).stretches
-  expect stretches.size > 400
-  for stretch in stretches {
-    next = voyage.disturbed.partition_point(at => at < stretch.from)
-    expect (voyage.disturbed.get(next) else stretch.to) >= stretch.to
-  }
+  expect_undisturbed(
+    Survey(with_dropouts(voyage.logbook, each(1, 10, 30))).stretches,
+    voyage.disturbed,
+  )
 }
 
 test "the Biscay log keeps its 120 steady hours and its 111 cells, with a row in a hundred left out" {

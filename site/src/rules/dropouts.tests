@@ -1,20 +1,10 @@
-import ./samples { ines, j1 }
-import ./wind { Wind }
-
-const reaching = Reading {
-  heading: 90.0,
-  boat_knots: 5.0,
-  apparent: Wind { knots: 12.0, angle: 90.0 },
-  wave_meters: 1.0,
-  sail: j1,
-  watch: ines,
-}
+import ./samples { plain_reading }
 
 // A digit is a reading of that many knots, and a dot is one that's missing. A filled-in reading of
 // 1 knot is then shown as a, one of 2 knots as b, and so on.
 fn filled(picture: Str) -> Text {
   var readings = picture.bytes.map(mark => mark.to_digit(10)
-    .map(knots => Reading { ..reaching, boat_knots: F64(knots) }))
+    .map(knots => Reading { ..plain_reading, boat_knots: F64(knots) }))
   fill_dropouts(edit readings)
   readings.map(mark_of).join("")
 }

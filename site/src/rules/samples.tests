@@ -1,8 +1,9 @@
 // Builds small logs and stretches for the rules' tests.
 import ./boat { Sail, Watch }
 import ./grid { Cell }
-import ./logbook { Sample, readings_per_minute }
+import ./logbook { Reading, Sample, readings_per_minute }
 import ./stretch { Stretch }
+import ./wind { Wind }
 
 // Our own boat's sails and watches.
 pub const j1 = Sail(0)
@@ -15,6 +16,16 @@ pub const a5 = Sail(6)
 pub const ines = Watch(0)
 pub const tomas = Watch(1)
 pub const mere = Watch(2)
+
+// A reading for a test to start from, with the wind felt on the beam.
+pub const plain_reading = Reading {
+  heading: 90.0,
+  boat_knots: 5.0,
+  apparent: Wind { knots: 12.0, angle: 90.0 },
+  wave_meters: 1.0,
+  sail: j1,
+  watch: ines,
+}
 
 // A beam reach at 8 knots, in 13 knots of wind.
 pub const reaching = Sample {

@@ -1,20 +1,10 @@
 import ./brush { Brush }
 import ./ledger { Ledger }
-import ./logbook { Reading, Time }
-import ./samples { ines, j1 }
-import ./wind { Wind }
+import ./logbook { Time }
+import ./samples { plain_reading }
 
 fn passage(start: Time, minutes: Int) -> Logbook {
-  reading = Reading {
-    heading: 90.0,
-    boat_knots: 5.0,
-    apparent: Wind { knots: 12.0, angle: 90.0 },
-    wave_meters: 1.0,
-    sail: j1,
-    watch: ines,
-  }
-
-  Logbook { start, readings: List.filled(minutes * 6, some(reading)) }
+  Logbook { start, readings: List.filled(minutes * 6, some(plain_reading)) }
 }
 
 test "two passages that touch still have an end each, and no stretch joins them" {

@@ -5,21 +5,14 @@ import ./cutting { Fate }
 import ./design { design_speed }
 import ./grid { Cell }
 import ./logbook { Reading }
-import ./samples { ines, j1, j2 }
+import ./samples { j1, j2, plain_reading }
 import ./wind { Wind, apparent_wind }
 
 // Twenty minutes in an unchanging true wind, at just the speed that the designer predicts.
 fn leg(knots: F64, angle: F64, heading: F64 = 0.0, sail: Sail = j1) -> List<Reading?> {
   boat_knots = design_speed(knots, angle.abs())
   apparent = apparent_wind(Wind { knots, angle }, boat_knots)
-  List.filled(120, some(Reading {
-    heading,
-    boat_knots,
-    apparent,
-    wave_meters: 1.0,
-    sail,
-    watch: ines,
-  }))
+  List.filled(120, some(Reading { ..plain_reading, heading, boat_knots, apparent, sail }))
 }
 
 fn surveyed(readings: [Reading?]) -> Survey { Survey(Logbook { start: 6 * 360, readings }) }

@@ -47,8 +47,7 @@ test "three readings are a dropout, and four are a gap" {
 
 test "a dropout has the speed of the row before it, and not of the row after" {
   lines = without(march(), ["10:10:00", "10:10:10", "10:10:20"])
-    .map(line => if line > "2027-03-01 10:10:30" { line.replace(",90,5,", ",90,6,") } else { line })
-  tab = opened("march.csv", lines)
+  tab = opened("march.csv", with_values_from(lines, "10:10:30", "90,6,12,90,1,FR0,Anna"))
   expect stretches_in(tab) == ["09:54:00 for 6 min", "10:00:00 for 27 min"]
   expect listed(tab, 4) == ["5.00 kn", "5.61 kn"]
   expect click_reading(tab, 122)[2] == "5.0 kn" and click_reading(tab, 123)[2] == "6.0 kn"
@@ -109,10 +108,11 @@ test "a swerve in a row that has no wind speed isn't filled in and taken for ste
 }
 
 test "a sail change in a dropout near a passage's start doesn't help a sail to win" {
+  short_june = lines_from("2027-06-01 22:00:00", 108, values: "90,5.5,12,90,1,MH0,Ben")
   tab = open_tab("/?log=example")
   drop_together(tab, [
     ("march.csv", march()),
-    ("june.csv", with_values(june()[..109], "22:03:50", "90,5.5,,90,1,FR0,Ben")),
+    ("june.csv", with_values(short_june, "22:03:50", "90,5.5,,90,1,FR0,Ben")),
   ])
   expect stretches_in(tab) == ["09:54:00 for 6 min", "10:00:00 for 27 min", "22:08:00 for 7 min"]
   expect tab.is_visible("0 of 168 cells won") and filled_in(tab).is_empty()

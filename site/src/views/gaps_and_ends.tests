@@ -1,6 +1,6 @@
 // How her passages are cut at their gaps and their ends.
 import test_tabs { css, role }
-import ../logs/sample_files { as_text, lines_from, march, with_line }
+import ../logs/sample_files { as_text, lines_from, march, with_values, with_values_from, without }
 import ./page_helpers {
   Seconds, choose_file, click_reading, expect_march_alone, listed, opened, read_ledger,
 }
@@ -8,9 +8,8 @@ import ./page_helpers {
 with test_tabs
 
 test "a gap is discarded with the readings near it, and the traces break there" {
-  var lines = with_line(march(), 128, "2027-03-01 10:11:00,90,5,,90,1,FR0,Anna")
-  lines.remove_range(121, 127)
-  tab = opened("march.csv", lines)
+  lines = without(march(), ["10:10:00", "10:10:10", "10:10:20", "10:10:30", "10:10:40", "10:10:50"])
+  tab = opened("march.csv", with_values(lines, "10:11:00", "90,5,,90,1,FR0,Anna"))
   tab.click(css("#cell-4-7"))
   expect listed(tab, 1) == ["09:54:00", "10:00:00", "10:15:10"].map(it => "2027-03-01 {it}")
   expect listed(tab, 5) == ["6 min", "7 min", "11 min 50 s"]
@@ -30,8 +29,7 @@ test "a file that's all gap opens, with no names and no lines" {
 }
 
 test "the end of a passage outranks a sail change" {
-  lines = march()
-    .map(line => if "2027-03-01 10:25" < line < "3" { line.replace("FR0", "MH0") } else { line })
+  lines = with_values_from(march(), "10:25:00", "90,5,12,90,1,MH0,Anna")
   expect read_ledger(opened("march.csv", lines))
     == Seconds { charted: 1680, sail_changes: 300, near_gaps: 420, whole: 2400 }
 }

@@ -1,20 +1,11 @@
 import test_tabs { BoundingBox, BrowserTab, css, open_tab }
-import ../logs/sample_files { lines_from, march, with_values_from }
+import ../logs/sample_files { lines_from, march, with_values_between, with_values_from }
 import ../logs/sources { Source }
-import ../rules/samples { ines, j1 }
-import ../rules/wind { Wind }
+import ../rules/samples { plain_reading }
 import ./page_helpers { drop_together, opened }
 
 test "the heading's line carries on through north" {
-  course = [350.0, 5.0, 340.0].map(heading => some(Reading {
-    heading,
-    boat_knots: 8.0,
-    apparent: Wind { knots: 10.0, angle: 40.0 },
-    wave_meters: 1.0,
-    sail: j1,
-    watch: ines,
-  }))
-
+  course = [350.0, 5.0, 340.0].map(heading => some(Reading { ..plain_reading, heading }))
   expect unwound(course) == [350.0, 365.0, 340.0]
   expect unwound([course[0], none, course[1]]) == [350.0, none, 365.0]
 }
@@ -77,8 +68,8 @@ fn is_within(inner: BoundingBox, outer: BoundingBox) -> Bool {
 
 test "a short stretch under the A2 XL isn't labeled A2" with test_tabs {
   lines = lines_from("2027-03-01 10:00:00", 720, values: "90,5,12,90,1,A2,Anna")
-  changed = with_values_from(lines, "10:30:00", "90,5,12,90,1,A2 XL,Anna")
-  tab = opened("log.csv", with_values_from(changed, "10:41:00", "90,5,12,90,1,A2,Anna"))
+  changed = with_values_between(lines, "10:30:00", "10:40:50", "90,5,12,90,1,A2 XL,Anna")
+  tab = opened("log.csv", changed)
   for width in [1440, 390] {
     tab.resize(width, 900)
     expect labels(tab) == ["A2", "", "A2", "A2"]
