@@ -1,3 +1,5 @@
+// Files with rows that are missing or have an empty value, from their text to their stretches.
+import ../rules/stretch { Stretch }
 import ../rules/survey { Survey }
 import ./sample_files { march, read_lines, with_values, with_values_from, without }
 
@@ -44,54 +46,12 @@ test "a dropout that records nothing of a maneuver is filled in, and cut with it
   expect not Survey(logbook).stretches.any(stretch => stretch.from <= 120 < stretch.to)
 }
 
-type Place = Int where 0 <= it < 24
-type Swing = Int where -9 <= it <= 9
-type Kind = whole | partial | missing
-data Row { kind: Kind, swing: Swing, is_port: Bool, is_other_sail: Bool }
-
-const usual = Row { kind: :whole, swing: 0, is_port: false, is_other_sail: false }
-
-type Change = swing(Swing) | tack | change_sail
-
-// The harm, without looking at the rule. The changes are close together so that they meet, and the
-// headings are on both sides of north.
-test "no stretch has a turn or a sail change that's anywhere in the file" (
-  changes: List<(Place, Kind, Change)>,
-) {
-  var rows = List.filled(240, usual)
-  for (place, kind, change) in changes {
-    rows[120 + place] = match change {
-      :swing(swing) => Row { ..usual, kind, swing }
-      :tack => Row { ..usual, kind, is_port: true }
-      :change_sail => Row { ..usual, kind, is_other_sail: true }
-    }
-  }
-
-  var lines = march()
-  for at, row in rows {
-    aws = if row.kind == :whole { "12" } else { "" }
-    awa = if row.is_port { -90 } else { 90 }
-    sail = if row.is_other_sail { "MH0" } else { "FR0" }
-    line = "{lines[at + 1].cut(',').0},{row.swing.floor_mod(360)},5,{aws},{awa},1,{sail},Anna"
-    lines[at + 1] = if row.kind == :missing { "" } else { line }
-  }
-
-  stretches = Survey(read_lines(lines).logbook).stretches
-  expect stretches.first()?.from == 24 and stretches.last()?.to == 222
-  for stretch in stretches {
-    for at in stretch.from..stretch.to {
-      if rows[at].kind == :missing { continue }
-      expect not rows[at].is_port and not rows[at].is_other_sail
-      for earlier in rows[max(stretch.from, at - 3)..at] {
-        expect earlier.kind == :missing or (earlier.swing - rows[at].swing).abs() <= 8
-      }
-    }
-  }
-}
-
 // What a row of a file records. One that's missing records nothing.
 data Recorded { heading: Int? = 0, awa: Int? = 90, sail: Text? = "FR0", has_aws: Bool = true }
 
+// The headings are on both sides of north.
+type Swing = Int where -9 <= it <= 9
+type Change = swing(Swing) | tack | change_sail
 type Loss = nothing | aws | heading | awa | sail | row
 
 // Events gather where a margin ends, which is where a filled-in row is next to a stretch.
@@ -101,6 +61,8 @@ table Spot        | first: Int {
   before_the_end  | 210
 }
 
+// Those at one spot are close together, so that they meet.
+type Place = Int where 0 <= it < 24
 type Rows = Int where 1 <= it <= 4
 
 // Some rows lose a value, and make a change that's either undone after them or lasts.
@@ -148,6 +110,27 @@ fn written(rows: [Recorded]) -> List<Text> {
   lines
 }
 
+fn stretches_of(rows: [Recorded]) -> List<Stretch> {
+  Survey(read_lines(written(rows)).logbook).stretches
+}
+
+// The harm, without looking at the rule. Here each event is one row in mid-passage, so any number
+// of them leave the first stretch's start and the last one's end alone.
+test "no stretch has a turn or a sail change that's anywhere in the file" (events: List<Event>) {
+  rows = recorded_with(events.map(event => Event { ..event, spot: :midway, rows: 1, lasts: false }))
+  stretches = stretches_of(rows)
+  expect stretches.first()?.from == 24 and stretches.last()?.to == 222
+  for stretch in stretches {
+    for at in stretch.from..stretch.to {
+      expect rows[at].awa != -90 and rows[at].sail != "MH0"
+      heading = rows[at].heading else continue
+      for earlier in rows[max(stretch.from, at - 3)..at].filter_map(row => row.heading) {
+        expect (earlier - heading).abs() <= 8
+      }
+    }
+  }
+}
+
 fn is_turn_at(rows: [Recorded], at: Int) -> Bool {
   last_awa = rows[..at].filter_map(row => row.awa).last()
   if rows[at].awa is some(awa) and last_awa is some(last) and awa != last { return true }
@@ -165,7 +148,7 @@ test "no stretch has a reading within the margins of a maneuver that the file re
   events: List<Event>,
 ) {
   rows = recorded_with(events[..min(events.size, 6)])
-  stretches = Survey(read_lines(written(rows)).logbook).stretches
+  stretches = stretches_of(rows)
   expect not stretches.is_empty()
   for at in 0..rows.size {
     if is_turn_at(rows, at) {
