@@ -107,6 +107,21 @@ test "a swerve in a row that has no wind speed isn't filled in and taken for ste
   expect filled_in(tab).is_empty()
 }
 
+test "the row before a turn stays a gap if it has the old heading, and is filled in if it has none" {
+  turned = with_values_from(march(), "10:10:00", "130,5,12,90,1,FR0,Anna")
+  with_heading = opened("march.csv", with_values(turned, "10:09:50", no_aws))
+  expect filled_in(with_heading).is_empty()
+  expect stretches_in(with_heading)
+    == ["09:54:00 for 6 min", "10:00:00 for 6 min 50 s", "10:14:00 for 13 min"]
+  expect read_ledger(with_heading)
+    == Seconds { charted: 1550, near_gaps: 840, no_readings: 10, whole: 2400 }
+
+  no_heading = opened("march.csv", with_values(turned, "10:09:50", ",5,12,90,1,FR0,Anna"))
+  expect filled_in(no_heading) == ["10 s filled in"]
+  expect read_ledger(no_heading)
+    == Seconds { charted: 1780, turns: 200, near_gaps: 420, whole: 2400 }
+}
+
 test "a sail change in a dropout near a passage's start doesn't help a sail to win" {
   short_june = lines_from("2027-06-01 22:00:00", 108, values: "90,5.5,12,90,1,MH0,Ben")
   tab = open_tab("/?log=example")

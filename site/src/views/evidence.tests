@@ -1,5 +1,6 @@
 import test_tabs { BrowserTab, css, open_tab }
-import ./page_helpers { evidence_title, listed }
+import ../logs/sample_files { lines_from, with_values_from }
+import ./page_helpers { evidence_title, listed, opened, read_ledger }
 
 with test_tabs
 
@@ -97,6 +98,25 @@ test "the sails sort in the order of the map's legend" {
   tab = open_tab("/?log=example")
   tab.click("Sail")
   expect listed(tab, 2) == ["C0", "C0", "C0", "A3", "A3", "A3"]
+}
+
+test "her ten sails sort in alphabetical order" {
+  var lines = lines_from("2027-03-01 10:00:00", 720)
+  for at in 0..10 {
+    hoisted = "{10 + at / 5}:{(at % 5 * 12).zero_pad(2)}:00"
+    lines = with_values_from(lines, hoisted, "90,5,12,90,1,S{at + 1},Anna")
+  }
+
+  tab = opened("sails.csv", lines)
+  expect listed(tab, 5) == List.filled(10, "5 min") and read_ledger(tab).sail_changes == 3780
+  tab.click("Sail")
+  expect listed(tab, 2).join(" ") == "S1 S10 S2 S3 S4 S5 S6 S7 S8 S9"
+}
+
+test "one of our logs with no boundary opens on the middle of the map, even if that's empty" {
+  tab = open_tab("/?log=example")
+  tab.type("Enough time", "40 min")
+  expect evidence_title(tab) == "Sailing in 14–16 kn at 110–120°" and listed(tab, 1).is_empty()
 }
 
 test "the arrow keys walk the map, and Tab goes on to the boundaries of the cell they reach" {

@@ -26,6 +26,15 @@ test "so does the same passage, as another spreadsheet saves it" {
   expect_march_alone(tab)
 }
 
+test "a passage runs on past midnight, into a leap day" {
+  tab = opened("march.csv", lines_from("2028-02-28 23:50:00", 240))
+  expect passages(tab) == ["march.csv 2028-02-28 23:50 to 2028-02-29 00:29, 40 min"]
+  expect tab.texts(css(".pager output")) == ["2028-02-28 23:50–00:30"]
+  expect listed(tab, 1) == ["2028-02-28 23:54:00", "2028-02-29 00:00:00"]
+  tab.click("Night")
+  expect read_ledger(tab) == Seconds { charted: 1980, near_gaps: 420, whole: 2400 }
+}
+
 test "two passages are pooled, in either order or together" {
   files: List<(Text, List<Text>)> = [("june.csv", june()), ("march.csv", march())]
   tab = open_tab("/?log=example")
@@ -51,6 +60,16 @@ test "two passages are pooled, in either order or together" {
 
   tab.click("Remove june.csv")
   expect_march_alone(tab)
+}
+
+test "two files may have one name, and be removed one at a time" {
+  tab = opened("log.csv", june())
+  choose_file(tab, "log.csv", as_text(march()))
+  june_listed = "log.csv 2027-06-01 22:00 to 22:29, 30 min"
+  expect passages(tab) == ["log.csv 2027-03-01 09:50 to 10:29, 40 min", june_listed]
+  tab.click(css(".passages li:first-child button"))
+  expect passages(tab) == [june_listed]
+  expect read_ledger(tab) == Seconds { charted: 1380, near_gaps: 420, whole: 1800 }
 }
 
 test "drops and a removal that don't wait for each other lose no file and open none twice" {
@@ -124,6 +143,13 @@ test "the page explains the file, and the example that it offers opens as the wo
   ours = findings(tab)
   tab.click("What goes in a file, with an example")
   expect tab.texts(css(".file-guide dt")).join(",") == header
+  expect tab.texts(css(".file-guide dd"))[1..6] == [
+    "0 to 360 degrees",
+    "0 to 100 knots",
+    "Apparent wind speed, 0 to 100 knots",
+    "Apparent wind angle, -180 to 180 degrees, negative to port",
+    "0 to 30 meters",
+  ]
   tab.click("Download the worked example")
   [file] = tab.downloads() else panic("one file is downloaded")
   expect file.text()

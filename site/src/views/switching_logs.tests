@@ -1,7 +1,7 @@
 // What becomes of her clicks when the log changes.
 import test_tabs { BrowserTab, css, open_tab }
 import ../logs/sample_files { june, march }
-import ./page_helpers { drop_together, evidence_title }
+import ./page_helpers { drop_together, evidence_title, reading_shown }
 
 with test_tabs
 
@@ -21,6 +21,19 @@ test "her logs open where she sailed, and keep her click until another log is sh
   expect evidence_title(tab) == "Sailing in 8–10 kn at 70–80°"
   tab.type("Log", "Biscay delivery, 7 days")
   expect evidence_title(tab) == "The A2 gives way to the A5 at 16 kn"
+}
+
+test "removing a file loses her place in the log, unless it's one of ours and other files remain" {
+  tab = open_tab("/?log=example")
+  drop_together(tab, [("march.csv", march()), ("june.csv", june())])
+  (log, after) = each(
+    ("Your logs", "2027-03-01 09:57:00 Kept as steady"),
+    ("Worked example, 4 hours", "Day 1, 18:12:30 Kept as steady"),
+  )
+  tab.type("Log", log)
+  tab.press_in("Moment in the log", "right")
+  tab.click("Remove june.csv")
+  expect reading_shown(tab)[0] == after
 }
 
 type Move = menu(Literal) | open_march | open_june | open_bad | remove(Literal)
