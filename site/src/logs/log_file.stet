@@ -2,12 +2,11 @@
 import csv
 import unicode
 import ../rules/boat { Sail, Watch, most_sails, most_watches }
-import ../rules/dropouts { fill_dropouts, leave_as_gaps }
+import ../rules/dropouts { PartialRow, PartialRows, mend_dropouts }
 import ../rules/logbook { Logbook, Reading, Time, readings_per_day, seconds_per_reading }
 import ../rules/terms
 import ../rules/wind { Wind }
 import ./dates { parse_seconds }
-import ./partial_rows { PartialRow, PartialRows, find_maneuvering }
 
 pub const most_days = 60
 pub const longest_sail = 6
@@ -73,18 +72,14 @@ fn read_rows(name: Str, edit rows: csv.Reader, open: [LogFile]) -> LogFile? {
     }
 
     extend_to(edit logbook, header.time(rows.row), room, open)
-    reading = header.reading(rows.row, edit sails, edit watches)
-    if reading is none {
-      partial_rows[logbook.readings.size] = header.partial_row(rows.row)
-    }
-
+    values = header.values(rows.row)
+    reading = values.reading(edit sails, edit watches)
+    if reading is none { partial_rows[logbook.readings.size] = values.partial_row() }
     logbook.readings.push(reading)
   }
 
   if logbook.readings.is_empty() { return none }
-  fill_dropouts(edit logbook.readings)
-  maneuvering = find_maneuvering(partial_rows, logbook.readings, sails.in_file)
-  leave_as_gaps(edit logbook.readings, maneuvering)
+  mend_dropouts(edit logbook.readings, partial_rows, sails.in_file)
   LogFile { name, sails: sails.in_file, watches: watches.in_file, logbook }
 }
 
@@ -188,42 +183,44 @@ fn Header.name(self, row: [Text], column: Column, longest: Int) -> Str? {
   if cell.is_empty() { none } else { cell }
 }
 
-// Returns none for a row with an empty value, once its other values have been checked.
-fn Header.reading(self, row: [Text], edit sails: Names, edit watches: Names) -> Reading? {
-  (
-    some(heading),
-    some(boat_knots),
-    some(knots),
-    some(angle),
-    some(wave_meters),
-    some(sail),
-    some(watch),
-  ) = (
-    @number(row, :heading, 0, 360),
-    @number(row, :boat_speed, 0, 100),
-    @number(row, :aws, 0, 100),
-    @number(row, :awa, -180, 180),
-    @number(row, :waves, 0, 30),
-    @name(row, :sail, longest_sail),
-    @name(row, :watch, longest_watch),
-  ) else return none
+// What a row has besides its time. A value is none if its cell is empty.
+data Values {
+  heading: F64?,
+  boat_speed: F64?,
+  aws: F64?,
+  awa: F64?,
+  waves: F64?,
+  sail: Str?,
+  watch: Str?,
+}
 
+fn Header.values(self, row: [Text]) -> Values {
+  Values {
+    heading: @number(row, :heading, 0, 360),
+    boat_speed: @number(row, :boat_speed, 0, 100),
+    aws: @number(row, :aws, 0, 100),
+    awa: @number(row, :awa, -180, 180),
+    waves: @number(row, :waves, 0, 30),
+    sail: @name(row, :sail, longest_sail),
+    watch: @name(row, :watch, longest_watch),
+  }
+}
+
+// Returns none if any value is empty, and then the row's names aren't listed.
+fn Values.reading(self, edit sails: Names, edit watches: Names) -> Reading? {
+  (heading, boat_knots, wave_meters) = (try @heading, try @boat_speed, try @waves)
+  apparent = Wind { knots: try @aws, angle: try @awa }
+  (sail, watch) = (try @sail, try @watch)
   Reading {
     heading,
     boat_knots,
-    apparent: Wind { knots, angle },
+    apparent,
     wave_meters,
     sail: Sail(sails.number(sail)),
     watch: Watch(watches.number(watch)),
   }
 }
 
-// This is for a row whose values have been checked.
-fn Header.partial_row(self, row: [Text]) -> PartialRow {
-  sail = @cell(row, :sail)
-  PartialRow {
-    heading: @cell(row, :heading).to_float(),
-    awa: @cell(row, :awa).to_float(),
-    sail: if sail.is_empty() { none } else { sail },
-  }
+fn Values.partial_row(self) -> PartialRow {
+  PartialRow { heading: @heading, awa: @awa, sail: @sail }
 }

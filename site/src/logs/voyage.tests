@@ -1,5 +1,5 @@
 import random
-import ../rules/dropouts { fill_dropouts }
+import ../rules/dropouts { mend_dropouts }
 import ../rules/sail_map { SailMap }
 import ../rules/stretch { Stretch }
 import ../rules/survey { Survey }
@@ -26,7 +26,7 @@ fn with_dropouts(take logbook: Logbook, percent: Int) -> Logbook {
     if chance.below(100) < percent { reading = none }
   }
 
-  fill_dropouts(edit logbook.readings)
+  mend_dropouts(edit logbook.readings, Map(), [])
   logbook
 }
 

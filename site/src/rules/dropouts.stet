@@ -1,8 +1,39 @@
-// Fills in the short dropouts of a log, so that steady sailing carries on through them.
-import ./logbook { Reading, Sample }
+// The rule for dropouts. A short run of missing readings is filled in, so that steady sailing
+// carries on through it, unless that would hide a turn or a sail change that her file records.
+import ./logbook { Reading, Sample, angle_between, round_heading }
+import ./maneuvers { turn_readings, turn_swing }
 import ./terms { elapsed, is_dropout, is_filled_from, is_in_a_margin, is_in_dropout }
 
 pub const longest_dropout = 3
+
+// A row with an empty value gives no reading, but may still record a turn or a sail change. Its
+// sail is a name, since one that's in no whole row has no number.
+pub data PartialRow { heading: F64?, awa: F64?, sail: Text? }
+
+// The partial rows of one file, by their places in its log.
+pub type PartialRows = Map<Size, PartialRow>
+
+// The whole rule. `sail_names` has the name of each sail that the readings number.
+pub fn mend_dropouts(edit readings: List<Reading?>, rows: PartialRows, sail_names: [Text]) {
+  spec recorded = old readings
+  claim readings.size == recorded.size
+
+  // The harms: a recorded reading that's changed, and one that's made up outside a dropout or
+  // without saying so.
+  claim every at in 0..recorded.size {
+    if recorded[at]?.is_filled_in == false { identical(readings[at], recorded[at]) }
+  }
+
+  claim every at in 0..recorded.size {
+    if recorded[at] is none and readings[at] is not none {
+      is_in_dropout(recorded, at) and is_filled_at(readings, at)
+    }
+  }
+
+  fill_dropouts(edit readings)
+  hiding = places_that_hide_a_maneuver(readings, rows, sail_names)
+  leave_as_gaps(edit readings, hiding)
+}
 
 // Each dropout that's over before `end` is filled in from the row before it.
 spec fn is_filled_up_to(readings: [Reading?], recorded: [Reading?], end: Int) -> Bool {
@@ -15,7 +46,7 @@ spec fn is_filled_up_to(readings: [Reading?], recorded: [Reading?], end: Int) ->
   }
 }
 
-pub fn fill_dropouts(edit readings: List<Reading?>) {
+fn fill_dropouts(edit readings: List<Reading?>) {
   spec recorded = old readings
   claim is_filled_up_to(readings, recorded, recorded.size)
   claim every at in 0..recorded.size {
@@ -50,9 +81,43 @@ pub fn fill_dropouts(edit readings: List<Reading?>) {
   }
 }
 
-// Filling in must not hide a turn or a sail change that a row records. So the dropout at each of
-// these places becomes a gap again.
-pub fn leave_as_gaps(edit readings: List<Reading?>, places: [Size]) {
+// The places where a filled-in reading stands for a row that records a turn or a sail change.
+fn places_that_hide_a_maneuver(
+  readings: [Reading?],
+  rows: PartialRows,
+  sail_names: [Text],
+) -> List<Size> {
+  var places = List<Size>()
+  for at, row in rows {
+    before = readings[at] else continue  // It's a copy of the last whole row.
+    has_changed_sail = row.sail is some(sail) and sail != sail_names[Int(before.sail)]
+
+    // The true wind is always on the same side as the wind that's felt.
+    has_tacked = row.awa is some(awa) and (awa < 0.0) != (before.apparent.angle < 0.0)
+    if has_changed_sail or has_tacked or has_swung(readings, rows, at) { places.push(at) }
+  }
+
+  places
+}
+
+// A row records a swing if it's either one of the swing's two readings.
+fn has_swung(readings: [Reading?], rows: PartialRows, at: Size) -> Bool {
+  heading = recorded_heading(readings, rows, at) else return false
+  for near in max(0, at - turn_readings)..min(readings.size, at + turn_readings + 1) {
+    other = recorded_heading(readings, rows, near) else continue
+    if angle_between(round_heading(heading), round_heading(other)) > turn_swing { return true }
+  }
+
+  false
+}
+
+fn recorded_heading(readings: [Reading?], rows: PartialRows, at: Size) -> F64? {
+  if readings[at] is some(reading) and not reading.is_filled_in { return reading.heading }
+  rows.get(at)?.heading
+}
+
+// The dropout at each of these places becomes a gap again.
+fn leave_as_gaps(edit readings: List<Reading?>, places: [Size]) {
   spec filled = old readings
   claim loses_only_what_it_must(readings, filled, places)
   claim every place in places {
