@@ -1,8 +1,10 @@
 // What the navigator has chosen, and all that follows from it.
 import router
+import widgets/range_slider { Range, Slider }
 import ./logs/own_logs { Chosen, OwnLogs }
 import ./logs/petrel
 import ./logs/sources { Source }
+import ./rules/brush { Brush, Span, all_hours, all_waves }
 import ./rules/contest { Enough }
 import ./rules/findings { Findings }
 import ./rules/focus { Focus, first_focus }
@@ -10,7 +12,6 @@ import ./rules/grid { Row }
 import ./rules/logbook { Time, readings_per_hour }
 import ./rules/sail_map { SailMap }
 import ./rules/season { Season }
-import ./views/brushes
 
 pub const readings_per_page = 2 * readings_per_hour
 
@@ -28,13 +29,22 @@ pub live log_name: Text = if @is_own { own_log_name } else { @source.name }
 pub live boat = if @is_own { @own_logs.boat() } else { petrel.names }
 pub live season = if @is_own { @own_logs.season() } else { Season([@source.logbook()]) }
 
+var waves = range_of(all_waves)
+var hours = range_of(all_hours)
+
+// The watches that are unticked are kept by name, since another log numbers them differently.
+var unticked: List<Text> = []
+live skipped = @boat.watches().filter(watch => @unticked.has(@boat.watch(watch)))
+
+pub live brush = Brush { waves: span_of(@waves), hours: span_of(@hours), skipped: @skipped }
+
 pub var enough: Enough = 600
 
 var chosen_focus: Focus? = none
 var chosen_row: Row? = none
 var chosen_time: Int? = none
 
-live findings = Findings(@season, brushes.chosen, @enough)
+live findings = Findings(@season, @brush, @enough)
 pub live stretches = @findings.stretches
 pub live map = @findings.map
 pub live ledger = @findings.ledger
@@ -76,6 +86,10 @@ pub fn remove_file(start: Time) {
   @own_logs.remove(start)
   if @is_own { @chosen_time = none }
   if @own_logs.files.is_empty() { switch_log(shown, Source.atlantic.name) }
+
+  // A watch that has gone with its file has no box to tick, so it would come back brushed out.
+  listed = @boat.watch_names + @own_logs.boat().watch_names
+  @unticked.retain(name => listed.has(name))
 }
 
 // What she clicked in one log means nothing in another. The caller says which was shown, since
@@ -88,6 +102,19 @@ fn switch_log(from: Str, to: Str) {
 
   @chosen_time = none
   router.replace("?log={to}")
+}
+
+pub fn brush_waves(span: Span) { @waves = range_of(span) }
+pub fn brush_hours(span: Span) { @hours = range_of(span) }
+
+pub fn toggle_watch(name: Str) {
+  if @unticked.has(name) { @unticked.retain(other => other != name) } else { @unticked.push(name) }
+}
+
+pub fn clear_brushes() {
+  brush_waves(all_waves)
+  brush_hours(all_hours)
+  @unticked = []
 }
 
 pub fn set_enough(seconds: Enough) { @enough = seconds }
@@ -103,3 +130,20 @@ pub fn examine(focus: Focus) {
 pub fn read_at(time: Int) { @chosen_time = time }
 
 pub fn step(readings: Int) { @chosen_time = @season.step(@time, readings) }
+
+// Stet's slider has to be tied to a var that holds a Range, and only that var's file can tie it.
+pub view WaveSlider() { <BrushSlider name="Wave height" all={all_waves} range={edit @waves}/> }
+pub view HourSlider() { <BrushSlider name="Hours" all={all_hours} range={edit @hours}/> }
+
+view BrushSlider(name: Str, all: Span, edit range: Range) {
+  <Slider
+    aria-label={name}
+    low_label="{name} from"
+    high_label="{name} to"
+    max={all.to}
+    value={edit @range}
+  />
+}
+
+fn range_of(span: Span) -> Range { Range { low: span.from, high: span.to } }
+fn span_of(range: Range) -> Span { Span { from: range.low, to: range.high } }

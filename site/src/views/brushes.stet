@@ -1,47 +1,33 @@
 // The three brushes: wave height, time of day and crew watch.
 import icons { Icon }
-import widgets/range_slider { Range }
-import ../rules/brush { Brush, Span, all_hours, all_waves, day_hours, night_hours }
-import ../state
+import ../rules/brush { Span, all_hours, all_waves, day_hours, night_hours }
+import ../state { HourSlider, WaveSlider }
 import ./histogram { Histogram }
 import ./words { duration, hours_text, waves_text }
 
-const flat_water = Span { from: 0, to: 5 }
-const rough_water = Span { from: 8, to: all_waves.to }
+data Preset { key label: Literal, span: Span }
 
-var waves = range_of(all_waves)
-var hours = range_of(all_hours)
+const wave_presets = [
+  Preset { label: "Any sea", span: all_waves },
+  Preset { label: "Flat", span: Span { from: 0, to: 5 } },
+  Preset { label: "Rough", span: Span { from: 8, to: all_waves.to } },
+]
 
-// The watches that are unticked are kept by name, since another log numbers them differently.
-var unticked: List<Text> = []
-live skipped = state.boat.watches().filter(watch => @unticked.has(state.boat.watch(watch)))
-
-pub live chosen = Brush { waves: span_of(@waves), hours: span_of(@hours), skipped: @skipped }
-
-fn range_of(span: Span) -> Range { Range { low: span.from, high: span.to } }
-fn span_of(range: Range) -> Span { Span { from: range.low, to: range.high } }
-
-fn toggle(name: Str) {
-  if @unticked.has(name) { @unticked.retain(other => other != name) } else { @unticked.push(name) }
-}
-
-// A watch that has gone with its file has no box to tick, so it would come back brushed out.
-pub fn forget_removed_watches() {
-  listed = state.boat.watch_names + state.own_logs.boat().watch_names
-  @unticked.retain(name => listed.has(name))
-}
-
-pub fn clear() {
-  @waves = range_of(all_waves)
-  @hours = range_of(all_hours)
-  @unticked = []
-}
+const hour_presets = [
+  Preset { label: "Any hour", span: all_hours },
+  Preset { label: "Day", span: day_hours },
+  Preset { label: "Night", span: night_hours },
+]
 
 pub view Brushes() {
   <section class="panel brushes" aria-labelledby="brushes-title">
     <header>
       <h2 id="brushes-title">"Conditions"</h2>
-      <button class="small ghost end" disabled={@chosen.is_open()} on.click={clear()}>
+      <button
+        class="small ghost end"
+        disabled={state.brush.is_open()}
+        on.click={state.clear_brushes()}
+      >
         <Icon name={icons.rotate_ccw}/>
         "Clear"
       </button>
@@ -55,46 +41,46 @@ pub view Brushes() {
 
 view Waves() {
   <div class="brush" id="waves">
-    <h3><Icon name={icons.waves}/>"Waves" <output>{waves_text(@chosen.waves)}</output></h3>
+    <h3><Icon name={icons.waves}/>"Waves" <output>{waves_text(state.brush.waves)}</output></h3>
     <Histogram
-      name="Wave height"
-      bars={@chosen.wave_bars(state.season.stretches)}
+      bars={state.brush.wave_bars(state.season.stretches)}
       ticks={["0", "1 m", "2 m", "3 m", "4+"]}
-      range={edit @waves}
-    />
-    <div class="segmented">
-      <Preset label="Any sea" span={all_waves} range={edit @waves}/>
-      <Preset label="Flat" span={flat_water} range={edit @waves}/>
-      <Preset label="Rough" span={rough_water} range={edit @waves}/>
-    </div>
+      span={state.brush.waves}
+      on.choose={state.brush_waves(value)}
+    >
+      <WaveSlider/>
+    </Histogram>
+    <Presets presets={wave_presets} span={state.brush.waves} on.choose={state.brush_waves(value)}/>
   </div>
 }
 
 view Hours() {
   <div class="brush" id="hours">
-    <h3><Icon name={icons.sun_moon}/>"Hours" <output>{hours_text(@chosen.hours)}</output></h3>
+    <h3><Icon name={icons.sun_moon}/>"Hours" <output>{hours_text(state.brush.hours)}</output></h3>
     <Histogram
-      name="Hours"
-      bars={@chosen.hour_bars(state.season.stretches)}
+      bars={state.brush.hour_bars(state.season.stretches)}
       ticks={["06:00", "12:00", "18:00", "00:00", "06:00"]}
-      range={edit @hours}
-    />
-    <div class="segmented">
-      <Preset label="Any hour" span={all_hours} range={edit @hours}/>
-      <Preset label="Day" span={day_hours} range={edit @hours}/>
-      <Preset label="Night" span={night_hours} range={edit @hours}/>
-    </div>
+      span={state.brush.hours}
+      on.choose={state.brush_hours(value)}
+    >
+      <HourSlider/>
+    </Histogram>
+    <Presets presets={hour_presets} span={state.brush.hours} on.choose={state.brush_hours(value)}/>
   </div>
 }
 
-view Preset(label: Str, span: Span, edit range: Range) {
-  <button class="small" aria-pressed={@range == range_of(span)} on.click={@range = range_of(span)}>
-    {label}
-  </button>
+view Presets(presets: [Preset], span: Span, on.choose: Span) {
+  <div class="segmented">
+    for preset in presets {
+      <button class="small" aria-pressed={preset.span == span} on.click={on.choose(preset.span)}>
+        {preset.label}
+      </button>
+    }
+  </div>
 }
 
 view Watches() {
-  live bars = @chosen.watch_bars(state.season.stretches)
+  live bars = state.brush.watch_bars(state.season.stretches)
   live longest = max(1, @bars.max() else 0)
 
   <div class="brush" id="watches" role="group" aria-labelledby="watches-title">
@@ -104,7 +90,11 @@ view Watches() {
       seconds = @bars[Int(watch)]
       <div class="watch">
         <label>
-          <input type="checkbox" checked={not @skipped.has(watch)} on.change={toggle(name)}/>
+          <input
+            type="checkbox"
+            checked={not state.brush.skipped.has(watch)}
+            on.change={state.toggle_watch(name)}
+          />
           {name}
         </label>
         <div><div class="bar" style.width="{seconds * 100 / @longest}%"></div></div>

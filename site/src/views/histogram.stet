@@ -1,10 +1,11 @@
-// A histogram of time, with a range that's chosen by dragging across its bars or by a slider.
-import widgets/range_slider { Range, Slider }
+// A histogram of time, with a span that's chosen by dragging across its bars.
+import ../rules/brush { Span }
 
-// A drag remembers the range that it replaced, in case the browser takes it over to scroll.
-data Drag { anchor: Int, before: Range }
+// A drag remembers the span that it replaced, in case the browser takes it over to scroll.
+data Drag { anchor: Int, before: Span }
 
-pub view Histogram(name: Str, bars: [Int], ticks: [Text], edit range: Range) {
+// The children go between the bars and their ticks, where a slider lines up with both.
+pub view Histogram(bars: [Int], ticks: [Text], span: Span, children: view(), on.choose: Span) {
   var drag: Drag? = none
   live tallest = max(1, bars.max() else 0)
 
@@ -15,7 +16,7 @@ pub view Histogram(name: Str, bars: [Int], ticks: [Text], edit range: Range) {
   fn sweep(event: PointerEvent) {
     anchor = @drag?.anchor else return
     bar = bar_under(event)
-    @range = Range { low: min(anchor, bar), high: max(anchor, bar) + 1 }
+    on.choose(Span { from: min(anchor, bar), to: max(anchor, bar) + 1 })
   }
 
   <div
@@ -23,26 +24,20 @@ pub view Histogram(name: Str, bars: [Int], ticks: [Text], edit range: Range) {
     aria-hidden="true"
     on.pointerdown={
       if event.button != 0 { return }
-      @drag = Drag { anchor: bar_under(event), before: @range }
+      @drag = Drag { anchor: bar_under(event), before: span }
       sweep(event)
     }
     on.pointermove={sweep(event)}
     on.pointerup={@drag = none}
-    on.pointercancel={if @drag.take() is some(canceled) { @range = canceled.before }}
+    on.pointercancel={if @drag.take() is some(canceled) { on.choose(canceled.before) }}
   >
     for bar, seconds in bars key bar {
-      <div class="slot" class.chosen={@range.low <= bar < @range.high}>
+      <div class="slot" class.chosen={span.has(bar)}>
         <div class="bar" style.height="{seconds * 100 / @tallest}%"></div>
       </div>
     }
   </div>
-  <Slider
-    aria-label={name}
-    low_label="{name} from"
-    high_label="{name} to"
-    max={bars.size}
-    value={edit @range}
-  />
+  children()
   <div class="ticks" aria-hidden="true">
     for i, tick in ticks key i { <span>{tick}</span> }
   </div>

@@ -5,7 +5,6 @@ import ../logs/log_file { Refusal }
 import ../logs/own_logs { Chosen }
 import ../rules/logbook { Time, seconds_per_reading }
 import ../state
-import ./brushes
 import ./file_guide { FileGuide }
 import ./words { duration, passage_dates }
 
@@ -30,7 +29,6 @@ pub action open_files(files: List<File>) {
 
 fn remove(start: Time) {
   state.remove_file(start)
-  brushes.forget_removed_watches()
   @refusal = none
   Window.focus("open-files")
 }

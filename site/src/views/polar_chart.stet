@@ -3,7 +3,6 @@ import ../rules/grid { Cell, angle_at, column_count, row_count }
 import ../rules/logbook { Tack }
 import ../rules/polar { Curve, Point, best_curves, sail_curves, targets }
 import ../state
-import ./brushes
 import ./sail_tag { color }
 import ./words { decimal, wind_range }
 
@@ -124,7 +123,7 @@ view Speeds() {
   for lighter in 0..state.row {
     <path class="lighter" d={outline(best_curves(state.map, lighter))}/>
   }
-  if not brushes.chosen.is_open() {
+  if not state.brush.is_open() {
     <path class="whole" d={outline(best_curves(state.whole_map, state.row))}/>
   }
   for stretch in @stretches {
@@ -146,7 +145,7 @@ view Targets() {
   </dl>
   <p class="key">
     "These are the best of the angles tested. Faint lines are lighter winds. "
-    if not brushes.chosen.is_open() { "The dashed line is before brushing." }
+    if not state.brush.is_open() { "The dashed line is before brushing." }
   </p>
 }
 

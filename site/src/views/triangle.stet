@@ -4,7 +4,6 @@ import ../rules/cutting { Fate }
 import ../rules/logbook { Reading }
 import ../rules/wind { Wind, true_wind }
 import ../state
-import ./brushes
 import ./words { exact_clock }
 
 // The picture's longest arrow, in its own units.
@@ -31,7 +30,7 @@ pub view Triangle() {
   ) else panic("the pieces cover the log")
   live usage = state.season.surveys[state.passage].stretches
     .first_where(stretch => stretch.from == @piece.from)
-    .map(stretch => brushes.chosen.usage(stretch))
+    .map(stretch => state.brush.usage(stretch))
   live reading = state.season.surveys[state.passage].logbook.readings[state.moment]
 
   <div class="reading">
