@@ -1,7 +1,7 @@
 // What the navigator has chosen, and all that follows from it.
 import router
 import widgets/range_slider { Range, Slider }
-import ./logs/own_logs { Chosen, OwnLogs }
+import ./logs/own_logs { OwnLogs, RawFile }
 import ./logs/petrel
 import ./logs/sources { Source }
 import ./rules/brush { Brush, Span, all_hours, all_waves }
@@ -40,9 +40,11 @@ pub live brush = Brush { waves: span_of(@waves), hours: span_of(@hours), skipped
 
 pub var enough: Enough = 600
 
-var chosen_focus: Focus? = none
-var chosen_row: Row? = none
-var chosen_time: Int? = none
+// What she has clicked, and the log that it was in.
+var clicked_log = @log_name
+var clicked_focus: Focus? = none
+var clicked_row: Row? = none
+var clicked_time: Int? = none
 
 live findings = Findings(@season, @brush, @enough)
 pub live stretches = @findings.stretches
@@ -52,14 +54,14 @@ pub live ledger = @findings.ledger
 // The map with nothing brushed out, against which a brush's effect is shown.
 pub live whole_map = SailMap(@season.stretches, @enough)
 
-pub live focus = @chosen_focus else first_focus(@whole_map, @is_own)
+pub live focus = @clicked_focus else first_focus(@whole_map, @is_own)
 pub live evidence = @focus.evidence(@map)
 
 // The band of wind that the circular chart shows. It follows the focus until its slider is moved.
-pub live row: Row = @chosen_row else @focus.cells()[0].row
+pub live row: Row = @clicked_row else @focus.cells()[0].row
 
-// The time that's being looked at. Until one is chosen, it's in the focus's first stretch.
-live wanted_time = @chosen_time else @focus.evidence(@whole_map).first()?.middle() else 0
+// The time that's being looked at. Until she clicks one, it's in the focus's first stretch.
+live wanted_time = @clicked_time else @focus.evidence(@whole_map).first()?.middle() else 0
 
 // The passage that has that time, and the time's place in its log. The passage is kept as its place
 // in the season, since a live value that held it would be a copy of every reading.
@@ -72,36 +74,36 @@ pub live time = @passage_start + @moment
 pub live page_start = @moment / readings_per_page * readings_per_page
 pub live page_end = min(@page_start + readings_per_page, @passage_size)
 
-pub fn open_log(name: Str) { switch_log(@log_name, name) }
+// What she clicked in one log means nothing in another. This goes by `clicked_log`, since opening
+// her first file or removing her last has already changed `log_name`.
+pub fn open_log(name: Str) {
+  if name != @clicked_log {
+    @clicked_log = name
+    @clicked_focus = none
+    @clicked_row = none
+  }
+
+  @clicked_time = none
+  router.replace("?log={name}")
+}
 
 // Fails with a Refusal, and then nothing has changed.
-pub fn open_files(chosen: [Chosen]) {
-  shown = copy @log_name
-  @own_logs.open(chosen)
-  switch_log(shown, own_log_name)
+pub fn open_files(raw_files: [RawFile]) {
+  @own_logs.open(raw_files)
+  open_log(own_log_name)
 }
 
 pub fn remove_file(start: Time) {
-  shown = copy @log_name
   @own_logs.remove(start)
-  if @is_own { @chosen_time = none }
-  if @own_logs.files.is_empty() { switch_log(shown, Source.atlantic.name) }
+  if @own_logs.files.is_empty() {
+    open_log(Source.atlantic.name)
+  } else if @is_own {
+    open_log(own_log_name)
+  }
 
   // A watch that has gone with its file has no box to tick, so it would come back brushed out.
   listed = @boat.watch_names + @own_logs.boat().watch_names
   @unticked.retain(name => listed.has(name))
-}
-
-// What she clicked in one log means nothing in another. The caller says which was shown, since
-// opening her first file or removing her last can change that before the address does.
-fn switch_log(from: Str, to: Str) {
-  if to != from {
-    @chosen_focus = none
-    @chosen_row = none
-  }
-
-  @chosen_time = none
-  router.replace("?log={to}")
 }
 
 pub fn brush_waves(span: Span) { @waves = range_of(span) }
@@ -119,17 +121,17 @@ pub fn clear_brushes() {
 
 pub fn set_enough(seconds: Enough) { @enough = seconds }
 
-pub fn show_row(row: Row) { @chosen_row = row }
+pub fn show_row(row: Row) { @clicked_row = row }
 
 pub fn examine(focus: Focus) {
-  @chosen_focus = focus
-  @chosen_row = none
-  @chosen_time = none
+  @clicked_focus = focus
+  @clicked_row = none
+  @clicked_time = none
 }
 
-pub fn read_at(time: Int) { @chosen_time = time }
+pub fn read_at(time: Int) { @clicked_time = time }
 
-pub fn step(readings: Int) { @chosen_time = @season.step(@time, readings) }
+pub fn step(readings: Int) { @clicked_time = @season.step(@time, readings) }
 
 // Stet's slider has to be tied to a var that holds a Range, and only that var's file can tie it.
 pub view WaveSlider() { <BrushSlider name="Wave height" all={all_waves} range={edit @waves}/> }

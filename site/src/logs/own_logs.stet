@@ -11,8 +11,8 @@ const colors: [Literal; most_sails] = [
   "sky", "orange", "green", "violet", "yellow", "pink", "blue", "brown", "lime", "orchid",
 ]
 
-// A file that she has chosen. It has no text if that couldn't be read.
-pub data Chosen { name: Text, text: Text? }
+// A file as it came from her disk. It has no text if that couldn't be read.
+pub data RawFile { name: Text, text: Text? }
 
 pub type OwnLogs { pub readonly files: List<LogFile> }
   claim are_in_order(@files) and @files.sum(file => terms.length(file.logbook)) <= 60 * 86_400
@@ -29,14 +29,19 @@ spec fn are_in_order(files: [LogFile]) -> Bool {
 pub fn OwnLogs.new() -> OwnLogs { OwnLogs { files: [] } }
 
 // Opens all of the files, or none of them.
-pub fn OwnLogs.open(edit self, chosen: [Chosen]) {
-  claim if fails { identical(self, old self) } else { @files.size == old @files.size + chosen.size }
+pub fn OwnLogs.open(edit self, raw_files: [RawFile]) {
+  claim if fails {
+    identical(self, old self)
+  } else {
+    @files.size == old @files.size + raw_files.size
+  }
+
   claim every file in old @files {
     any kept in @files { identical(kept, file) }
   }
 
   var files = copy @files
-  for next in chosen {
+  for next in raw_files {
     text = next.text else fail Refusal {
       file: next.name,
       line: none,

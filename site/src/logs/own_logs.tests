@@ -2,11 +2,11 @@ import ../rules/brush { Brush }
 import ../rules/ledger { Ledger }
 import ./sample_files { as_text, june, lines_from, march, with_sails }
 
-fn file(lines: [Text]) -> Chosen { Chosen { name: "log.csv", text: as_text(lines) } }
+fn file(lines: [Text]) -> RawFile { RawFile { name: "log.csv", text: as_text(lines) } }
 
-fn opened(chosen: [Chosen]) -> OwnLogs {
+fn opened(raw_files: [RawFile]) -> OwnLogs {
   var logs = OwnLogs()
-  logs.open(chosen)
+  logs.open(raw_files)
   logs
 }
 
@@ -31,14 +31,14 @@ test "each of ten sails has a color of its own" {
 
 test "files that are chosen together are checked against each other, and none is opened" {
   var logs = opened([file(june())])
-  bad = each(file(march()), Chosen { name: "log.xlsx", text: none })
+  bad = each(file(march()), RawFile { name: "log.xlsx", text: none })
   expect logs.open([file(march()), bad]) fails Refusal { .. }
   expect logs.files == opened([file(june())]).files
 }
 
 // Of these, the first two touch, the third overlaps both, and the last has so many sails that it
 // only fits beside one other.
-fn sample(which: Which) -> Chosen {
+fn sample(which: Which) -> RawFile {
   file(match which {
     0 => lines_from("2027-03-01 09:50:00", 70, values: "90,5,12,90,1,MH0,Cy")
     1 => lines_from("2027-03-01 10:01:40", 70, values: "90,6,12,90,1,FR0,Anna")

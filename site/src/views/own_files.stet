@@ -2,7 +2,7 @@
 import icons { Icon }
 import uploads
 import ../logs/log_file { Refusal }
-import ../logs/own_logs { Chosen }
+import ../logs/own_logs { RawFile }
 import ../rules/logbook { Time, seconds_per_reading }
 import ../state
 import ./file_guide { FileGuide }
@@ -14,14 +14,14 @@ pub action open_files(files: List<File>) {
   queue if running
 
   if files.is_empty() { return }
-  var chosen = List<Chosen>()
+  var raw_files = List<RawFile>()
   for file in files {
     text = await Files.read_text(file)
-    chosen.push(Chosen { name: Files.name(file), text })
+    raw_files.push(RawFile { name: Files.name(file), text })
   }
 
   @refusal = none
-  state.open_files(chosen) catch refused {
+  state.open_files(raw_files) catch refused {
     @refusal = refused
     Window.scroll_into_view("own-files")
   }
