@@ -9,11 +9,10 @@ import ./rules/contest { Enough }
 import ./rules/findings { Findings }
 import ./rules/focus { Focus, first_focus }
 import ./rules/grid { Row }
-import ./rules/logbook { Time, readings_per_hour }
+import ./rules/log_page { LogPage }
+import ./rules/logbook { Time }
 import ./rules/sail_map { SailMap }
 import ./rules/season { Season }
-
-pub const readings_per_page = 2 * readings_per_hour
 
 pub const own_log_name = "yours"
 
@@ -60,19 +59,16 @@ pub live evidence = @focus.evidence(@map)
 // The band of wind that the circular chart shows. It follows the focus until its slider is moved.
 pub live row: Row = @clicked_row else @focus.cells()[0].row
 
-// The time that's being looked at. Until she clicks one, it's in the focus's first stretch.
+// The time on the ship's clock that she's reading. Until she clicks one, it's in the focus's first
+// stretch.
 live wanted_time = @clicked_time else @focus.evidence(@whole_map).first()?.middle() else 0
+pub live time = @season.time_in_log(@wanted_time)
 
-// The passage that has that time, and the time's place in its log. The passage is kept as its place
-// in the season, since a live value that held it would be a copy of every reading.
-pub live passage = @season.passage_at(@wanted_time)
-pub live passage_start = @season.surveys[@passage].logbook.start
-live passage_size = @season.surveys[@passage].samples.size
-pub live moment = (@wanted_time - @passage_start).clamp(0, @passage_size - 1)
-pub live time = @passage_start + @moment
-
-pub live page_start = @moment / readings_per_page * readings_per_page
-pub live page_end = min(@page_start + readings_per_page, @passage_size)
+// The page of the log that has that time.
+live page_starts = log_page.page_starts(@season)
+pub live page_count = @page_starts.size
+pub live page_number = @page_starts.partition_point(start => start <= @time) - 1
+pub live page = LogPage(@season, @page_starts[@page_number])
 
 // What she clicked in one log means nothing in another. This goes by `clicked_log`, since opening
 // her first file or removing her last has already changed `log_name`.
@@ -130,6 +126,8 @@ pub fn examine(focus: Focus) {
 }
 
 pub fn read_at(time: Int) { @clicked_time = time }
+
+pub fn turn_to(page_number: Int) { @clicked_time = @page_starts[page_number] }
 
 pub fn step(readings: Int) { @clicked_time = @season.step(@time, readings) }
 

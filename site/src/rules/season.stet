@@ -1,6 +1,6 @@
 // Passages that are shown together. Each is cut up by itself, so no stretch can join two of them.
 import ./cutting { Piece }
-import ./logbook { Logbook, seconds_per_reading }
+import ./logbook { Logbook, Time, seconds_per_reading }
 import ./stretch { Stretch }
 import ./survey { Survey, steady_seconds }
 import ./terms
@@ -51,6 +51,18 @@ pub fn Season.seconds(self) -> Int {
 // The place of the latest passage to have begun by a time, or else of the first.
 pub fn Season.passage_at(self, time: Int) -> Int {
   @surveys.find_last_where(survey => survey.logbook.start <= time) else 0
+}
+
+// The same time if a passage has it. Otherwise it's the last reading before it, or else the first.
+pub fn Season.time_in_log(self, time: Int) -> Time {
+  logbook = @surveys[@passage_at(time)].logbook
+  time.clamp(logbook.start, logbook.end() - 1)
+}
+
+// How many readings come before a time in the log, in all of the passages.
+pub fn Season.readings_before(self, time: Time) -> Int {
+  passage = @passage_at(time)
+  @surveys[..passage].sum(survey => survey.samples.size) + time - @surveys[passage].logbook.start
 }
 
 // The time that's some readings on from another, or back. It skips to the next passage from the end

@@ -25,3 +25,10 @@ test "a step goes from one passage to the next, and stops at the season's ends" 
   expect [season.step(1001, -1), season.step(1000, -1), season.step(1002, -6)] == [1000, 159, 159]
   expect [season.step(102, -6), season.step(1057, 6)] == [100, 1059]
 }
+
+test "a time outside the passages is moved into one, and only their readings are counted" {
+  season = Season([passage(100, 10), passage(1000, 10)])
+  expect [0, 130, 999, 1000, 5000].map(time => season.time_in_log(time))
+    == [100, 130, 159, 1000, 1059]
+  expect [100, 159, 1000, 1059].map(time => season.readings_before(time)) == [0, 59, 60, 119]
+}

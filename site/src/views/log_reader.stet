@@ -1,25 +1,13 @@
 // Leafs through the log itself, two hours at a time.
 import icons { Icon }
-import ../state { readings_per_page }
+import ../state
 import ./trace { Trace }
 import ./triangle { Triangle }
 import ./words { clock, time_of_day }
 
-// The time at which each page begins. A passage's last page may be short.
-live pages = state.season.surveys.flat_map(
-  survey => List.filled_by(
-    survey.samples.size.ceil_div(readings_per_page),
-    page => survey.logbook.start + page * readings_per_page,
-  )
-)
-
 pub view LogCard() {
-  live page = @pages.partition_point(first => first <= state.time) - 1
-  live last_page = @pages.size - 1
-  live ends = time_of_day(state.passage_start + state.page_end)
-  live period = "{clock(@pages[@page], state.is_own)}–{@ends}"
-
-  fn turn_to(page: Int) { state.read_at(@pages[page]) }
+  live last_page = state.page_count - 1
+  live period = "{clock(state.page.start, state.is_own)}–{time_of_day(state.page.end())}"
 
   <section class="panel log-card" id="log" aria-labelledby="log-title">
     <header>
@@ -34,8 +22,8 @@ pub view LogCard() {
         <button
           class="icon ghost"
           aria-label="Earlier"
-          disabled={@page == 0}
-          on.click={turn_to(@page - 1)}
+          disabled={state.page_number == 0}
+          on.click={state.turn_to(state.page_number - 1)}
         >
           <Icon name={icons.chevron_left}/>
         </button>
@@ -45,14 +33,14 @@ pub view LogCard() {
           aria-valuetext={@period}
           min="0"
           max={@last_page}
-          value={@page}
-          on.input={turn_to(value)}
+          value={state.page_number}
+          on.input={state.turn_to(value)}
         />
         <button
           class="icon ghost"
           aria-label="Later"
-          disabled={@page == @last_page}
-          on.click={turn_to(@page + 1)}
+          disabled={state.page_number == @last_page}
+          on.click={state.turn_to(state.page_number + 1)}
         >
           <Icon name={icons.chevron_right}/>
         </button>

@@ -1,6 +1,6 @@
 // The instruments over two hours of the log, with what was kept and what was cut.
-import ../rules/cutting { Piece }
-import ../rules/logbook { Reading, readings_per_minute, seconds_per_reading }
+import ../rules/log_page { Band }
+import ../rules/logbook { Reading, Time, readings_per_minute, seconds_per_reading }
 import ../state
 import ./sail_tag { code, color }
 import ./words { exact_clock, time_of_day }
@@ -8,33 +8,27 @@ import ./words { exact_clock, time_of_day }
 const minutes_per_tick = [1, 2, 5, 10, 20]
 const most_steps = 6
 
-live readings =
-  state.season.surveys[state.passage].logbook.readings[state.page_start..state.page_end]
-
-live samples = state.season.surveys[state.passage].samples[state.page_start..state.page_end]
-
-live pieces = state.season.surveys[state.passage].pieces.filter(
-  piece => piece.from < state.page_end and piece.to > state.page_start
-)
+live readings = state.page.readings
+live samples = state.page.samples
 
 // The places on the page of the readings that were filled in.
 live filled_in = List
   .filled_by(@readings.size, offset => offset)
   .filter(offset => @readings[offset]?.is_filled_in == true)
 
-// The readings whose times are marked. They're round minutes, and closer on a short page.
+// The times that are marked. They're round minutes, and closer on a short page.
 live ticks = {
   minutes = minutes_per_tick.first_where(
     it => it * most_steps * readings_per_minute >= @readings.size
   ) else panic("a page is two hours at most")
   List
-    .filled_by(@readings.size + 1, offset => state.page_start + offset)
-    .filter(at => (state.passage_start + at) % (minutes * readings_per_minute) == 0)
+    .filled_by(@readings.size + 1, offset => state.page.start + offset)
+    .filter(at => at % (minutes * readings_per_minute) == 0)
 }
 
-// How far across the page a reading begins.
-fn percent_across(at: Int) -> F64 {
-  (100.0 * F64(at - state.page_start) / F64(@readings.size)).clamp(0.0, 100.0).round_to(2)
+// How far across the page a time is.
+fn percent_across(at: Time) -> F64 {
+  (100.0 * F64(at - state.page.start) / F64(@readings.size)).clamp(0.0, 100.0).round_to(2)
 }
 
 // Follows the heading past north, so that its line doesn't leap across the lane.
@@ -55,12 +49,11 @@ fn unwound(readings: [Reading?]) -> List<F64?> {
 
 fn point_at(event: PointerEvent) {
   offset = (event.x / event.width * F64(@readings.size)).to_int_clamped(0, @readings.size - 1)
-  state.read_at(state.passage_start + state.page_start + offset)
+  state.read_at(state.page.start + offset)
 }
 
 pub view Trace() {
   var is_dragging = false
-  live readings_before = state.season.surveys[..state.passage].sum(it => it.samples.size)
 
   <div
     class="trace"
@@ -69,7 +62,7 @@ pub view Trace() {
     aria-label="Moment in the log"
     aria-valuemin="0"
     aria-valuemax={state.season.seconds() / seconds_per_reading - 1}
-    aria-valuenow={@readings_before + state.moment}
+    aria-valuenow={state.season.readings_before(state.time)}
     aria-valuetext={exact_clock(state.time, state.is_own)}
     on.pointerdown={
       @is_dragging = event.button == 0
@@ -83,7 +76,7 @@ pub view Trace() {
     on.keydown.down.prevent={state.step(-1)}
     on.keydown.up.prevent={state.step(1)}
   >
-    for piece in @pieces key piece.from { <Band piece={piece}/> }
+    for band in state.page.bands { <Piece band={band}/> }
     <Lane title="Heading" least_span={40.0} solid={unwound(@readings)} is_compass/>
     <Lane
       title="Wind angle, degrees"
@@ -108,11 +101,11 @@ pub view Trace() {
         <path d={@filled_in.map(offset => "M{offset} 0V1").join("")}/>
       </svg>
     }
-    <div class="cursor" style.left="{percent_across(state.moment)}%"></div>
+    <div class="cursor" style.left="{percent_across(state.time)}%"></div>
   </div>
   <div class="times" aria-hidden="true">
     for at in @ticks {
-      <span style.left="{percent_across(at)}%">{time_of_day(state.passage_start + at)}</span>
+      <span style.left="{percent_across(at)}%">{time_of_day(at)}</span>
     }
   </div>
   if not @filled_in.is_empty() {
@@ -122,17 +115,15 @@ pub view Trace() {
   }
 }
 
-view Band(piece: Piece) {
-  live sail = state.season.surveys[state.passage].samples[piece.from]?.sail
-
+view Piece(band: Band) {
   <div
-    class="piece fate-{piece.fate.name} sail-{@sail.map(color) else "none"}"
-    class.current={piece.from <= state.moment < piece.to}
-    style.left="{percent_across(piece.from)}%"
-    style.right="{100.0 - percent_across(piece.to)}%"
+    class="piece fate-{band.fate.name} sail-{band.sail.map(color) else "none"}"
+    class.current={band.has(state.time)}
+    style.left="{percent_across(band.began)}%"
+    style.right="{100.0 - percent_across(band.ended)}%"
   >
     <span>
-      if piece.fate == :steady and @sail is some(sail) { <b>{code(sail)}</b> }
+      if band.fate == :steady and band.sail is some(sail) { <b>{code(sail)}</b> }
     </span>
   </div>
 }

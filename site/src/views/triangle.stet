@@ -25,13 +25,8 @@ fn wind_text(wind: Wind) -> Text {
 }
 
 pub view Triangle() {
-  live piece = state.season.surveys[state.passage].pieces.first_where(
-    piece => state.moment < piece.to
-  ) else panic("the pieces cover the log")
-  live usage = state.season.surveys[state.passage].stretches
-    .first_where(stretch => stretch.from == @piece.from)
-    .map(stretch => state.brush.usage(stretch))
-  live reading = state.season.surveys[state.passage].logbook.readings[state.moment]
+  live reading = state.page.reading_at(state.time)
+  live usage = state.page.stretch_at(state.time).map(stretch => state.brush.usage(stretch))
 
   <div class="reading">
     <h3>
@@ -39,7 +34,7 @@ pub view Triangle() {
       if @reading?.is_filled_in == true {
         <small class="filled-in">"Not recorded, but filled in"</small>
       }
-      <small>{fate_text(@piece.fate, @usage)}</small>
+      <small>{fate_text(state.page.fate_at(state.time), @usage)}</small>
     </h3>
     if @reading is some(reading) { <Winds reading={reading}/> }
   </div>
