@@ -7,7 +7,7 @@ import ./logs/sources { Source }
 import ./rules/brush { Brush, Span, all_hours, all_waves }
 import ./rules/contest { Enough }
 import ./rules/findings { Findings }
-import ./rules/focus { Focus, first_focus }
+import ./rules/focus { Focus, busiest_boundary, busiest_cell, middle_cell }
 import ./rules/grid { Row }
 import ./rules/log_page { LogPage }
 import ./rules/logbook { Time }
@@ -53,7 +53,14 @@ pub live ledger = @findings.ledger
 // The map with nothing brushed out, against which a brush's effect is shown.
 pub live whole_map = SailMap(@season.stretches, @enough)
 
-pub live focus = @clicked_focus else first_focus(@whole_map, @is_own)
+// A good place to start. Her own logs may have few stretches, and no boundary.
+fn first_focus() -> Focus {
+  if busiest_boundary(@whole_map) is some(edge) { return :edge(edge) }
+  if @is_own and busiest_cell(@whole_map) is some(cell) { return :cell(cell) }
+  :cell(middle_cell)
+}
+
+pub live focus = @clicked_focus else first_focus()
 pub live evidence = @focus.evidence(@map)
 
 // The band of wind that the circular chart shows. It follows the focus until its slider is moved.

@@ -36,20 +36,17 @@ pub fn Focus.evidence(self, map: SailMap) -> List<Stretch> {
   }
 }
 
-const moderate_row = 5
+// A moderate wind on a reach, near the middle of the map.
+pub const middle_cell = Cell { row: 5, column: 7 }
 
-// A good place to start: the boundary with the most stretches behind it, in a moderate wind if
-// there's one there. Her own logs may have few stretches and no boundary, and then it's the cell
-// that has the most.
-pub fn first_focus(map: SailMap, is_own: Bool) -> Focus {
-  best = map.boundaries()
-    .max_by(edge => (edge.from.row == moderate_row, Focus.edge(edge).evidence(map).size))
-  if best is some(edge) { return :edge(edge) }
-  if is_own
-      and map.contests.max_by(it => it.stretches.size) is some(busiest)
-      and not busiest.stretches.is_empty() {
-    return :cell(busiest.cell)
-  }
+// The boundary with the most stretches behind it, in a moderate wind if there's one there.
+pub fn busiest_boundary(map: SailMap) -> Edge? {
+  map.boundaries()
+    .max_by(edge => (edge.from.row == middle_cell.row, Focus.edge(edge).evidence(map).size))
+}
 
-  :cell(Cell { row: moderate_row, column: 7 })
+// The cell with the most stretches, unless they're all empty.
+pub fn busiest_cell(map: SailMap) -> Cell? {
+  busiest = try map.contests.max_by(contest => contest.stretches.size)
+  if busiest.stretches.is_empty() { none } else { busiest.cell }
 }

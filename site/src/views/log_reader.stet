@@ -3,11 +3,11 @@ import icons { Icon }
 import ../state
 import ./trace { Trace }
 import ./triangle { Triangle }
-import ./words { clock, time_of_day }
+import ./times { clock, time_of_day }
 
 pub view LogCard() {
   live last_page = state.page_count - 1
-  live period = "{clock(state.page.start, state.is_own)}–{time_of_day(state.page.end())}"
+  live period = "{clock(state.page.start)}–{time_of_day(state.page.end())}"
 
   <section class="panel log-card" id="log" aria-labelledby="log-title">
     <header>

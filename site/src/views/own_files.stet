@@ -6,7 +6,8 @@ import ../logs/own_logs { RawFile }
 import ../rules/logbook { Time, seconds_per_reading }
 import ../state
 import ./file_guide { FileGuide }
-import ./words { duration, passage_dates }
+import ./times { passage_dates }
+import ./words { duration }
 
 var refusal: Refusal? = none
 

@@ -6,7 +6,8 @@ import ../rules/boat { Sail }
 import ../rules/stretch { Stretch }
 import ../state
 import ./sail_tag { SailTag }
-import ./words { clock, decimal, duration, exact_clock }
+import ./times { clock, exact_clock }
+import ./words { decimal, duration }
 
 data Line {
   began: Int,
@@ -97,6 +98,6 @@ view Opener(line: Line) {
     }
   >
     // Hers are given as they are in her file, so that she can find the row.
-    if state.is_own { {exact_clock(line.began, true)} } else { {clock(line.began, false)} }
+    if state.is_own { {exact_clock(line.began)} } else { {clock(line.began)} }
   </button>
 }

@@ -3,7 +3,7 @@ import ../rules/log_page { Band }
 import ../rules/logbook { Reading, Time, readings_per_minute, seconds_per_reading }
 import ../state
 import ./sail_tag { code, color }
-import ./words { exact_clock, time_of_day }
+import ./times { exact_clock, time_of_day }
 
 const minutes_per_tick = [1, 2, 5, 10, 20]
 const most_steps = 6
@@ -63,7 +63,7 @@ pub view Trace() {
     aria-valuemin="0"
     aria-valuemax={state.season.seconds() / seconds_per_reading - 1}
     aria-valuenow={state.season.readings_before(state.time)}
-    aria-valuetext={exact_clock(state.time, state.is_own)}
+    aria-valuetext={exact_clock(state.time)}
     on.pointerdown={
       @is_dragging = event.button == 0
       if @is_dragging { point_at(event) }

@@ -4,7 +4,7 @@ import ../rules/cutting { Fate }
 import ../rules/logbook { Reading }
 import ../rules/wind { Wind, true_wind }
 import ../state
-import ./words { exact_clock }
+import ./times { exact_clock }
 
 // The picture's longest arrow, in its own units.
 const longest = 118.0
@@ -30,7 +30,7 @@ pub view Triangle() {
 
   <div class="reading">
     <h3>
-      {exact_clock(state.time, state.is_own)}
+      {exact_clock(state.time)}
       if @reading?.is_filled_in == true {
         <small class="filled-in">"Not recorded, but filled in"</small>
       }

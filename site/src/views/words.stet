@@ -1,10 +1,8 @@
 // How the page writes its numbers and verdicts.
-import ../logs/dates { date_of }
 import ../rules/boat { Boat }
 import ../rules/brush { Span, all_hours, all_waves, centimeters_per_bar, dawn }
 import ../rules/contest { Verdict }
 import ../rules/grid { Cell, angle_at, knots_at }
-import ../rules/logbook { Time, readings_per_day, readings_per_minute, seconds_per_reading }
 import ../rules/sail_map { Edge, SailMap }
 
 // A speed, an angle or a height that's kept in hundredths.
@@ -63,30 +61,3 @@ pub fn hours_text(span: Span) -> Text {
   if span.from == span.to { return "none chosen" }
   "{((dawn + span.from) % 24).zero_pad(2)}:00–{((dawn + span.to) % 24).zero_pad(2)}:00"
 }
-
-// The ship's time, as in "Day 2, 04:35", or in her own logs "2027-03-01 04:35".
-pub fn clock(at: Time, is_dated: Bool) -> Text {
-  day = if is_dated { "{date_of(at)}" } else { "Day {at / readings_per_day + 1}," }
-  "{day} {time_of_day(at)}"
-}
-
-// The same to the second, as in "Day 2, 04:35:20".
-pub fn exact_clock(at: Time, is_dated: Bool) -> Text {
-  "{clock(at, is_dated)}:{(at % readings_per_minute * seconds_per_reading).zero_pad(2)}"
-}
-
-pub fn time_of_day(at: Time) -> Text {
-  minutes = at / readings_per_minute
-  "{(minutes / 60 % 24).zero_pad(2)}:{(minutes % 60).zero_pad(2)}"
-}
-
-// From a passage's first row to its last.
-pub fn passage_dates(start: Time, end: Time) -> Text {
-  last = end - 1
-  "{clock(start, true)} to {if date_of(last) == date_of(start) { time_of_day(last) } else { clock(last, true) }}"
-}
-
-expect clock(6 * 360, false) == "Day 1, 06:00"
-expect clock(24 * 360 - 1, false) == "Day 1, 23:59"
-expect exact_clock(24 * 360 - 1, false) == "Day 1, 23:59:50"
-expect clock(24 * 360, false) == "Day 2, 00:00"
