@@ -12,6 +12,16 @@ pub const most_days = 60
 pub const longest_sail = 6
 pub const longest_watch = 20
 
+// The least and the most that a number in a row may be.
+pub data Bounds { low: Int, high: Int }
+
+pub fn Bounds.in_words(self) -> Text { "{@low} to {@high}" }
+
+pub const heading_bounds = Bounds { low: 0, high: 360 }
+pub const speed_bounds = Bounds { low: 0, high: 100 }
+pub const awa_bounds = Bounds { low: -180, high: 180 }
+pub const wave_bounds = Bounds { low: 0, high: 30 }
+
 pub type Column = time | heading | boat_speed | aws | awa | waves | sail | watch
 
 // Its readings number the sails and the watches by their places in its own lists.
@@ -167,11 +177,14 @@ fn Header.time(self, row: [Text]) -> Time {
 }
 
 // Returns none for an empty cell, as `name` does.
-fn Header.number(self, row: [Text], column: Column, low: Int, high: Int) -> F64? {
+fn Header.number(self, row: [Text], column: Column, bounds: Bounds) -> F64? {
   cell = @cell(row, column)
   if cell.is_empty() { return none }
-  if cell.to_float() is some(number) and F64(low) <= number <= F64(high) { return number }
-  fail BadLine { problem: "{column.name} must be a number from {low} to {high}" }
+  if cell.to_float() is some(number) and F64(bounds.low) <= number <= F64(bounds.high) {
+    return number
+  }
+
+  fail BadLine { problem: "{column.name} must be a number from {bounds.in_words()}" }
 }
 
 fn Header.name(self, row: [Text], column: Column, longest: Int) -> Str? {
@@ -196,11 +209,11 @@ data Values {
 
 fn Header.values(self, row: [Text]) -> Values {
   Values {
-    heading: @number(row, :heading, 0, 360),
-    boat_speed: @number(row, :boat_speed, 0, 100),
-    aws: @number(row, :aws, 0, 100),
-    awa: @number(row, :awa, -180, 180),
-    waves: @number(row, :waves, 0, 30),
+    heading: @number(row, :heading, heading_bounds),
+    boat_speed: @number(row, :boat_speed, speed_bounds),
+    aws: @number(row, :aws, speed_bounds),
+    awa: @number(row, :awa, awa_bounds),
+    waves: @number(row, :waves, wave_bounds),
     sail: @name(row, :sail, longest_sail),
     watch: @name(row, :watch, longest_watch),
   }

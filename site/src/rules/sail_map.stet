@@ -118,13 +118,23 @@ pub fn neighbor(cell: Cell, rows: Int, columns: Int) -> Cell? {
   Cell { row: try Row.of(cell.row + rows), column: try Column.of(cell.column + columns) }
 }
 
+// The winners on the two sides of an edge, if it's a boundary.
+pub fn SailMap.winners_across(self, edge: Edge) -> (Sail, Sail)? {
+  claim if result is some((one, another)) {
+    @is_won_by(edge.from, one) and @is_won_by(edge.to, another)
+  }
+
+  (one, another) = (try @winner(edge.from), try @winner(edge.to))
+  if one == another { none } else { (one, another) }
+}
+
 pub fn SailMap.is_boundary(self, edge: Edge) -> Bool {
   claim result == any one: Sail {
     @is_won_by(edge.from, one)
       and any another: Sail { another != one and @is_won_by(edge.to, another) }
   }
 
-  @winner(edge.from) is some(sail) and @winner(edge.to) is some(other) and sail != other
+  @winners_across(edge) is not none
 }
 
 pub fn SailMap.boundaries(self) -> List<Edge> {

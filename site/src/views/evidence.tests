@@ -100,6 +100,14 @@ test "the sails sort in the order of the map's legend" {
   expect listed(tab, 2) == ["C0", "C0", "C0", "A3", "A3", "A3"]
 }
 
+test "the sails and their heading are set to the left of their column" {
+  tab = open_tab("/?log=example")
+  heading = tab.bounding_box(css(".stretches th", text: "Sail"))
+  word = tab.bounding_box(css(".stretches th span", text: "Sail"))
+  expect word.x - heading.x < 16.0
+  expect tab.bounding_boxes(css(".stretches .sail-tag")).all(tag => tag.x - heading.x < 16.0)
+}
+
 test "her ten sails sort in alphabetical order" {
   var lines = lines_from("2027-03-01 10:00:00", 720)
   for at in 0..10 {

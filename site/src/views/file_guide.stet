@@ -1,18 +1,18 @@
 // Says what goes in one of her files, and offers an example.
 import icons { Icon }
 import ../logs/example_file { example_file }
-import ../logs/log_file { Column, longest_sail, longest_watch, most_days }
+import ../logs/log_file { Column, awa_bounds, heading_bounds, longest_sail, longest_watch, most_days, speed_bounds, wave_bounds }
 import ../rules/boat { most_sails, most_watches }
 import ../rules/dropouts { longest_dropout }
 
 fn meaning(column: Column) -> Text {
   match column {
     :time => "The ship's clock, as 2027-03-01 09:50:00, on a multiple of ten seconds, and later than the row before"
-    :heading => "0 to 360 degrees"
-    :boat_speed => "0 to 100 knots"
-    :aws => "Apparent wind speed, 0 to 100 knots"
-    :awa => "Apparent wind angle, -180 to 180 degrees, negative to port"
-    :waves => "0 to 30 meters"
+    :heading => "{heading_bounds.in_words()} degrees"
+    :boat_speed => "{speed_bounds.in_words()} knots"
+    :aws => "Apparent wind speed, {speed_bounds.in_words()} knots"
+    :awa => "Apparent wind angle, {awa_bounds.in_words()} degrees, negative to port"
+    :waves => "{wave_bounds.in_words()} meters"
     :sail => "Your name for the sail, of up to {longest_sail} characters"
     :watch => "Your name for the watch, of up to {longest_watch} characters"
   }

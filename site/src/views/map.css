@@ -41,7 +41,7 @@
   transition: background 0.25s;
 }
 .win b { --size: 12px; font-size: var(--size); font-weight: 650; overflow-wrap: anywhere }
-.win b.longest { --size: 9.5px; letter-spacing: -0.2px }
+.win b.long-name { --size: 9.5px; letter-spacing: -0.2px }
 
 /* A name shrinks to stay on one line, unless its cell is so narrow that it couldn't be read. */
 @container (width >= 40px) {
@@ -76,7 +76,7 @@
 .legend li { margin: 0; white-space: nowrap }
 @media (width < 640px) {
   .win b { --size: 10px }
-  .win b.long { --size: 7.5px; letter-spacing: -0.2px }
+  .win b:is(.medium-name, .long-name) { --size: 7.5px; letter-spacing: -0.2px }
   .win small { display: none }
   .axis.across span:nth-child(even) { visibility: hidden }
   .axis-title.up { font-size: 11px }

@@ -89,16 +89,6 @@ fn depth(margin: Int) -> Literal {
   if margin >= wide_margin { "wide" } else if margin >= clear_margin { "clear" } else { "narrow" }
 }
 
-// About how wide a name is in bold type, in ems. It errs on the wide side.
-fn ems(name: Str) -> F64 {
-  var width = 0.0
-  for letter in name.chars {
-    width += if letter is 'M' | 'W' | 'm' | 'w' or letter > '~' { 1.0 } else { 0.75 }
-  }
-
-  width
-}
-
 fn describe(contest: Contest) -> Text {
   verdict = "{cell_name(contest.cell)}: {verdict_text(state.boat, contest.verdict)}."
   usual = state.map.displaced(state.whole_map, contest.cell) else return verdict
@@ -126,13 +116,7 @@ view Square(contest: Contest) {
   >
     if contest.verdict is :won(win) {
       <span class="win {depth(win.margin)} sail-{color(win.sail)}">
-        <b
-          class.long={code(win.sail).char_count() > 2}
-          class.longest={code(win.sail).char_count() > 4}
-          style.--ems={ems(code(win.sail))}
-        >
-          {code(win.sail)}
-        </b>
+        <WinnerName name={code(win.sail)}/>
         <small>"+{decimal(win.margin)}"</small>
       </span>
     }
@@ -140,6 +124,29 @@ view Square(contest: Contest) {
       <span class="usual sail-{color(usual)}"></span>
     }
   </button>
+}
+
+// Two things size a name, in map.css. Its length picks the size of type that it starts from, which
+// is all that a narrow cell goes by, since a name may wrap there. A wider cell keeps it on one
+// line, and shrinks it further by its width, since "WWWW" needs more room than "J1-A".
+view WinnerName(name: Str) {
+  <b class={length_class(name.char_count())} style.--ems={ems(name)}>{name}</b>
+}
+
+table length_class(letters: Int) -> Literal {
+  0..=2 => "short-name"
+  3..=4 => "medium-name"
+  else  => "long-name"
+}
+
+// About how wide a name is in bold type, in ems. It errs on the wide side.
+fn ems(name: Str) -> F64 {
+  var width = 0.0
+  for letter in name.chars {
+    width += if letter is 'M' | 'W' | 'm' | 'w' or letter > '~' { 1.0 } else { 0.75 }
+  }
+
+  width
 }
 
 // A boundary is drawn along the bottom or the left of the second of its cells.

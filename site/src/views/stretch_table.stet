@@ -13,9 +13,7 @@ data Line {
   began: Int,
   middle: Int,
   ended: Int,
-  // The table sets a number to the right, so the sails are sorted by their one digit as text.
-  sail: Text,
-  sail_number: Int,
+  sail: Sail,
   seconds: Int,
   wind_speed: Int,
   wind_angle: Int,
@@ -32,8 +30,7 @@ fn line_for(stretch: Stretch) -> Line {
     began: stretch.began,
     middle: stretch.middle(),
     ended: stretch.ended(),
-    sail: "{stretch.sail}",
-    sail_number: Int(stretch.sail),
+    sail: stretch.sail,
     seconds: stretch.seconds(),
     wind_speed: stretch.wind_speed,
     wind_angle: stretch.wind_angle,
@@ -74,7 +71,7 @@ pub view StretchTable(stretches: [Stretch]) {
     view cell(line, field) {
       match field {
         "began" => <Opener line={line}/>
-        "sail" => <SailTag sail={Sail(line.sail_number)}/>
+        "sail" => <SailTag sail={line.sail}/>
         "watch" => "{line.watch}"
         "seconds" => "{duration(line.seconds)}"
         "wind_speed" => "{decimal(line.wind_speed)} kn"

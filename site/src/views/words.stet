@@ -33,11 +33,8 @@ pub fn edge_text(boat: Boat, map: SailMap, edge: Edge) -> Text {
     "{angle_at(edge.to.column)}°"
   }
 
-  if map.winner(edge.from) is some(from) and map.winner(edge.to) is some(to) and from != to {
-    return "The {boat.sail(from).code} gives way to the {boat.sail(to).code} at {place}"
-  }
-
-  "No boundary at {place} in these conditions"
+  (from, to) = map.winners_across(edge) else return "No boundary at {place} in these conditions"
+  "The {boat.sail(from).code} gives way to the {boat.sail(to).code} at {place}"
 }
 
 // A length of time, in its two largest units. What's smaller is dropped.
