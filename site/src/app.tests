@@ -1,4 +1,5 @@
 import test_tabs { css, open_tab }
+import ./views/page_helpers { listed, reading_shown }
 
 with test_tabs
 
@@ -10,6 +11,18 @@ test "the worked example has two winners, and every other cell is blank" {
   expect tab.count(css(".boundary")) == 1
   expect tab.is_visible("2 of 168 cells won")
   expect tab.texts(css(".legend .number")) == ["0", "0", "0", "1", "1", "0", "0"]
+}
+
+test "the example in README.md goes as it says" {
+  tab = open_tab("/?log=example")
+  tab.click(css(".square:has(.win.sail-a3)"))
+  expect tab.texts(css(".cell-side h3")) == ["12–14 kn at 110–120° The A3 beats the C0 by 0.16 kn"]
+  expect listed(tab, 1).size == 4
+  tab.click("Night")
+  expect tab.texts(css(".verdict")) == ["The C0 beats the A3 by 0.30 kn"]
+  expect tab.count(css(".usual.sail-a3")) == 1
+  tab.click("Day 1, 20:24")
+  expect reading_shown(tab)[0] == "Day 1, 20:31:30 Kept as steady"
 }
 
 test "the jib's five minutes win a cell only once five minutes are enough" {
