@@ -139,8 +139,13 @@ pub fn turn_to(page_number: Int) { @clicked_time = @page_starts[page_number] }
 pub fn step(readings: Int) { @clicked_time = @season.step(@time, readings) }
 
 // Stet's slider has to be tied to a var that holds a Range, and only that var's file can tie it.
-pub view WaveSlider() { <BrushSlider name="Wave height" all={all_waves} range={edit @waves}/> }
-pub view HourSlider() { <BrushSlider name="Hours" all={all_hours} range={edit @hours}/> }
+pub view WaveSlider() {
+  <BrushSlider name="Wave height" all={all_waves} range={edit @waves}/>
+}
+
+pub view HourSlider() {
+  <BrushSlider name="Hours" all={all_hours} range={edit @hours}/>
+}
 
 view BrushSlider(name: Str, all: Span, edit range: Range) {
   <Slider

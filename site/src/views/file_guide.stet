@@ -1,7 +1,10 @@
 // Says what goes in one of her files, and offers an example.
 import icons { Icon }
 import ../logs/example_file { example_file }
-import ../logs/log_file { Column, awa_bounds, heading_bounds, longest_sail, longest_watch, most_days, speed_bounds, wave_bounds }
+import ../logs/log_file {
+  Column, awa_bounds, heading_bounds, longest_sail, longest_watch, most_days, speed_bounds,
+  wave_bounds,
+}
 import ../rules/boat { most_sails, most_watches }
 import ../rules/dropouts { longest_dropout }
 
